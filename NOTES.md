@@ -1,0 +1,24 @@
+# Notes
+
+## Open questions about the spec
+- **Are coordinates meters or degrees?** The spec says "map coordinates", so they're eastings and
+  northings in meters, on a plane. Nothing wraps around at 180 degrees.
+- **What is the rule for shared edges?** The spec asks for one, and doesn't give it. A grid contains
+  all four of its edges. Of the grids that contain a point, the one with the smallest cells wins,
+  and among equals, the name that sorts first. So neither the order of insertion nor a trim matters.
+- **What does a trimmed file do outside its district?** It refuses the point, even if a cell that it
+  kept reaches that far. A finer grid may have been cut away there, so the answer could be wrong.
+- **What is the reverse of a point at a jump?** A jump leaves either a gap that no old point converts
+  to, or an overlap that two do. A gap is refused. So is an overlap, if the two old points are more
+  than a millimeter apart along either axis. If they're closer, the finer grid's is given.
+
+## Rules that must always hold
+1. My point is shifted by the finest grid that contains it, and a shared edge always goes the same way.
+2. A point outside all grids is refused, and never given a guessed shift.
+3. A trimmed file has every node that my district needs, with the same values, and converts each
+   point there exactly as the full file does.
+4. A reversed point converts forward to the point that I gave, or else I'm told that it has no answer.
+5. No jump along an edge that's over my tolerance goes unreported.
+6. Inserting a grid changes no point outside it, and a refused or interrupted insert leaves my file
+   as it was.
+7. A file means the same in either byte order, and a damaged one is refused.
