@@ -1,0 +1,32 @@
+// Points and rectangles on the map. Every length is a whole number of micrometers, so whether a
+// point is on an edge never depends on rounding. x grows to the east, and y to the north.
+
+// 100,000 km. It keeps the weighted sums of an interpolation within 128 bits.
+pub const max_coordinate = 100_000_000_000_000
+
+pub type Coordinate = Int where -max_coordinate <= it <= max_coordinate
+
+// A point needn't be a Coordinate, since a shift can carry it past that limit.
+pub data Point { x: Int, y: Int }
+
+// Includes both ends, and is empty if low is above high.
+pub data Span { low: Coordinate, high: Coordinate }
+
+pub fn Span.contains(self, position: Int) -> Bool { @low <= position <= @high }
+
+pub fn Span.intersection(self, other: Span) -> Span {
+  Span { low: max(@low, other.low), high: min(@high, other.high) }
+}
+
+// Includes all four edges.
+pub data Rect { x: Span, y: Span }
+
+pub fn Rect.contains(self, point: Point) -> Bool { @x.contains(point.x) and @y.contains(point.y) }
+
+pub fn Rect.intersection(self, other: Rect) -> Rect {
+  claim every point: Point {
+    result.contains(point) == (@contains(point) and other.contains(point))
+  }
+
+  Rect { x: @x.intersection(other.x), y: @y.intersection(other.y) }
+}
