@@ -14,6 +14,8 @@ pub data Span { low: Coordinate, high: Coordinate }
 
 pub fn Span.contains(self, position: Int) -> Bool { @low <= position <= @high }
 
+pub fn Span.encloses(self, other: Span) -> Bool { @low <= other.low and other.high <= @high }
+
 pub fn Span.intersection(self, other: Span) -> Span {
   Span { low: max(@low, other.low), high: min(@high, other.high) }
 }
@@ -30,3 +32,8 @@ pub fn Rect.intersection(self, other: Rect) -> Rect {
 
   Rect { x: @x.intersection(other.x), y: @y.intersection(other.y) }
 }
+
+// False for a line or a single point, such as two rectangles share when they only touch.
+pub fn Rect.has_area(self) -> Bool { @x.low < @x.high and @y.low < @y.high }
+
+pub fn Rect.encloses(self, other: Rect) -> Bool { @x.encloses(other.x) and @y.encloses(other.y) }

@@ -1,0 +1,98 @@
+// A coarse base grid with finer grids nested inside it, and the rule for which one a point uses.
+import ./geometry { Point, Rect }
+import ./grid { Grid }
+
+// The first grid is the base, and the order of the others means nothing.
+pub type GridSet { pub readonly grids: List<Grid> } where grids.size > 0
+  claim every i in 1..@grids.size { nests_in(@grids[i], @grids[0]) }
+  claim every i in 0..@grids.size {
+    every j in 0..i {
+      @grids[i].name != @grids[j].name and can_coexist(@grids[i], @grids[j])
+    }
+  }
+
+// Why a grid can't join a set.
+pub type Misfit =
+  | name_taken(grid: Text)
+  | not_inside_base(grid: Text, base: Text)
+  | not_finer_than_base(grid: Text, base: Text)
+  | overlaps(grid: Text, other: Text)
+
+Misfit is Shown {
+  fn text(self) -> Text {
+    match self {
+      :name_taken(grid) => "there's already a grid named {grid}"
+      :not_inside_base(grid, base) => "grid {grid} isn't inside the base grid, {base}"
+      :not_finer_than_base(grid, base) => "grid {grid} isn't finer than the base grid, {base}"
+      :overlaps(grid, other) =>
+        "grid {grid} overlaps grid {other}, but neither is a finer grid inside the other"
+    }
+  }
+}
+
+fn nests_in(inner: Grid, outer: Grid) -> Bool {
+  inner.cell_area() < outer.cell_area() and outer.extent().encloses(inner.extent())
+}
+
+// Two grids may share an edge, but may share an area only if one is nested in the other.
+fn can_coexist(a: Grid, b: Grid) -> Bool {
+  not a.extent().intersection(b.extent()).has_area() or nests_in(a, b) or nests_in(b, a)
+}
+
+pub fn GridSet.new(take base: Grid) -> GridSet { GridSet { grids: [base] } }
+
+pub fn GridSet.insert(edit self, take grid: Grid) {
+  claim @grids == if succeeds { old @grids + [old grid] } else { old @grids }
+
+  if @grids.any(other => other.name == grid.name) { fail Misfit.name_taken(grid.name) }
+  base = @grids[0]
+  if grid.cell_area() >= base.cell_area() { fail Misfit.not_finer_than_base(grid.name, base.name) }
+  if not nests_in(grid, base) { fail Misfit.not_inside_base(grid.name, base.name) }
+  if @grids.first_where(other => not can_coexist(grid, other)) is some(other) {
+    fail Misfit.overlaps(grid.name, other.name)
+  }
+
+  @grids.push(grid)
+}
+
+// The rule for a point that two grids contain: smaller cells win, and then the earlier name. It
+// looks at nothing that a trim changes.
+pub fn outranks(a: Grid, b: Grid) -> Bool {
+  a.cell_area() < b.cell_area() or (a.cell_area() == b.cell_area() and a.name < b.name)
+}
+
+// Returns the index of the grid that a point uses, or none if it's outside them all.
+pub fn GridSet.locate(self, point: Point) -> Size? {
+  claim (result is not none) == @grids.any(grid => grid.extent().contains(point))
+  claim if result is some(at) { at < @grids.size and @grids[at].extent().contains(point) }
+  claim if result is some(at) {
+    every i, other in @grids {
+      if i != at and other.extent().contains(point) {
+        @grids[at].cell_area() <= other.cell_area()
+          and if @grids[at].cell_area() == other.cell_area() { @grids[at].name < other.name }
+      }
+    }
+  }
+
+  var best: Size? = none
+  for i, grid in @grids {
+    if not grid.extent().contains(point) { continue }
+    if best is some(at) and not outranks(grid, @grids[at]) { continue }
+    best = i
+  }
+
+  best
+}
+
+// Converts an old point to the new survey, or returns none if it's outside all grids.
+pub fn GridSet.convert(self, point: Point) -> Point? {
+  claim (result is not none) == @grids.any(grid => grid.extent().contains(point))
+  claim if result is some(moved) {
+    @locate(point) is some(at)
+      and moved.x == point.x + @grids[at].shift_at(point).x
+      and moved.y == point.y + @grids[at].shift_at(point).y
+  }
+
+  shift = @grids[try @locate(point)].shift_at(point)
+  Point { x: point.x + shift.x, y: point.y + shift.y }
+}

@@ -1,0 +1,53 @@
+import ./samples { flat, set_of }
+
+fn name_at(set: GridSet, x: Int, y: Int) -> Str {
+  at = set.locate(Point { x, y }) else return "outside"
+  set.grids[at].name
+}
+
+test "a point uses the finest grid, whatever order they were inserted in" {
+  var locals = [
+    flat("b", 20, 20, 10, 2, shift: 2),
+    flat("a", 40, 20, 10, 2, shift: 3),
+    flat("town", 30, 20, 5, 2, shift: 4),
+  ]
+
+  locals.swap(0, each(0..3))
+  locals.swap(1, each(1..3))
+  set = set_of([flat("base", 0, 0, 50, 2, shift: 1)] + locals)
+
+  expect name_at(set, 19, 20) == "base"
+  expect name_at(set, 20, 20) == "b"
+  expect name_at(set, 35, 25) == "town"
+  expect set.convert(Point { x: 35, y: 25 }) == Point { x: 39, y: 25 }
+
+  // On a shared edge the finer grid wins, and then the earlier name.
+  expect name_at(set, 40, 30) == "town"
+  expect name_at(set, 40, 31) == "a"
+  expect name_at(set, 60, 40) == "a"
+  expect name_at(set, 60, 41) == "base"
+}
+
+test "the base's edges are inside, and a micrometer further isn't" {
+  set = set_of([flat("base", 0, 0, 50, 2)])
+  expect name_at(set, each(0, 100), each(0, 100)) == "base"
+  beyond = each(-1, 101, Int.max_value(), Int.min_value())
+  expect set.convert(Point { x: beyond, y: 50 }) is none
+  expect set.convert(Point { x: 50, y: beyond }) is none
+}
+
+test "a grid has to nest" {
+  var set = set_of([flat("base", 0, 0, 50, 2), flat("a", 20, 20, 10, 2)])
+  expect set.insert(flat("a", 60, 60, 10, 2)) fails :name_taken("a")
+  expect set.insert(flat("b", 81, 60, 10, 2)) fails :not_inside_base("b", "base")
+  expect set.insert(flat("b", 50, 50, 50, 1)) fails :not_finer_than_base("b", "base")
+
+  // These cross its edge, are as fine as it, and are coarser but inside it.
+  expect set.insert(flat("b", 39, 30, 5, 2)) fails :overlaps("b", "a")
+  expect set.insert(flat("b", 20, 20, 10, 1)) fails :overlaps("b", "a")
+  expect set.insert(flat("b", 22, 22, 15, 1)) fails :overlaps("b", "a")
+  expect set.grids.size == 2
+
+  // A grid may go between two levels.
+  expect set.insert(flat("b", 0, 0, 25, 2)) succeeds
+}
