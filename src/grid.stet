@@ -44,8 +44,16 @@ fn Axis.bracket(self, position: Int) -> Bracket {
   Bracket { before, after: if offset == 0 { before } else { before + 1 }, offset }
 }
 
+// One word, which is safe to print.
+pub type Name = Text where is_name(it)
+
+fn is_name(text: Str) -> Bool {
+  not text.is_empty()
+    and text.chars.all(char => not char.is_space() and not char.is_unsafe_to_print())
+}
+
 // The rows of nodes go from south to north, and each from west to east.
-pub data Grid { name: Text, x: Axis, y: Axis, rows: List<List<Shift>> }
+pub data Grid { name: Name, x: Axis, y: Axis, rows: List<List<Shift>> }
   where rows.size == y.count, every row in rows { row.size == x.count }
 
 pub fn Grid.extent(self) -> Rect { Rect { x: @x.span(), y: @y.span() } }

@@ -1,4 +1,5 @@
 // Grids for the tests to share.
+import random
 import ./grid { Axis, Grid, Shift }
 import ./grid_set { GridSet }
 
@@ -14,4 +15,43 @@ pub fn set_of(grids: [Grid]) -> GridSet {
   var set = GridSet.new(grids[0])
   for grid in grids[1..] { set.insert(grid) }
   set
+}
+
+pub type Offset = Int where 0 <= it <= 24
+pub type Spacing = Int where 1 <= it <= 6
+pub type Cells = Int where 1 <= it <= 4
+
+// A grid for a world that's small enough to try every point in.
+pub data Sketch {
+  west: Offset,
+  south: Offset,
+  width: Spacing,
+  height: Spacing,
+  columns: Cells,
+  rows: Cells,
+}
+
+// Makes a base from 0 to 24 on each axis, with those of the sketches that fit in it. Its shifts are
+// random, and its names aren't in the order of its grids.
+pub fn small_world(sketches: [Sketch], seed: u32) -> GridSet {
+  var rng = random.new(seed)
+  base_x = Axis { start: 0, step: 8, count: 4 }
+  base_y = Axis { start: 0, step: 12, count: 3 }
+  var set = GridSet.new(random_grid("base", base_x, base_y, edit rng))
+  for i, sketch in sketches {
+    x = Axis { start: sketch.west, step: sketch.width, count: sketch.columns + 1 }
+    y = Axis { start: sketch.south, step: sketch.height, count: sketch.rows + 1 }
+    set.insert(random_grid("g{rng.below(10)}-{i}", x, y, edit rng)) catch _ {}
+  }
+
+  set
+}
+
+fn random_grid(name: Str, x: Axis, y: Axis, edit rng: random.Rng) -> Grid {
+  rows = List.filled_by(y.count, _ => List.filled_by(x.count, _ => Shift {
+    x: i32(rng.below(2_000_000) - 1_000_000),
+    y: i32(rng.below(2_000_000) - 1_000_000),
+  }))
+
+  Grid { name, x, y, rows }
 }
