@@ -18,7 +18,7 @@ pub type Misfit =
   | not_finer_than_base(grid: Text, base: Text)
   | overlaps(grid: Text, other: Text)
 
-Misfit is Shown {
+pub Misfit is Shown {
   fn text(self) -> Text {
     match self {
       :name_taken(grid) => "there's already a grid named {grid}"

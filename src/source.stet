@@ -19,7 +19,7 @@ pub table Problem | message: Str {
 
 pub data Mistake { line_number: Int, problem: Problem }
 
-Mistake is Shown {
+pub Mistake is Shown {
   fn text(self) -> Text { "line {@line_number}: {@problem.message}" }
 }
 

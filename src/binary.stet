@@ -1,0 +1,143 @@
+// The grid file's bytes. README.md has the layout.
+import crc
+import cursor { ByteOrder, Cursor }
+import ./grid { Axis, Grid, Name, Shift }
+import ./grid_set { GridSet, Misfit }
+
+const magic = "SHFG"
+const byte_order_mark: u16 = 0x0102
+const version: u16 = 1
+const checksum_size = 4
+const node_size = 8
+
+pub data GridFile { order: ByteOrder, set: GridSet }
+
+pub type Unreadable =
+  | not_a_grid_file
+  | unknown_version(u16)
+  | bad_checksum
+  | wrong_size
+  | no_grids
+  | bad_name
+  | bad_axis
+  | misfit(Misfit)
+
+pub Unreadable is Shown {
+  fn text(self) -> Text {
+    match self {
+      :not_a_grid_file => "it isn't a shift grid file"
+      :unknown_version(found) => "it has version {found} of the format, and not {version}"
+      :bad_checksum => "it's damaged or incomplete: its checksum doesn't match"
+      :wrong_size => "it's damaged: its size doesn't match its grids"
+      :no_grids => "it's damaged: it has no grids"
+      :bad_name => "it's damaged: a grid has an impossible name"
+      :bad_axis => "it's damaged: a grid has an impossible origin, spacing or size"
+      :misfit(misfit) => "it's damaged: {misfit}"
+    }
+  }
+}
+
+pub fn encode(file: GridFile) -> List<u8> {
+  var writer = Writer { order: file.order, bytes: copy magic.bytes }
+  writer.put_u16(byte_order_mark)
+  writer.put_u16(version)
+  writer.put_u32(u32(file.set.grids.size))
+  for grid in file.set.grids { writer.put_grid(grid) }
+  writer.put_u32(crc.crc32(0, writer.bytes))
+  writer.bytes
+}
+
+type Writer { order: ByteOrder, bytes: List<u8> }
+
+fn Writer.put_u16(edit self, number: u16) {
+  if @order == :big { @bytes.put_be16(number) } else { @bytes.put_le16(number) }
+}
+
+fn Writer.put_u32(edit self, number: u32) {
+  if @order == :big { @bytes.put_be32(number) } else { @bytes.put_le32(number) }
+}
+
+fn Writer.put_i64(edit self, number: Int) {
+  bits = u64.wrap(number)
+  if @order == :big { @bytes.put_be64(bits) } else { @bytes.put_le64(bits) }
+}
+
+fn Writer.put_grid(edit self, grid: Grid) {
+  @put_u32(u32(grid.name.size))
+  @bytes.extend(grid.name)
+  for axis in [grid.x, grid.y] {
+    @put_i64(axis.start)
+    @put_i64(axis.step)
+    @put_u32(u32(axis.count))
+  }
+
+  for row in grid.rows {
+    for node in row {
+      @put_u32(u32.wrap(node.x))
+      @put_u32(u32.wrap(node.y))
+    }
+  }
+}
+
+pub fn decode(bytes: [u8]) -> GridFile fails Unreadable {
+  claim never panics
+
+  read_file(bytes) catch failure {
+    fail match failure {
+      Unreadable(reason) => reason
+      cursor.Error(_) => Unreadable.wrong_size
+      Misfit(misfit) => Unreadable.misfit(misfit)
+    }
+  }
+}
+
+fn read_file(bytes: [u8]) -> GridFile {
+  if not bytes.starts_with(magic) { fail Unreadable.not_a_grid_file }
+  order = byte_order_of(bytes) else fail Unreadable.not_a_grid_file
+  body = bytes[..bytes.size - checksum_size]
+  var input = cursor.new(body), trailer = cursor.new(bytes[body.size..])
+  if trailer.u32(order) != crc.crc32(0, body) { fail Unreadable.bad_checksum }
+
+  _ = input.bytes(magic.size + 2)
+  found_version = input.u16(order)
+  if found_version != version { fail Unreadable.unknown_version(found_version) }
+  grid_count = input.u32(order)
+  if grid_count == 0 { fail Unreadable.no_grids }
+
+  var set = GridSet.new(read_grid(edit input, order))
+  for _ in 1..grid_count { set.insert(read_grid(edit input, order)) }
+  if not input.is_at_end() { fail Unreadable.wrong_size }
+  GridFile { order, set }
+}
+
+fn byte_order_of(bytes: [u8]) -> ByteOrder? {
+  if bytes.be16(magic.size) == byte_order_mark { return :big }
+  if bytes.le16(magic.size) == byte_order_mark { return :little }
+  none
+}
+
+fn read_grid(edit input: Cursor, order: ByteOrder) -> Grid {
+  name_size = input.u32(order)
+  text = input.bytes(name_size).utf8() else fail Unreadable.bad_name
+  name = Name.of(text) else fail Unreadable.bad_name
+  x = read_axis(edit input, order)
+  y = read_axis(edit input, order)
+
+  // The counts come from the file, so see that the nodes are there before making room for them.
+  if x.count > input.remaining() / node_size / y.count { fail Unreadable.wrong_size }
+  var rows = List<List<Shift>>()
+  for _ in 0..y.count {
+    rows.push(List.filled_by(x.count, _ => Shift {
+      x: i32.wrap(input.u32(order)),
+      y: i32.wrap(input.u32(order)),
+    }))
+  }
+
+  Grid { name, x, y, rows }
+}
+
+fn read_axis(edit input: Cursor, order: ByteOrder) -> Axis {
+  start = Int.wrap(input.u64(order))
+  step = Int.wrap(input.u64(order))
+  Axis.checked(start, step, input.u32(order)) else fail Unreadable.bad_axis
+}
