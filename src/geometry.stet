@@ -1,5 +1,6 @@
 // Points and rectangles on the map. Every length is a whole number of micrometers, so whether a
 // point is on an edge never depends on rounding. x grows to the east, and y to the north.
+import ./meters
 
 // 100,000 km. It keeps the weighted sums of an interpolation within 128 bits.
 pub const max_coordinate = 100_000_000_000_000
@@ -22,6 +23,13 @@ pub fn Span.intersection(self, other: Span) -> Span {
 
 // Includes all four edges.
 pub data Rect { x: Span, y: Span }
+
+pub Rect is Shown {
+  fn text(self) -> Text {
+    "east {meters.short(@x.low)} to {meters.short(@x.high)}, "
+      + "north {meters.short(@y.low)} to {meters.short(@y.high)}"
+  }
+}
 
 pub fn Rect.contains(self, point: Point) -> Bool { @x.contains(point.x) and @y.contains(point.y) }
 

@@ -55,6 +55,18 @@ pub fn GridSet.insert(edit self, take grid: Grid) {
   @grids.push(grid)
 }
 
+// The finest grid that this one is nested in. Only the base has none.
+pub fn GridSet.parent_of(self, grid: Grid) -> read Grid? {
+  var parent: Size? = none
+  for i, other in @grids {
+    if not nests_in(grid, other) { continue }
+    if parent is some(at) and not outranks(other, @grids[at]) { continue }
+    parent = i
+  }
+
+  @grids[try parent]
+}
+
 // The rule for a point that two grids contain: smaller cells win, and then the earlier name. It
 // looks at nothing that a trim changes.
 pub fn outranks(a: Grid, b: Grid) -> Bool {
