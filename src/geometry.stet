@@ -10,6 +10,10 @@ pub type Coordinate = Int where -max_coordinate <= it <= max_coordinate
 // A point needn't be a Coordinate, since a shift can carry it past that limit.
 pub data Point { x: Int, y: Int }
 
+pub Point is Shown {
+  fn text(self) -> Text { "{meters.fixed(@x)} {meters.fixed(@y)}" }
+}
+
 // Includes both ends, and is empty if low is above high.
 pub data Span { low: Coordinate, high: Coordinate }
 

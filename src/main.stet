@@ -4,24 +4,31 @@ import cursor { ByteOrder }
 import io
 import system
 import ./binary { GridFile }
+import ./points
 import ./source
 import ./summary
 
 // Builds, trims and checks nested grids of coordinate shifts, and converts points with them.
 type Command =
   | build(source: cli.File, Build)  // make a grid file from text
-  | dump(file: cli.File)            // print a grid file as text that build reads
-  | info(file: cli.File)            // list a file's grids
+  | dump(file: cli.File)  // print a grid file as text that build reads
+  | info(file: cli.File)  // list a file's grids
+  | convert(file: cli.File, points: cli.FileOrDash?, Convert)  // convert old points to new ones
 
 data Build {
   out: cli.File,  // the grid file to write
   byte_order: ByteOrder = :little,
 }
 
+data Convert {
+  show_grid: Bool,  // print the grid that was used after each point
+}
+
 Command is cli.Cli
 Build is cli.Cli { out as "-o --out FILE", byte_order as "--byte-order" }
 
 const exit_ok: u8 = 0
+const exit_findings: u8 = 1  // The command ran, and refused a point.
 const exit_failed: u8 = 2
 
 // Why a command couldn't be done.
@@ -51,11 +58,31 @@ fn build(source_file: cli.File, options: Build) {
   save(options.out, GridFile { order: options.byte_order, set }, made_from: source_file)
 }
 
+// Reads standard input if there's no list. A refused point doesn't stop the rest.
+fn convert(file: cli.File, list: cli.FileOrDash?, options: Convert) -> u8 {
+  set = load(file).set
+  var line_number = 0, exit_code = exit_ok
+  io.with_stdout(print => io.reader_or_stdin(list?.path()).each_line(line => {
+    line_number += 1
+    output = points.convert_line(set, line, options.show_grid) catch refusal {
+      complain("line {line_number}: {refusal}")
+      exit_code = exit_findings
+      points.refused_line(line)
+    }
+
+    print(output)
+    print("\n")
+  }))
+
+  exit_code
+}
+
 fn run(command: Command) -> u8 {
   match command {
     :build(source_file, options) => build(source_file, options)
     :dump(file) => io.write_stdout(source.write_set(load(file).set))
     :info(file) => io.write_stdout(summary.describe(load(file)))
+    :convert(file, list, options) => return convert(file, list, options)
   }
 
   exit_ok

@@ -1,0 +1,49 @@
+// Lists of points. Each line has an easting, a northing and then anything else, such as a label.
+import ./geometry { Point }
+import ./grid_set { GridSet }
+import ./meters
+
+pub type Refusal = not_a_point | outside
+
+pub Refusal is Shown {
+  fn text(self) -> Text {
+    match self {
+      :not_a_point => "expected an easting and a northing in meters"
+      :outside => "outside all grids"
+    }
+  }
+}
+
+// Returns the line with its point converted. Blank lines and comments come back as they are.
+pub fn convert_line(set: GridSet, line: [u8], show_grid: Bool) -> List<u8> {
+  if line.trim().is_empty() or line.trim().starts_with("#") { return copy line }
+
+  words = line.words_n(3)
+  point = read_point(words) else fail Refusal.not_a_point
+  answer = set.convert(point) else fail Refusal.outside
+
+  var output = "{answer}".into_bytes()
+  if show_grid {
+    at = set.locate(point) else panic("a point that converts is in a grid")
+    output.extend(" {set.grids[at].name}")
+  }
+
+  if words.get(2) is some(rest) {
+    output.push(' ')
+    output.extend(rest)
+  }
+
+  output
+}
+
+// Stands in for a refused line, so that the output still lines up with the input. It's a comment,
+// so nothing that reads the output can take it for a converted point.
+pub fn refused_line(line: [u8]) -> List<u8> { concat(["# refused: ", line]) }
+
+fn read_point(words: [[u8]]) -> Point? {
+  [east, north, ..] = words else return none
+  Point {
+    x: try meters.read_rounded(try east.utf8()),
+    y: try meters.read_rounded(try north.utf8()),
+  }
+}
