@@ -10,7 +10,7 @@
   kept reaches that far. A finer grid may have been cut away there, so the answer could be wrong.
 - **What is the reverse of a point at a jump?** A jump leaves either a gap that no old point converts
   to, or an overlap that two do. A gap is refused. So is an overlap, if the two old points are more
-  than a millimeter apart along either axis. If they're closer, the finer grid's is given.
+  than a millimeter apart along either axis. If they're closer, one of them is given.
 
 ## Rules that must always hold
 1. My point is shifted by the finest grid that contains it, and a shared edge always goes the same way.

@@ -49,3 +49,14 @@ pub fn Rect.intersection(self, other: Rect) -> Rect {
 pub fn Rect.has_area(self) -> Bool { @x.low < @x.high and @y.low < @y.high }
 
 pub fn Rect.encloses(self, other: Rect) -> Bool { @x.encloses(other.x) and @y.encloses(other.y) }
+
+// Whether the point is within `margin` of the rectangle along both axes.
+pub fn Rect.is_near(self, point: Point, margin: Size) -> Bool {
+  @x.low - margin <= point.x <= @x.high + margin and @y.low - margin <= point.y <= @y.high + margin
+}
+
+pub fn Rect.nearest_to(self, point: Point) -> Point {
+  require @x.low <= @x.high, @y.low <= @y.high
+
+  Point { x: point.x.clamp(@x.low, @x.high), y: point.y.clamp(@y.low, @y.high) }
+}

@@ -4,7 +4,7 @@ import cursor { ByteOrder }
 import io
 import system
 import ./binary { GridFile }
-import ./points
+import ./points { Direction }
 import ./source
 import ./summary
 
@@ -14,6 +14,7 @@ type Command =
   | dump(file: cli.File)  // print a grid file as text that build reads
   | info(file: cli.File)  // list a file's grids
   | convert(file: cli.File, points: cli.FileOrDash?, Convert)  // convert old points to new ones
+  | reverse(file: cli.File, points: cli.FileOrDash?, Convert)  // convert new points to old ones
 
 data Build {
   out: cli.File,  // the grid file to write
@@ -59,12 +60,12 @@ fn build(source_file: cli.File, options: Build) {
 }
 
 // Reads standard input if there's no list. A refused point doesn't stop the rest.
-fn convert(file: cli.File, list: cli.FileOrDash?, options: Convert) -> u8 {
+fn convert(file: cli.File, list: cli.FileOrDash?, direction: Direction, options: Convert) -> u8 {
   set = load(file).set
   var line_number = 0, exit_code = exit_ok
   io.with_stdout(print => io.reader_or_stdin(list?.path()).each_line(line => {
     line_number += 1
-    output = points.convert_line(set, line, options.show_grid) catch refusal {
+    output = points.convert_line(set, line, direction, options.show_grid) catch refusal {
       complain("line {line_number}: {refusal}")
       exit_code = exit_findings
       points.refused_line(line)
@@ -82,7 +83,8 @@ fn run(command: Command) -> u8 {
     :build(source_file, options) => build(source_file, options)
     :dump(file) => io.write_stdout(source.write_set(load(file).set))
     :info(file) => io.write_stdout(summary.describe(load(file)))
-    :convert(file, list, options) => return convert(file, list, options)
+    :convert(file, list, options) => return convert(file, list, :old_to_new, options)
+    :reverse(file, list, options) => return convert(file, list, :new_to_old, options)
   }
 
   exit_ok

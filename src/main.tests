@@ -101,3 +101,21 @@ test "convert refuses a point and goes on" with scenarios {
       }
   })
 }
+
+test "reverse undoes convert" with scenarios {
+  with_tool(() => {
+    old_points = "412345.678901 103456.789012 a\n430000.000000 100000.000000 corner\n"
+    converted = run_command("convert n.grid", input: old_points).stdout
+    expect run_command("reverse n.grid", input: converted) == CommandResult { stdout: old_points }
+
+    // The new point is in the valley, but the old one isn't.
+    expect run_command("reverse n.grid --show-grid", input: "410001 104997.9")
+      == CommandResult { stdout: "409999.800004 105000.000000 national\n" }
+
+    expect run_command("reverse n.grid", input: "400000 110000") == CommandResult {
+      exit_code: 1,
+      stdout: "# refused: 400000 110000\n",
+      stderr: "shiftgrid: line 1: its old position is outside all grids\n",
+    }
+  })
+}

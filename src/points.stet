@@ -2,29 +2,37 @@
 import ./geometry { Point }
 import ./grid_set { GridSet }
 import ./meters
+import ./reversal { NoSource }
 
-pub type Refusal = not_a_point | outside
+pub type Direction = old_to_new | new_to_old
+
+pub type Refusal = not_a_point | outside | no_source(NoSource)
 
 pub Refusal is Shown {
   fn text(self) -> Text {
     match self {
       :not_a_point => "expected an easting and a northing in meters"
       :outside => "outside all grids"
+      :no_source(reason) => "{reason}"
     }
   }
 }
 
 // Returns the line with its point converted. Blank lines and comments come back as they are.
-pub fn convert_line(set: GridSet, line: [u8], show_grid: Bool) -> List<u8> {
+pub fn convert_line(set: GridSet, line: [u8], direction: Direction, show_grid: Bool) -> List<u8> {
   if line.trim().is_empty() or line.trim().starts_with("#") { return copy line }
 
   words = line.words_n(3)
   point = read_point(words) else fail Refusal.not_a_point
-  answer = set.convert(point) else fail Refusal.outside
+  answer = match direction {
+    :old_to_new => set.convert(point) else fail Refusal.outside
+    :new_to_old => reversal.find_source(set, point) catch reason { fail Refusal.no_source(reason) }
+  }
 
   var output = "{answer}".into_bytes()
   if show_grid {
-    at = set.locate(point) else panic("a point that converts is in a grid")
+    old_point = if direction == :old_to_new { point } else { answer }
+    at = set.locate(old_point) else panic("a point that converts is in a grid")
     output.extend(" {set.grids[at].name}")
   }
 

@@ -1,0 +1,111 @@
+// Finds the old point that converts to a new one.
+//
+// Refining against the whole set would bounce across a jump, or miss a second answer behind it. So
+// each grid proposes an answer by itself, and the real conversion decides whether that one stands.
+import ./geometry { Point, Rect }
+import ./grid { Grid }
+import ./grid_set { GridSet }
+
+// In micrometers along each axis. Shifts are rounded, so a few new points have no exact source.
+const max_miss = 1
+
+// Answers that are this close along each axis, in micrometers, count as one place.
+const same_place = 1000
+
+// Real grids settle in three or four rounds. This many are enough while shifts change by up to half
+// of the distance between two points.
+const max_rounds = 100
+
+// No shift is larger, in micrometers.
+const reach = 1 << 31
+
+pub type NoSource = outside | in_gap | unsettled | ambiguous(Point, Point)
+
+pub NoSource is Shown {
+  fn text(self) -> Text {
+    match self {
+      :outside => "its old position is outside all grids"
+      :in_gap => "no old point converts to it, because of a jump between grids"
+      :unsettled => "the refinement didn't settle, because the shifts change too steeply"
+      :ambiguous(a, b) => "both {a} and {b} convert to it"
+    }
+  }
+}
+
+// An old point that converts to within `miss` of the target.
+data Candidate { point: Point, miss: Int }
+
+spec fn converts_to(set: GridSet, point: Point, target: Point) -> Bool {
+  set.convert(point) is some(back) and -1 <= back.x - target.x <= 1 and -1 <= back.y - target.y <= 1
+}
+
+pub fn find_source(set: GridSet, target: Point) -> Point fails NoSource {
+  claim if succeeds { converts_to(set, result, target) }
+
+  var candidates = List<Candidate>(), reason = NoSource.outside
+  for grid in set.grids {
+    invariant every each in candidates { converts_to(set, each.point, target) }
+
+    match refine(grid, grid.extent(), target) {
+      :beyond_edge => {}
+      :unsettled => reason = :unsettled
+      :settled(estimate) => if best_near(set, estimate, target) is some(candidate) {
+        candidates.push(candidate)
+      } else if reason == :outside {
+        reason = :in_gap
+      }
+    }
+  }
+
+  // The position breaks ties, so that the order of the grids doesn't.
+  best = candidates.min_by(each => (each.miss, each.point.x, each.point.y)) else fail reason
+  if candidates.first_where(each => distance(each.point, best.point) > same_place) is some(rival) {
+    fail :ambiguous(best.point, rival.point)
+  }
+
+  best.point
+}
+
+type Refinement = settled(Point) | beyond_edge | unsettled
+
+// Subtracts the shift at the estimate from the target, over and over. The estimate is held within
+// `area`, because a point near the edge can be shifted out of it, and has to be found all the same.
+fn refine(grid: Grid, area: Rect, target: Point) -> Refinement {
+  if not area.is_near(target, reach) { return :beyond_edge }
+
+  var estimate = area.nearest_to(target)
+  for round in 1..=max_rounds {
+    shift = grid.shift_at(estimate)
+    wanted = Point { x: target.x - shift.x, y: target.y - shift.y }
+    next = area.nearest_to(wanted)
+    if next == estimate or round == max_rounds {
+      if distance(wanted, estimate) <= max_miss { return :settled(estimate) }
+      if distance(next, estimate) <= max_miss { return :beyond_edge }
+    }
+
+    estimate = next
+  }
+
+  :unsettled
+}
+
+// Rounding can leave an estimate a micrometer off, and on the wrong side of an edge, so this tries
+// its neighbors too.
+fn best_near(set: GridSet, estimate: Point, target: Point) -> Candidate? {
+  claim if result is some(found) { converts_to(set, found.point, target) }
+
+  var best: Candidate? = none
+  for dx in [0, -1, 1] {
+    for dy in [0, -1, 1] {
+      point = Point { x: estimate.x + dx, y: estimate.y + dy }
+      miss = distance(set.convert(point) else continue, target)
+      if miss == 0 { return Candidate { point, miss } }
+      if miss <= max_miss and best is none { best = Candidate { point, miss } }
+    }
+  }
+
+  best
+}
+
+// The larger of the differences along the two axes.
+fn distance(a: Point, b: Point) -> Int { max((a.x - b.x).abs(), (a.y - b.y).abs()) }
