@@ -1,6 +1,7 @@
 // The grid file's bytes. README.md has the layout.
 import crc
 import cursor { ByteOrder, Cursor }
+import ./geometry { Rect }
 import ./grid { Axis, Grid, Name, Shift }
 import ./grid_set { GridSet, Misfit }
 
@@ -17,6 +18,7 @@ pub type Unreadable =
   | unknown_version(u16)
   | bad_checksum
   | wrong_size
+  | bad_district
   | no_grids
   | bad_name
   | bad_axis
@@ -29,6 +31,7 @@ pub Unreadable is Shown {
       :unknown_version(found) => "it has version {found} of the format, and not {version}"
       :bad_checksum => "it's damaged or incomplete: its checksum doesn't match"
       :wrong_size => "it's damaged: its size doesn't match its grids"
+      :bad_district => "it's damaged: it has an impossible district"
       :no_grids => "it's damaged: it has no grids"
       :bad_name => "it's damaged: a grid has an impossible name"
       :bad_axis => "it's damaged: a grid has an impossible origin, spacing or size"
@@ -41,6 +44,11 @@ pub fn encode(file: GridFile) -> List<u8> {
   var writer = Writer { order: file.order, bytes: copy magic.bytes }
   writer.put_u16(byte_order_mark)
   writer.put_u16(version)
+  district = file.set.district
+  for edge in [district.x.low, district.y.low, district.x.high, district.y.high] {
+    writer.put_i64(edge)
+  }
+
   writer.put_u32(u32(file.set.grids.size))
   for grid in file.set.grids { writer.put_grid(grid) }
   writer.put_u32(crc.crc32(0, writer.bytes))
@@ -101,10 +109,11 @@ fn read_file(bytes: [u8]) -> GridFile {
   _ = input.bytes(magic.size + 2)
   found_version = input.u16(order)
   if found_version != version { fail Unreadable.unknown_version(found_version) }
+  district = read_district(edit input, order)
   grid_count = input.u32(order)
   if grid_count == 0 { fail Unreadable.no_grids }
 
-  var set = GridSet.new(read_grid(edit input, order))
+  var set = GridSet.new(read_grid(edit input, order), district)
   for _ in 1..grid_count { set.insert(read_grid(edit input, order)) }
   if not input.is_at_end() { fail Unreadable.wrong_size }
   GridFile { order, set }
@@ -114,6 +123,14 @@ fn byte_order_of(bytes: [u8]) -> ByteOrder? {
   if bytes.be16(magic.size) == byte_order_mark { return :big }
   if bytes.le16(magic.size) == byte_order_mark { return :little }
   none
+}
+
+fn read_district(edit input: Cursor, order: ByteOrder) -> Rect {
+  west = Int.wrap(input.u64(order))
+  south = Int.wrap(input.u64(order))
+  east = Int.wrap(input.u64(order))
+  north = Int.wrap(input.u64(order))
+  Rect.checked(west, south, east, north) else fail Unreadable.bad_district
 }
 
 fn read_grid(edit input: Cursor, order: ByteOrder) -> Grid {

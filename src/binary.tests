@@ -1,4 +1,4 @@
-import ./samples { Sketch, flat, set_of, small_world }
+import ./samples { Sketch, flat, rect, set_of, small_world }
 
 fn sample(order: ByteOrder) -> List<u8> {
   encode(GridFile { order, set: set_of([flat("a", 0, 0, 50, 1), flat("b", 10, 10, 5, 1)]) })
@@ -14,7 +14,9 @@ test "the layout, worked by hand" {
     [0, 0, 0, 0, 0, 0, 1, 3],
     [0, 0, 0, 2],
   ]
-  var fields: List<List<u8>> = [[1, 2], [0, 1], [0, 0, 0, 1], [0, 0, 0, 1], ['a']]
+  var fields: List<List<u8>> = [[1, 2], [0, 1]]
+  for edge in [u8(1), 2, 3, 4] { fields.push([0, 0, 0, 0, 0, 0, 0, edge]) }
+  fields += [[0, 0, 0, 1], [0, 0, 0, 1], ['a']]
   fields += axis_fields + axis_fields
   for _ in 0..4 { fields += [[0xff, 0xff, 0xff, 0xfb], [0, 0, 0, 0]] }
 
@@ -26,7 +28,11 @@ test "the layout, worked by hand" {
   checksum = crc.crc32(0, expected)
   expected.extend(if order == :big { checksum.be_bytes() } else { checksum.le_bytes() })
 
-  file = GridFile { order, set: set_of([flat("a", -2, -2, 259, 1, shift: -5)]) }
+  file = GridFile {
+    order,
+    set: GridSet.new(flat("a", -2, -2, 259, 1, shift: -5), rect(1, 2, 3, 4)),
+  }
+
   expect encode(file) == expected
   expect decode(expected) == file
 }
@@ -61,12 +67,13 @@ fn with_byte(at: Int, byte: u8) -> List<u8> {
   resealed(body)
 }
 
-const first_grid = 12
+const first_grid = 44
 const grid_size = 77
 
 test "a right checksum doesn't excuse impossible contents" {
   expect decode(with_byte(0, 'X')) fails :not_a_grid_file
   expect decode(with_byte(7, 2)) fails :unknown_version(2)
+  expect decode(with_byte(8, 0)) fails :bad_district
   expect decode(with_byte(first_grid - 1, 0)) fails :no_grids
   expect decode(with_byte(first_grid - 1, each(u8(1), 3))) fails :wrong_size
   expect decode(with_byte(first_grid + 4, each(u8(' '), 0xff))) fails :bad_name

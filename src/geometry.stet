@@ -28,6 +28,19 @@ pub fn Span.intersection(self, other: Span) -> Span {
 // Includes all four edges.
 pub data Rect { x: Span, y: Span }
 
+const whole_axis = Span { low: -max_coordinate, high: max_coordinate }
+pub const everywhere = Rect { x: whole_axis, y: whole_axis }
+
+// Returns none unless the edges are in range, and have an area between them.
+pub fn Rect.checked(west: Int, south: Int, east: Int, north: Int) -> Rect? {
+  rect = Rect {
+    x: Span { low: try Coordinate.of(west), high: try Coordinate.of(east) },
+    y: Span { low: try Coordinate.of(south), high: try Coordinate.of(north) },
+  }
+
+  if rect.has_area() { rect } else { none }
+}
+
 pub Rect is Shown {
   fn text(self) -> Text {
     "east {meters.short(@x.low)} to {meters.short(@x.high)}, "
@@ -45,6 +58,8 @@ pub fn Rect.intersection(self, other: Rect) -> Rect {
   Rect { x: @x.intersection(other.x), y: @y.intersection(other.y) }
 }
 
+pub fn Rect.is_empty(self) -> Bool { @x.low > @x.high or @y.low > @y.high }
+
 // False for a line or a single point, such as two rectangles share when they only touch.
 pub fn Rect.has_area(self) -> Bool { @x.low < @x.high and @y.low < @y.high }
 
@@ -56,7 +71,7 @@ pub fn Rect.is_near(self, point: Point, margin: Size) -> Bool {
 }
 
 pub fn Rect.nearest_to(self, point: Point) -> Point {
-  require @x.low <= @x.high, @y.low <= @y.high
+  require not @is_empty()
 
   Point { x: point.x.clamp(@x.low, @x.high), y: point.y.clamp(@y.low, @y.high) }
 }

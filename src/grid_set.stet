@@ -1,19 +1,26 @@
 // A coarse base grid with finer grids nested inside it, and the rule for which one a point uses.
-import ./geometry { Point, Rect }
+import ./geometry { Point, Rect, everywhere }
 import ./grid { Grid }
 
 // The first grid is the base, and the order of the others means nothing.
-pub type GridSet { pub readonly grids: List<Grid> } where grids.size > 0
-  claim every i in 1..@grids.size { nests_in(@grids[i], @grids[0]) }
+//
+// The district is `everywhere` until the set is trimmed. A trim keeps whole cells, which can reach
+// past the district, but a finer grid may be missing there. So for every rule here, a grid ends
+// where the district does.
+pub type GridSet { pub readonly district: Rect, pub readonly grids: List<Grid> }
+  where grids.size > 0
+  claim every grid in @grids { not area_in(@district, grid).is_empty() }
+  claim every i in 1..@grids.size { nests_in(@district, @grids[i], @grids[0]) }
   claim every i in 0..@grids.size {
     every j in 0..i {
-      @grids[i].name != @grids[j].name and can_coexist(@grids[i], @grids[j])
+      @grids[i].name != @grids[j].name and can_coexist(@district, @grids[i], @grids[j])
     }
   }
 
 // Why a grid can't join a set.
 pub type Misfit =
   | name_taken(grid: Text)
+  | outside_district(grid: Text)
   | not_inside_base(grid: Text, base: Text)
   | not_finer_than_base(grid: Text, base: Text)
   | overlaps(grid: Text, other: Text)
@@ -22,6 +29,7 @@ pub Misfit is Shown {
   fn text(self) -> Text {
     match self {
       :name_taken(grid) => "there's already a grid named {grid}"
+      :outside_district(grid) => "grid {grid} is outside the district"
       :not_inside_base(grid, base) => "grid {grid} isn't inside the base grid, {base}"
       :not_finer_than_base(grid, base) => "grid {grid} isn't finer than the base grid, {base}"
       :overlaps(grid, other) =>
@@ -30,25 +38,38 @@ pub Misfit is Shown {
   }
 }
 
-fn nests_in(inner: Grid, outer: Grid) -> Bool {
-  inner.cell_area() < outer.cell_area() and outer.extent().encloses(inner.extent())
+fn area_in(district: Rect, grid: Grid) -> Rect { grid.extent().intersection(district) }
+
+fn nests_in(district: Rect, inner: Grid, outer: Grid) -> Bool {
+  inner.cell_area() < outer.cell_area() and outer.extent().encloses(area_in(district, inner))
 }
 
 // Two grids may share an edge, but may share an area only if one is nested in the other.
-fn can_coexist(a: Grid, b: Grid) -> Bool {
-  not a.extent().intersection(b.extent()).has_area() or nests_in(a, b) or nests_in(b, a)
+fn can_coexist(district: Rect, a: Grid, b: Grid) -> Bool {
+  not area_in(district, a).intersection(b.extent()).has_area()
+    or nests_in(district, a, b)
+    or nests_in(district, b, a)
 }
 
-pub fn GridSet.new(take base: Grid) -> GridSet { GridSet { grids: [base] } }
+pub fn GridSet.new(take base: Grid, district: Rect = everywhere) -> GridSet {
+  if area_in(district, base).is_empty() { fail Misfit.outside_district(base.name) }
+  GridSet { district, grids: [base] }
+}
+
+pub fn GridSet.is_trimmed(self) -> Bool { @district != everywhere }
+
+// The part of a grid in which points can be converted.
+pub fn GridSet.area_of(self, grid: Grid) -> Rect { area_in(@district, grid) }
 
 pub fn GridSet.insert(edit self, take grid: Grid) {
   claim @grids == if succeeds { old @grids + [old grid] } else { old @grids }
 
   if @grids.any(other => other.name == grid.name) { fail Misfit.name_taken(grid.name) }
+  if @area_of(grid).is_empty() { fail Misfit.outside_district(grid.name) }
   base = @grids[0]
   if grid.cell_area() >= base.cell_area() { fail Misfit.not_finer_than_base(grid.name, base.name) }
-  if not nests_in(grid, base) { fail Misfit.not_inside_base(grid.name, base.name) }
-  if @grids.first_where(other => not can_coexist(grid, other)) is some(other) {
+  if not nests_in(@district, grid, base) { fail Misfit.not_inside_base(grid.name, base.name) }
+  if @grids.first_where(other => not can_coexist(@district, grid, other)) is some(other) {
     fail Misfit.overlaps(grid.name, other.name)
   }
 
@@ -59,7 +80,7 @@ pub fn GridSet.insert(edit self, take grid: Grid) {
 pub fn GridSet.parent_of(self, grid: Grid) -> read Grid? {
   var parent: Size? = none
   for i, other in @grids {
-    if not nests_in(grid, other) { continue }
+    if not nests_in(@district, grid, other) { continue }
     if parent is some(at) and not outranks(other, @grids[at]) { continue }
     parent = i
   }
@@ -73,9 +94,11 @@ pub fn outranks(a: Grid, b: Grid) -> Bool {
   a.cell_area() < b.cell_area() or (a.cell_area() == b.cell_area() and a.name < b.name)
 }
 
-// Returns the index of the grid that a point uses, or none if it's outside them all.
+// Returns the index of the grid that a point uses, or none if it's outside the grids or the
+// district.
 pub fn GridSet.locate(self, point: Point) -> Size? {
-  claim (result is not none) == @grids.any(grid => grid.extent().contains(point))
+  claim (result is not none)
+    == (@district.contains(point) and @grids.any(grid => grid.extent().contains(point)))
   claim if result is some(at) { at < @grids.size and @grids[at].extent().contains(point) }
   claim if result is some(at) {
     every i, other in @grids {
@@ -85,6 +108,8 @@ pub fn GridSet.locate(self, point: Point) -> Size? {
       }
     }
   }
+
+  if not @district.contains(point) { return none }
 
   var best: Size? = none
   for i, grid in @grids {
@@ -96,9 +121,10 @@ pub fn GridSet.locate(self, point: Point) -> Size? {
   best
 }
 
-// Converts an old point to the new survey, or returns none if it's outside all grids.
+// Converts an old point to the new survey, or returns none if no grid applies to it.
 pub fn GridSet.convert(self, point: Point) -> Point? {
-  claim (result is not none) == @grids.any(grid => grid.extent().contains(point))
+  claim (result is not none)
+    == (@district.contains(point) and @grids.any(grid => grid.extent().contains(point)))
   claim if result is some(moved) {
     @locate(point) is some(at)
       and moved.x == point.x + @grids[at].shift_at(point).x

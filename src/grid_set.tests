@@ -1,4 +1,4 @@
-import ./samples { flat, set_of }
+import ./samples { flat, rect, set_of }
 
 fn name_at(set: GridSet, x: Int, y: Int) -> Str {
   at = set.locate(Point { x, y }) else return "outside"
@@ -50,4 +50,14 @@ test "a grid has to nest" {
 
   // A grid may go between two levels.
   expect set.insert(flat("b", 0, 0, 25, 2)) succeeds
+}
+
+test "grids end where the district does" {
+  var set = set_of([flat("base", 0, 0, 50, 2)], rect(10, 10, 100, 60))
+  expect name_at(set, 10, 60) == "base"
+  expect name_at(set, 9, 60) == "outside" and name_at(set, 10, 61) == "outside"
+
+  expect set.insert(flat("a", 0, 61, 10, 2)) fails :outside_district("a")
+  expect set.insert(flat("a", 90, 20, 10, 2)) succeeds
+  expect name_at(set, 100, 20) == "a" and name_at(set, 101, 20) == "outside"
 }

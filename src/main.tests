@@ -115,7 +115,7 @@ test "reverse undoes convert" with scenarios {
     expect run_command("reverse n.grid", input: "400000 110000") == CommandResult {
       exit_code: 1,
       stdout: "# refused: 400000 110000\n",
-      stderr: "shiftgrid: line 1: its old position is outside all grids\n",
+      stderr: "shiftgrid: line 1: its old position is outside the area that the file covers\n",
     }
   })
 }

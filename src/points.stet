@@ -6,13 +6,14 @@ import ./reversal { NoSource }
 
 pub type Direction = old_to_new | new_to_old
 
-pub type Refusal = not_a_point | outside | no_source(NoSource)
+pub type Refusal = not_a_point | outside | outside_district | no_source(NoSource)
 
 pub Refusal is Shown {
   fn text(self) -> Text {
     match self {
       :not_a_point => "expected an easting and a northing in meters"
       :outside => "outside all grids"
+      :outside_district => "outside the district that the file was trimmed to"
       :no_source(reason) => "{reason}"
     }
   }
@@ -25,7 +26,7 @@ pub fn convert_line(set: GridSet, line: [u8], direction: Direction, show_grid: B
   words = line.words_n(3)
   point = read_point(words) else fail Refusal.not_a_point
   answer = match direction {
-    :old_to_new => set.convert(point) else fail Refusal.outside
+    :old_to_new => set.convert(point) else fail why_outside(set, point)
     :new_to_old => reversal.find_source(set, point) catch reason { fail Refusal.no_source(reason) }
   }
 
@@ -42,6 +43,10 @@ pub fn convert_line(set: GridSet, line: [u8], direction: Direction, show_grid: B
   }
 
   output
+}
+
+fn why_outside(set: GridSet, point: Point) -> Refusal {
+  if set.is_trimmed() and not set.district.contains(point) { :outside_district } else { :outside }
 }
 
 // Stands in for a refused line, so that the output still lines up with the input. It's a comment,

@@ -24,7 +24,7 @@ pub type NoSource = outside | in_gap | unsettled | ambiguous(Point, Point)
 pub NoSource is Shown {
   fn text(self) -> Text {
     match self {
-      :outside => "its old position is outside all grids"
+      :outside => "its old position is outside the area that the file covers"
       :in_gap => "no old point converts to it, because of a jump between grids"
       :unsettled => "the refinement didn't settle, because the shifts change too steeply"
       :ambiguous(a, b) => "both {a} and {b} convert to it"
@@ -46,7 +46,7 @@ pub fn find_source(set: GridSet, target: Point) -> Point fails NoSource {
   for grid in set.grids {
     invariant every each in candidates { converts_to(set, each.point, target) }
 
-    match refine(grid, grid.extent(), target) {
+    match refine(grid, set.area_of(grid), target) {
       :beyond_edge => {}
       :unsettled => reason = :unsettled
       :settled(estimate) => if best_near(set, estimate, target) is some(candidate) {

@@ -1,5 +1,6 @@
 // Grids for the tests to share.
 import random
+import ./geometry { Rect, everywhere }
 import ./grid { Axis, Grid, Shift }
 import ./grid_set { GridSet }
 
@@ -11,8 +12,12 @@ pub fn flat(name: Str, west: Int, south: Int, step: Int, cells: Int, shift: i32 
   Grid { name, x, y, rows }
 }
 
-pub fn set_of(grids: [Grid]) -> GridSet {
-  var set = GridSet.new(grids[0])
+pub fn rect(west: Int, south: Int, east: Int, north: Int) -> Rect {
+  Rect.checked(west, south, east, north) else panic("the sample has an area")
+}
+
+pub fn set_of(grids: [Grid], district: Rect = everywhere) -> GridSet {
+  var set = GridSet.new(grids[0], district)
   for grid in grids[1..] { set.insert(grid) }
   set
 }

@@ -1,4 +1,5 @@
 // The text form of grids, which people write and files are built from. README.md describes it.
+import ./geometry { Rect, everywhere }
 import ./grid { Axis, Grid, Name, Shift }
 import ./grid_set { GridSet }
 import ./meters
@@ -6,6 +7,7 @@ import ./meters
 pub table Problem | message: Str {
   not_utf8        | "the line isn't UTF-8"
   no_grid         | "there's no grid"
+  bad_district    | "expected: district WEST SOUTH EAST NORTH, with an area, and within 100,000 km of 0"
   bad_header      | "expected: grid NAME origin EAST NORTH spacing EAST NORTH nodes COLUMNS ROWS"
   bad_name        | "a name can't have spaces or control characters"
   bad_length      | "expected meters, with at most six decimal places"
@@ -26,7 +28,8 @@ pub Mistake is Shown {
 // The first grid is the base.
 pub fn read_set(text: [u8]) -> GridSet {
   var reader = Reader.new(text)
-  var set = GridSet.new(reader.grid())
+  district = reader.district()
+  var set = GridSet.new(reader.grid(), district)
   while reader.has_line() { set.insert(reader.grid()) }
   set
 }
@@ -58,6 +61,18 @@ fn Reader.words(edit self, at_end: Problem) -> List<Str> {
   @line_number += 1
   text = line.utf8() else fail @mistake(:not_utf8)
   text.words().list()
+}
+
+// Only the text of a trimmed file begins with a district.
+fn Reader.district(edit self) -> Rect {
+  if not @has_line() or not @lines[@line_number].trim_start().starts_with("district") {
+    return everywhere
+  }
+
+  ["district", west, south, east, north] =
+    @words(at_end: :no_grid) else fail @mistake(:bad_district)
+  Rect.checked(@length(west), @length(south), @length(east), @length(north))
+    else fail @mistake(:bad_district)
 }
 
 fn Reader.grid(edit self) -> Grid {
@@ -99,6 +114,11 @@ fn Reader.component(self, word: Str) -> i32 {
 
 pub fn write_set(set: GridSet) -> Text {
   var text = ""
+  if set.is_trimmed() {
+    edges = [set.district.x.low, set.district.y.low, set.district.x.high, set.district.y.high]
+    text.add("district {edges.map(edge => meters.short(edge)).join(" ")}\n")
+  }
+
   for grid in set.grids {
     text.add("grid {grid.name} origin {meters.short(grid.x.start)} {meters.short(grid.y.start)}")
     text.add(" spacing {meters.short(grid.x.step)} {meters.short(grid.y.step)}")

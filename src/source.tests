@@ -19,6 +19,8 @@ fn mistake_in(text: [u8]) -> (Int, Problem)? {
 test mistake_in {
   ""                                         => (1, :no_grid)
   [0xff]                                     => (1, :not_utf8)
+  "district 0 0 1"                           => (1, :bad_district)
+  "district 0 0 0 1"                         => (1, :bad_district)
   "grid base 0 0 1 1 2 2"                    => (1, :bad_header)
   "grid a\u{1b} origin 0 0 spacing 1 1 nodes 2 2" => (1, :bad_name)
   "grid a origin 0 0 spacing 0.3333333 1 nodes 2 2" => (1, :bad_length)
@@ -36,4 +38,10 @@ test mistake_in {
 test "what's written reads back the same" (sketches: List<Sketch>, seed: u32) {
   set = small_world(sketches, seed)
   expect read_set(write_set(set)) == set
+}
+
+test "a district is read and written" {
+  text = "district -5 21 30.5 40\n{header}0,0 0,0\n0,0 0,0\n"
+  expect read_set(text).district.x.high == 30_500_000
+  expect write_set(read_set(text)) == text
 }
