@@ -64,6 +64,8 @@ pub fn Grid.cell_area(self) -> i128 { i128(@x.step) * @y.step }
 pub fn Grid.shift_at(self, point: Point) -> Shift {
   require @extent().contains(point)
 
+  claim never panics
+
   column = @x.bracket(point.x)
   row = @y.bracket(point.y)
   south_west = @rows[row.before][column.before]
@@ -77,10 +79,16 @@ pub fn Grid.shift_at(self, point: Point) -> Shift {
   }
 }
 
+// These bounds show that an interpolation fits in 128 bits. A Weighted is a shift times a step.
+const max_area = i128(2 * max_coordinate) * 2 * max_coordinate
+const max_weighted = i128(1 << 31) * 2 * max_coordinate
+
+type Weighted = i128 where -max_weighted <= it <= max_weighted
+
 // x and y are measured from the cell's south-west corner.
 data PlaceInCell { width: Step, height: Step, x: Size, y: Size } where x < width, y < height
 
-// The sum is exact, and is rounded once: to the nearest micrometer, with halves going up.
+// The sum is exact, and is rounded only once.
 fn PlaceInCell.blend(
   self,
   south_west: i32,
@@ -88,6 +96,8 @@ fn PlaceInCell.blend(
   north_west: i32,
   north_east: i32,
 ) -> i32 {
+  claim never panics
+
   // An interpolated shift never overshoots the nodes around it.
   claim result >= min(min(south_west, south_east), min(north_west, north_east))
   claim result <= max(max(south_west, south_east), max(north_west, north_east))
@@ -104,14 +114,109 @@ fn PlaceInCell.blend(
   spec high = max(max(south_west, south_east), max(north_west, north_east))
   prove low * @width <= min(south, north) and max(south, north) <= high * @width
   prove low * area <= sum <= high * area
-  i32((sum + area / 2).floor_div(area))
+  i32(rounded_quotient(sum, area))
+}
+
+// To the nearest whole number, with halves going up.
+fn rounded_quotient(dividend: i128, divisor: i128) -> i128 {
+  require 0 < divisor <= max_area, dividend <= max_area * (1 << 31)
+
+  claim -divisor < 2 * (result * divisor - dividend) <= divisor
+
+  (dividend + divisor / 2).floor_div(divisor)
 }
 
 // The value at `offset` on the straight line from one value to another, times the line's length.
-fn weighted_sum(first: i128, second: i128, offset: Size, length: Step) -> i128 {
+fn weighted_sum(first: Weighted, second: Weighted, offset: Size, length: Step) -> i128 {
   require offset < length
 
   claim min(first, second) * length <= result <= max(first, second) * length
 
-  first * (length - offset) + second * offset
+  rest: Step = length - offset
+  prove -max_weighted * rest <= first * rest <= max_weighted * rest
+  prove -max_weighted * offset <= second * offset <= max_weighted * offset
+  first * rest + second * offset
+}
+
+// Keeps the fewest cells that cover this grid's part of the district.
+pub fn Grid.cropped(self, district: Rect) -> Grid {
+  require not @extent().intersection(district).is_empty()
+
+  claim is_crop(result, self, district)
+
+  needed = @extent().intersection(district)
+  (first_column, x) = @x.cropped(needed.x)
+  (first_row, y) = @y.cropped(needed.y)
+  rows = List.filled_by(
+    y.count,
+    row => copy @rows[first_row + row][first_column..first_column + x.count],
+  )
+  Grid { name: @name, x, y, rows }
+}
+
+// The part covers as much of the district as the whole does, and each of its nodes is at the same
+// place in the whole, with the same value.
+pub spec fn is_crop(part: Grid, whole: Grid, district: Rect) -> Bool {
+  part.name == whole.name
+    and part.extent().intersection(district) == whole.extent().intersection(district)
+    and any first_row in 0..whole.y.count {
+      any first_column in 0..whole.x.count { is_cut_from(part, whole, first_row, first_column) }
+    }
+}
+
+spec fn is_cut_from(part: Grid, whole: Grid, first_row: Int, first_column: Int) -> Bool {
+  is_run_of(part.x, whole.x, first_column)
+    and is_run_of(part.y, whole.y, first_row)
+    and every row in 0..part.y.count {
+      every column in 0..part.x.count {
+        part.rows[row][column] == whole.rows[first_row + row][first_column + column]
+      }
+    }
+}
+
+spec fn is_run_of(part: Axis, whole: Axis, first: Int) -> Bool {
+  part.step == whole.step
+    and part.start == whole.start + first * whole.step
+    and 0 <= first
+    and first + part.count <= whole.count
+}
+
+// Returns the index of the first node that's kept, and the axis that starts there.
+fn Axis.cropped(self, needed: Span) -> (Size, Axis) {
+  require needed.low <= needed.high, @span().encloses(needed)
+
+  claim is_run_of(result.1, self, result.0) and result.1.span().encloses(needed)
+
+  // A district that only touches a grid needs one line of its nodes, but a grid has at least two.
+  first = min(@bracket(needed.low).before, @count - 2)
+  last = max(@bracket(needed.high).after, first + 1)
+  (first, Axis { start: @position(first), step: @step, count: last - first + 1 })
+}
+
+pub proof fn crop_keeps_shift(part: Grid, whole: Grid, district: Rect, point: Point) {
+  require is_crop(part, whole, district), district.contains(point), whole.extent().contains(point)
+
+  claim part.extent().contains(point) and part.shift_at(point) == whole.shift_at(point)
+
+  prove every row in 0..whole.y.count {
+    every column in 0..whole.x.count {
+      if is_cut_from(part, whole, row, column) { part.shift_at(point) == whole.shift_at(point) }
+    }
+  } by {
+    run_keeps_bracket(part.x, whole.x, column, point.x)
+    run_keeps_bracket(part.y, whole.y, row, point.y)
+  }
+}
+
+proof fn run_keeps_bracket(part: Axis, whole: Axis, first: Int, position: Int) {
+  require is_run_of(part, whole, first),
+    part.span().contains(position),
+    whole.span().contains(position)
+
+  claim whole.bracket(position).offset == part.bracket(position).offset
+  claim whole.bracket(position).before == first + part.bracket(position).before
+
+  spec gap = whole.bracket(position).before - first - part.bracket(position).before
+  prove -whole.step < gap * whole.step < whole.step
+  prove gap == 0
 }

@@ -1,6 +1,6 @@
 // A coarse base grid with finer grids nested inside it, and the rule for which one a point uses.
 import ./geometry { Point, Rect, everywhere }
-import ./grid { Grid }
+import ./grid { Grid, crop_keeps_shift, is_crop }
 
 // The first grid is the base, and the order of the others means nothing.
 //
@@ -125,6 +125,7 @@ pub fn GridSet.locate(self, point: Point) -> Size? {
 pub fn GridSet.convert(self, point: Point) -> Point? {
   claim (result is not none)
     == (@district.contains(point) and @grids.any(grid => grid.extent().contains(point)))
+  claim never panics
   claim if result is some(moved) {
     @locate(point) is some(at)
       and moved.x == point.x + @grids[at].shift_at(point).x
@@ -133,4 +134,86 @@ pub fn GridSet.convert(self, point: Point) -> Point? {
 
   shift = @grids[try @locate(point)].shift_at(point)
   Point { x: point.x + shift.x, y: point.y + shift.y }
+}
+
+pub data NothingInDistrict {}
+
+// Cuts out what a district needs. A set that was trimmed before can't regain what it lost, so the
+// new district is the part that the two have in common.
+pub fn GridSet.trimmed(self, wanted: Rect) -> GridSet {
+  claim fails == not @area_of(@grids[0]).intersection(wanted).has_area()
+  claim if succeeds {
+    are_crops(result.grids, @grids, result.district)
+      and result.district == @district.intersection(wanted)
+  }
+
+  claim if succeeds {
+    every point: Point {
+      result.convert(point) == if wanted.contains(point) { @convert(point) } else { none }
+    }
+  }
+
+  district = @district.intersection(wanted)
+  if not area_in(district, @grids[0]).has_area() { fail NothingInDistrict {} }
+
+  var grids: List<Grid> = [@grids[0].cropped(district)]
+  for at in 1..@grids.size {
+    invariant grids.size > 0 and is_crop(grids[0], @grids[0], district)
+    invariant every kept in grids { not area_in(district, kept).is_empty() }
+    invariant every i in 1..grids.size { nests_in(district, grids[i], grids[0]) }
+    invariant every i in 0..grids.size {
+      every j in 0..i {
+        grids[i].name != grids[j].name and can_coexist(district, grids[i], grids[j])
+      }
+    }
+
+    invariant are_crops(grids, @grids[..at], district)
+
+    if area_in(district, @grids[at]).is_empty() { continue }
+    cropped = @grids[at].cropped(district)
+    prove nests_in(district, cropped, grids[0])
+    prove every j in 0..at { can_coexist(district, @grids[at], @grids[j]) }
+    prove every kept in grids {
+      cropped.name != kept.name and can_coexist(district, cropped, kept)
+    }
+
+    grids.push(cropped)
+  }
+
+  part = GridSet { district, grids }
+  prove every point: Point {
+    if district.contains(point) { part.convert(point) == @convert(point) }
+  } by {
+    trim_keeps_conversion(part, self, point)
+  }
+
+  part
+}
+
+// There's a crop of each grid that reaches the district, and nothing else.
+spec fn are_crops(crops: [Grid], grids: [Grid], district: Rect) -> Bool {
+  (every kept in crops {
+    any grid in grids { is_crop(kept, grid, district) }
+  })
+    and every grid in grids {
+      area_in(district, grid).is_empty() or any kept in crops { is_crop(kept, grid, district) }
+    }
+}
+
+proof fn trim_keeps_conversion(part: GridSet, whole: GridSet, point: Point) {
+  require are_crops(part.grids, whole.grids, part.district),
+    part.district.contains(point),
+    whole.district.contains(point)
+
+  claim part.convert(point) == whole.convert(point)
+
+  prove (part.locate(point) is none) == (whole.locate(point) is none)
+
+  if part.locate(point) is some(i) and whole.locate(point) is some(j) {
+    prove not outranks(part.grids[i], whole.grids[j])
+    prove not outranks(whole.grids[j], part.grids[i])
+    prove part.grids[i].name == whole.grids[j].name
+    prove is_crop(part.grids[i], whole.grids[j], part.district)
+    crop_keeps_shift(part.grids[i], whole.grids[j], part.district, point)
+  }
 }

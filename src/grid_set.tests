@@ -1,4 +1,5 @@
-import ./samples { flat, rect, set_of }
+import ./grid { Shift }
+import ./samples { District, Sketch, flat, rect, set_of, small_world }
 
 fn name_at(set: GridSet, x: Int, y: Int) -> Str {
   at = set.locate(Point { x, y }) else return "outside"
@@ -60,4 +61,55 @@ test "grids end where the district does" {
   expect set.insert(flat("a", 0, 61, 10, 2)) fails :outside_district("a")
   expect set.insert(flat("a", 90, 20, 10, 2)) succeeds
   expect name_at(set, 100, 20) == "a" and name_at(set, 101, 20) == "outside"
+}
+
+test "a trim keeps the fewest cells, and the grids that only touch the district" {
+  set = set_of([
+    flat("base", 0, 0, 20, 5),
+    flat("touching", 60, 20, 10, 3),
+    flat("apart", 0, 51, 10, 3),
+  ])
+
+  trimmed = set.trimmed(rect(20, 25, 60, 50))
+  expect trimmed.grids.map(grid => grid.extent()) == [rect(20, 20, 60, 60), rect(60, 20, 70, 50)]
+  expect name_at(trimmed, 60, 30) == "touching"
+
+  expect trimmed.trimmed(rect(0, 0, 100, 30)).district == rect(20, 25, 60, 30)
+  expect trimmed.trimmed(rect(60, 0, 100, 100)) fails NothingInDistrict {}
+  expect set.trimmed(rect(100, 0, 200, 100)) fails NothingInDistrict {}
+}
+
+// Every node, by its grid's name and its place on the map.
+fn nodes_of(set: GridSet) -> Map<(Text, Int, Int), Shift> {
+  var nodes = Map<(Text, Int, Int), Shift>()
+  for grid in set.grids {
+    for j, row in grid.rows {
+      for i, node in row {
+        nodes[(grid.name, grid.x.start + i * grid.x.step, grid.y.start + j * grid.y.step)] = node
+      }
+    }
+  }
+
+  nodes
+}
+
+test "a trimmed set has the same nodes, and converts the same" (
+  sketches: List<Sketch>,
+  seed: u32,
+  district: District,
+) {
+  full = small_world(sketches, seed)
+  wanted = district.rect()
+  trimmed = full.trimmed(wanted)
+  expect trimmed.trimmed(wanted) == trimmed
+
+  all_nodes = nodes_of(full)
+  expect nodes_of(trimmed).all((place, node) => all_nodes.get(place) == node)
+  for x in -1..=25 {
+    for y in -1..=25 {
+      point = Point { x, y }
+      expect trimmed.convert(point)
+        == if wanted.contains(point) { full.convert(point) } else { none }
+    }
+  }
 }

@@ -4,6 +4,8 @@ import cursor { ByteOrder }
 import io
 import system
 import ./binary { GridFile }
+import ./geometry { Rect }
+import ./meters { Meters }
 import ./points { Direction }
 import ./source
 import ./summary
@@ -15,6 +17,7 @@ type Command =
   | info(file: cli.File)  // list a file's grids
   | convert(file: cli.File, points: cli.FileOrDash?, Convert)  // convert old points to new ones
   | reverse(file: cli.File, points: cli.FileOrDash?, Convert)  // convert new points to old ones
+  | trim(file: cli.File, Trim)  // cut out a smaller file for one district
 
 data Build {
   out: cli.File,  // the grid file to write
@@ -25,8 +28,17 @@ data Convert {
   show_grid: Bool,  // print the grid that was used after each point
 }
 
+data Trim {
+  district: (Meters, Meters, Meters, Meters),  // its edges, in old coordinates
+  out: cli.File,                               // the grid file to write
+}
+
 Command is cli.Cli
 Build is cli.Cli { out as "-o --out FILE", byte_order as "--byte-order" }
+
+Trim is cli.Cli {
+  district as "--district WEST SOUTH EAST NORTH", out as "-o --out FILE"
+}
 
 const exit_ok: u8 = 0
 const exit_findings: u8 = 1  // The command ran, and refused a point.
@@ -59,6 +71,20 @@ fn build(source_file: cli.File, options: Build) {
   save(options.out, GridFile { order: options.byte_order, set }, made_from: source_file)
 }
 
+fn trim(file: cli.File, options: Trim) {
+  (west, south, east, north) = options.district
+  district = Rect.checked(west.units, south.units, east.units, north.units) else fail Failure {
+    message: "a district needs WEST below EAST and SOUTH below NORTH, within 100,000 km of 0",
+  }
+
+  full = load(file)
+  set = full.set.trimmed(district) catch _ {
+    fail failure_in(file, "it covers no area of that district")
+  }
+
+  save(options.out, GridFile { order: full.order, set }, made_from: file)
+}
+
 // Reads standard input if there's no list. A refused point doesn't stop the rest.
 fn convert(file: cli.File, list: cli.FileOrDash?, direction: Direction, options: Convert) -> u8 {
   set = load(file).set
@@ -83,6 +109,7 @@ fn run(command: Command) -> u8 {
     :build(source_file, options) => build(source_file, options)
     :dump(file) => io.write_stdout(source.write_set(load(file).set))
     :info(file) => io.write_stdout(summary.describe(load(file)))
+    :trim(file, options) => trim(file, options)
     :convert(file, list, options) => return convert(file, list, :old_to_new, options)
     :reverse(file, list, options) => return convert(file, list, :new_to_old, options)
   }

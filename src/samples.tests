@@ -60,3 +60,11 @@ fn random_grid(name: Str, x: Axis, y: Axis, edit rng: random.Rng) -> Grid {
 
   Grid { name, x, y, rows }
 }
+
+pub type Corner = Int where 0 <= it <= 23
+pub type Side = Int where 1 <= it <= 26
+
+// It always shares an area with the small world, and may reach past it.
+pub data District { west: Corner, south: Corner, width: Side, height: Side }
+
+pub fn District.rect(self) -> Rect { rect(@west, @south, @west + @width, @south + @height) }
