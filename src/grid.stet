@@ -28,6 +28,15 @@ pub fn Axis.position(self, index: Int) -> Coordinate {
 
 pub fn Axis.span(self) -> Span { Span { low: @start, high: @position(@count - 1) } }
 
+// The positions of the nodes that are in a part of this axis.
+pub fn Axis.positions_in(self, part: Span) -> List<Int> {
+  require part.low <= part.high, @span().encloses(part)
+
+  first = @bracket(part.low).after
+  last = @bracket(part.high).before
+  List.filled_by(last - first + 1, i => Int(@position(first + i)))
+}
+
 // The nodes on either side of a position, which is `offset` past the first of them. For a position
 // that's on a node, both are that node.
 data Bracket { before: Size, after: Size, offset: Size }

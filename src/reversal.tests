@@ -45,13 +45,8 @@ test "a grid that's too steep is reported" {
 }
 
 // The small world's shifts are up to 1 m, so at this scale they're steep, and jump at every edge.
-fn enlarged(axis: Axis) -> Axis {
-  Axis { start: axis.start * 10 * meter, step: axis.step * 10 * meter, count: axis.count }
-}
-
 test "a converted point comes back, or is named as one of two" (sketches: List<Sketch>, seed: u32) {
-  small = small_world(sketches, seed)
-  set = set_of(small.grids.map(grid => Grid { ..grid, x: enlarged(grid.x), y: enlarged(grid.y) }))
+  set = small_world(sketches, seed, scale: 10 * meter)
 
   // Points on every possible edge, a micrometer to each side, and further in.
   for i in 0..25 * 25 {

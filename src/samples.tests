@@ -37,15 +37,15 @@ pub data Sketch {
 }
 
 // Makes a base from 0 to 24 on each axis, with those of the sketches that fit in it. Its shifts are
-// random, and its names aren't in the order of its grids.
-pub fn small_world(sketches: [Sketch], seed: u32) -> GridSet {
+// random, and its names aren't in the order of its grids. `scale` multiplies every position.
+pub fn small_world(sketches: [Sketch], seed: u32, scale: Int = 1) -> GridSet {
   var rng = random.new(seed)
-  base_x = Axis { start: 0, step: 8, count: 4 }
-  base_y = Axis { start: 0, step: 12, count: 3 }
+  base_x = Axis { start: 0, step: 8 * scale, count: 4 }
+  base_y = Axis { start: 0, step: 12 * scale, count: 3 }
   var set = GridSet.new(random_grid("base", base_x, base_y, edit rng))
   for i, sketch in sketches {
-    x = Axis { start: sketch.west, step: sketch.width, count: sketch.columns + 1 }
-    y = Axis { start: sketch.south, step: sketch.height, count: sketch.rows + 1 }
+    x = Axis { start: sketch.west * scale, step: sketch.width * scale, count: sketch.columns + 1 }
+    y = Axis { start: sketch.south * scale, step: sketch.height * scale, count: sketch.rows + 1 }
     set.insert(random_grid("g{rng.below(10)}-{i}", x, y, edit rng)) catch _ {}
   }
 
@@ -67,4 +67,6 @@ pub type Side = Int where 1 <= it <= 26
 // It always shares an area with the small world, and may reach past it.
 pub data District { west: Corner, south: Corner, width: Side, height: Side }
 
-pub fn District.rect(self) -> Rect { rect(@west, @south, @west + @width, @south + @height) }
+pub fn District.rect(self, scale: Int = 1) -> Rect {
+  rect(@west * scale, @south * scale, (@west + @width) * scale, (@south + @height) * scale)
+}

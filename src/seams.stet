@@ -1,0 +1,128 @@
+// Measures how far the shift jumps where one grid gives way to another.
+//
+// Each edge is cut into pieces that have the same grid on them and the same grid beyond them. Along
+// a piece, both shifts are linear between the lines of the two grids, so the largest jump is on one
+// of those lines or at an end, and nothing has to be sampled.
+import ./geometry { Coordinate, Point, Rect, Span }
+import ./grid { Axis, Grid, Name }
+import ./grid_set { GridSet, outranks }
+
+pub type Side = west | east | south | north
+
+// A grid's shift at a point, less its neighbor's.
+pub data Jump { at: Point, x: Int, y: Int }
+
+fn Jump.squared(self) -> i128 { i128(@x) * @x + i128(@y) * @y }
+
+pub fn Jump.exceeds(self, tolerance: Int) -> Bool { @squared() > i128(tolerance) * tolerance }
+
+// In micrometers. It's rounded up, so that a jump that's over a tolerance never prints as within
+// it.
+pub fn Jump.length(self) -> Int {
+  F64(@squared()).sqrt().ceil().to_int() else panic("a jump is the difference of two shifts")
+}
+
+// All of one side of a grid that has the same neighbor beyond it. Points on it use `grid`.
+pub data Seam { grid: Name, side: Side, neighbor: Name, largest: Jump }
+
+pub fn find_seams(set: GridSet) -> List<Seam> {
+  areas = set.grids.map(grid => set.area_of(grid))
+  var seams = List<Seam>()
+  for grid in set.grids {
+    for side in Side.all { seams += seams_along(set, areas, grid, side) }
+  }
+
+  seams
+}
+
+// One side of a grid, or a piece of one.
+data Edge { side: Side, line: Coordinate, span: Span }
+
+fn Edge.of_area(area: Rect, side: Side) -> Edge {
+  match side {
+    :west => Edge { side, line: area.x.low, span: area.y }
+    :east => Edge { side, line: area.x.high, span: area.y }
+    :south => Edge { side, line: area.y.low, span: area.x }
+    :north => Edge { side, line: area.y.high, span: area.x }
+  }
+}
+
+fn Edge.runs_north(self) -> Bool { @side is :west | :east }
+
+fn Edge.rect(self) -> Rect {
+  across = Span { low: @line, high: @line }
+  if @runs_north() { Rect { x: across, y: @span } } else { Rect { x: @span, y: across } }
+}
+
+fn Edge.point_at(self, position: Int) -> Point {
+  if @runs_north() { Point { x: @line, y: position } } else { Point { x: position, y: @line } }
+}
+
+fn Edge.axis_of(self, grid: Grid) -> Axis {
+  if @runs_north() { grid.y } else { grid.x }
+}
+
+// Whether an area that has this edge in it goes on past it.
+fn Edge.is_passed_by(self, area: Rect) -> Bool { Edge.of_area(area, @side).line != @line }
+
+// Cuts the edge wherever one of these areas, which all touch it, begins or ends.
+fn Edge.pieces(self, areas: [Rect]) -> List<Edge> {
+  // A trim can leave just one point of an edge.
+  if @span.low == @span.high { return [self] }
+
+  var cuts = List<Coordinate>()
+  for area in areas {
+    shared = Edge.of_area(area, @side).span.intersection(@span)
+    cuts.extend([shared.low, shared.high])
+  }
+
+  cuts.sort()
+  cuts.dedup()
+  List.filled_by(cuts.size - 1, i => Edge {
+    ..self,
+    span: Span { low: cuts[i], high: cuts[i + 1] },
+  })
+}
+
+// `areas` has the area of each of the set's grids.
+fn seams_along(set: GridSet, areas: [Rect], grid: Grid, side: Side) -> List<Seam> {
+  edge = Edge.of_area(set.area_of(grid), side)
+  var touching = List<Size>()
+  for i, area in areas {
+    if not area.intersection(edge.rect()).is_empty() { touching.push(i) }
+  }
+
+  touching.sort_with((a, b) => outranks(set.grids[a], set.grids[b]))
+
+  var seams = Map<Size, Seam>()
+  for piece in edge.pieces(touching.map(i => areas[i])) {
+    holders = touching.filter(i => areas[i].encloses(piece.rect()))
+
+    // A grid that outranks this one here reports the piece itself, if it ends here too.
+    if set.grids[holders[0]].name != grid.name { continue }
+    beyond = holders.first_where(i => piece.is_passed_by(areas[i])) else continue
+    neighbor = set.grids[beyond]
+    largest = largest_jump(piece, grid, neighbor)
+    edit seam =
+      seams.get_or_insert(beyond, Seam { grid: grid.name, side, neighbor: neighbor.name, largest })
+    if largest.squared() > seam.largest.squared() { seam.largest = largest }
+  }
+
+  seams.values()
+}
+
+fn largest_jump(piece: Edge, grid: Grid, neighbor: Grid) -> Jump {
+  var positions: List<Int> = [piece.span.low, piece.span.high]
+  positions += piece.axis_of(grid).positions_in(piece.span)
+  positions += piece.axis_of(neighbor).positions_in(piece.span)
+  positions.sort()
+
+  jumps = positions.map(position => jump_at(piece.point_at(position), grid, neighbor))
+  jumps.max_by(jump => jump.squared()) else panic("a piece has ends")
+}
+
+fn jump_at(point: Point, grid: Grid, neighbor: Grid) -> Jump {
+  inner = grid.shift_at(point)
+  outer = neighbor.shift_at(point)
+  Jump { at: point, x: Int(inner.x) - outer.x, y: Int(inner.y) - outer.y }
+}
