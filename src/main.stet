@@ -7,8 +7,9 @@ import ./binary { GridFile }
 import ./geometry { Rect }
 import ./meters { Meters }
 import ./points { Direction }
+import ./reports
+import ./seams
 import ./source
-import ./summary
 
 // Builds, trims and checks nested grids of coordinate shifts, and converts points with them.
 type Command =
@@ -17,6 +18,7 @@ type Command =
   | info(file: cli.File)  // list a file's grids
   | convert(file: cli.File, points: cli.FileOrDash?, Convert)  // convert old points to new ones
   | reverse(file: cli.File, points: cli.FileOrDash?, Convert)  // convert new points to old ones
+  | check(file: cli.File, Check)  // find jumps along the edges of grids
   | trim(file: cli.File, Trim)  // cut out a smaller file for one district
 
 data Build {
@@ -28,6 +30,12 @@ data Convert {
   show_grid: Bool,  // print the grid that was used after each point
 }
 
+data Check {
+  tolerance: Tolerance = 0.001,  // the largest jump to accept, in meters
+}
+
+type Tolerance = Meters where it >= 0, "can't be negative"
+
 data Trim {
   district: (Meters, Meters, Meters, Meters),  // its edges, in old coordinates
   out: cli.File,                               // the grid file to write
@@ -36,12 +44,14 @@ data Trim {
 Command is cli.Cli
 Build is cli.Cli { out as "-o --out FILE", byte_order as "--byte-order" }
 
+Check is cli.Cli { tolerance as "--tolerance METERS" }
+
 Trim is cli.Cli {
   district as "--district WEST SOUTH EAST NORTH", out as "-o --out FILE"
 }
 
 const exit_ok: u8 = 0
-const exit_findings: u8 = 1  // The command ran, and refused a point.
+const exit_findings: u8 = 1  // The command ran, and refused a point or found a jump.
 const exit_failed: u8 = 2
 
 // Why a command couldn't be done.
@@ -104,11 +114,20 @@ fn convert(file: cli.File, list: cli.FileOrDash?, direction: Direction, options:
   exit_code
 }
 
+fn check_seams(file: cli.File, options: Check) -> u8 {
+  found = seams.find_seams(load(file).set)
+  tolerance = options.tolerance.units
+  too_large = found.filter(seam => seam.largest.exceeds(tolerance))
+  io.write_stdout(reports.describe_jumps(too_large, found.size, tolerance))
+  if too_large.is_empty() { exit_ok } else { exit_findings }
+}
+
 fn run(command: Command) -> u8 {
   match command {
     :build(source_file, options) => build(source_file, options)
     :dump(file) => io.write_stdout(source.write_set(load(file).set))
-    :info(file) => io.write_stdout(summary.describe(load(file)))
+    :info(file) => io.write_stdout(reports.describe(load(file)))
+    :check(file, options) => return check_seams(file, options)
     :trim(file, options) => trim(file, options)
     :convert(file, list, options) => return convert(file, list, :old_to_new, options)
     :reverse(file, list, options) => return convert(file, list, :new_to_old, options)

@@ -4,6 +4,7 @@ import server/scenarios {
 }
 
 const national: [u8] = embed "../examples/national.txt"
+const harbor: [u8] = embed "../examples/harbor.txt"
 
 // Runs a test's commands on a machine where the example has been built as n.grid.
 fn with_tool(scene: fn()) {
@@ -160,5 +161,27 @@ test "a trim needs a district that the file covers" with scenarios {
     expect run_command("trim n.grid --district 0 0 410000 110000 -o n.grid")
       == failed("n.grid: the output would overwrite the input")
     expect read_file_bytes("d.grid") is none
+  })
+}
+
+test "check reports each jump that's over the tolerance" with scenarios {
+  with_tool(() => {
+    expect run_command("check n.grid --tolerance 0")
+      == CommandResult { stdout: "3 seams checked, 0 with a jump over 0 m\n" }
+
+    write_file("both.txt", national + harbor)
+    expect run_command("build both.txt -o both.grid") == CommandResult {}
+    expect run_command("check both.grid") == CommandResult {
+      exit_code: 1,
+      stdout: """
+        harbor, north edge, against valley: 0.05 m at 412500 102500 (east 0.03, north 0.04)
+        6 seams checked, 1 with a jump over 0.001 m
+
+        """,
+    }
+
+    expect run_command("check both.grid --tolerance 0.05").exit_code == 0
+    expect run_command("check both.grid --tolerance 0.049999").exit_code == 1
+    expect run_command("check both.grid --tolerance=-1").exit_code == 2
   })
 }
