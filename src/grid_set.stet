@@ -63,6 +63,13 @@ pub fn GridSet.area_of(self, grid: Grid) -> Rect { area_in(@district, grid) }
 
 pub fn GridSet.insert(edit self, take grid: Grid) {
   claim @grids == if succeeds { old @grids + [old grid] } else { old @grids }
+  claim @district == old @district
+  claim succeeds
+    == (not area_in(@district, old grid).is_empty()
+      and nests_in(@district, old grid, @grids[0])
+      and (old @grids).all(
+        other => other.name != (old grid).name and can_coexist(@district, old grid, other)
+      ))
 
   if @grids.any(other => other.name == grid.name) { fail Misfit.name_taken(grid.name) }
   if @area_of(grid).is_empty() { fail Misfit.outside_district(grid.name) }
@@ -134,6 +141,21 @@ pub fn GridSet.convert(self, point: Point) -> Point? {
 
   shift = @grids[try @locate(point)].shift_at(point)
   Point { x: point.x + shift.x, y: point.y + shift.y }
+}
+
+// This is the harm that an insert mustn't do. Its first two conditions are what `insert` claims.
+pub proof fn insert_changes_nothing_elsewhere(
+  before: GridSet,
+  after: GridSet,
+  grid: Grid,
+  point: Point,
+) {
+  require after.grids == before.grids + [grid], after.district == before.district
+  require not grid.extent().contains(point)
+
+  claim after.convert(point) == before.convert(point)
+
+  prove after.locate(point) == before.locate(point)
 }
 
 pub data NothingInDistrict {}

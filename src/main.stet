@@ -19,6 +19,7 @@ type Command =
   | convert(file: cli.File, points: cli.FileOrDash?, Convert)  // convert old points to new ones
   | reverse(file: cli.File, points: cli.FileOrDash?, Convert)  // convert new points to old ones
   | check(file: cli.File, Check)  // find jumps along the edges of grids
+  | insert(file: cli.File, source: cli.File)  // add local grids from text to a grid file
   | trim(file: cli.File, Trim)  // cut out a smaller file for one district
 
 data Build {
@@ -72,13 +73,28 @@ fn save(out: cli.File, contents: GridFile, made_from: cli.File) {
     fail failure_in(out, "the output would overwrite the input")
   }
 
-  io.save(out.path(), binary.encode(contents))
+  // Unlike a plain save, this waits for an insert into the same file to finish.
+  io.update(out.path(), _ => binary.encode(contents))
 }
 
 fn build(source_file: cli.File, options: Build) {
   text = io.read(source_file.path())
   set = source.read_set(text) catch reason { fail failure_in(source_file, "{reason}") }
   save(options.out, GridFile { order: options.byte_order, set }, made_from: source_file)
+}
+
+// Inserts all of the source's grids or none. Runs on the same file take turns, so none is lost.
+fn insert(file: cli.File, source_file: cli.File) {
+  text = io.read(source_file.path())
+  grids = source.read_grids(text) catch reason { fail failure_in(source_file, "{reason}") }
+  io.update(file.path(), saved => {
+    var contents = decode(file, saved else fail io.error(file.path(), :missing))
+    for grid in grids {
+      contents.set.insert(grid) catch reason { fail failure_in(source_file, "{reason}") }
+    }
+
+    binary.encode(contents)
+  })
 }
 
 fn trim(file: cli.File, options: Trim) {
@@ -128,6 +144,7 @@ fn run(command: Command) -> u8 {
     :dump(file) => io.write_stdout(source.write_set(load(file).set))
     :info(file) => io.write_stdout(reports.describe(load(file)))
     :check(file, options) => return check_seams(file, options)
+    :insert(file, source_file) => insert(file, source_file)
     :trim(file, options) => trim(file, options)
     :convert(file, list, options) => return convert(file, list, :old_to_new, options)
     :reverse(file, list, options) => return convert(file, list, :new_to_old, options)

@@ -1,6 +1,7 @@
 // These tests run the real main on a simulated machine.
 import server/scenarios {
-  CommandResult, check_all_or_nothing, read_file, read_file_bytes, run_command, write_file,
+  CommandResult, check_all_or_nothing, check_concurrent, read_file, read_file_bytes, run_command,
+  write_file,
 }
 
 const national: [u8] = embed "../examples/national.txt"
@@ -10,6 +11,11 @@ const harbor: [u8] = embed "../examples/harbor.txt"
 fn with_tool(scene: fn()) {
   scenarios.run(main, autostart: false, files: [], () => {
     write_file("national.txt", national)
+    write_file("harbor.txt", harbor)
+    write_file(
+      "farm.txt",
+      "grid farm origin 400000 100000 spacing 10 10 nodes 2 2\n1,2 1,2\n1,2 1,2",
+    )
     expect run_command("build national.txt -o n.grid") == CommandResult {}
     scene()
   })
@@ -184,4 +190,51 @@ test "check reports each jump that's over the tolerance" with scenarios {
     expect run_command("check both.grid --tolerance 0.049999").exit_code == 1
     expect run_command("check both.grid --tolerance=-1").exit_code == 2
   })
+}
+
+test "insert gives the file that a build of both would" with scenarios {
+  with_tool(() => {
+    order = each("big", "little")
+    write_file("both.txt", national + harbor)
+    expect run_command("build both.txt -o both.grid --byte-order {order}") == CommandResult {}
+    expect run_command("build national.txt -o n.grid --byte-order {order}") == CommandResult {}
+    expect run_command("insert n.grid harbor.txt") == CommandResult {}
+    expect read_file_bytes("n.grid") == read_file_bytes("both.grid")
+    expect run_command("info n.grid").stdout.ends_with("3 x 2 nodes, inside valley\n")
+  })
+}
+
+test "if one grid doesn't fit, none is inserted" with scenarios {
+  with_tool(() => {
+    before = read_file_bytes("n.grid")
+    write_file("two.txt", concat([
+      harbor,
+      "grid x origin 409999 100000 spacing 2 2 nodes 2 2\n0,0 0,0\n0,0 0,0",
+    ]))
+    expect run_command("insert n.grid two.txt") == failed(
+      "two.txt: grid x overlaps grid valley, but neither is a finer grid inside the other"
+    )
+    expect read_file_bytes("n.grid") == before
+
+    expect run_command("insert x.grid harbor.txt") == failed("x.grid: no such file or folder")
+    expect read_file_bytes("x.grid") is none
+  })
+}
+
+test "whatever fails, an insert leaves the old file or the new one" with scenarios {
+  with_tool(() => check_all_or_nothing("insert n.grid harbor.txt"))
+}
+
+table Concurrent | arguments: Str {
+  insert_harbor  | "insert n.grid harbor.txt"
+  insert_farm    | "insert n.grid farm.txt"
+  rebuild        | "build national.txt -o n.grid --byte-order big"
+  trim           | "trim n.grid --district 400000 100000 411000 101000 -o d.grid"
+}
+
+test "two commands at once act as if one ran after the other" (
+  first: Concurrent,
+  second: Concurrent,
+) with scenarios {
+  with_tool(() => check_concurrent(first.arguments, second.arguments))
 }

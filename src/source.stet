@@ -34,6 +34,14 @@ pub fn read_set(text: [u8]) -> GridSet {
   set
 }
 
+// Reads grids that are to be inserted in a set, and so need no base of their own.
+pub fn read_grids(text: [u8]) -> List<Grid> {
+  var reader = Reader.new(text)
+  var grids: List<Grid> = [reader.grid()]
+  while reader.has_line() { grids.push(reader.grid()) }
+  grids
+}
+
 // `line_number` counts the lines that have been read, so it names the one with a mistake.
 type Reader { lines: List<[u8]>, line_number: Size = 0 }
 
