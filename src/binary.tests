@@ -1,4 +1,4 @@
-import ./samples { Sketch, flat, rect, set_of, small_world }
+import ./samples { District, Sketch, flat, rect, set_of, small_world }
 
 fn sample(order: ByteOrder) -> List<u8> {
   encode(GridFile { order, set: set_of([flat("a", 0, 0, 50, 1), flat("b", 10, 10, 5, 1)]) })
@@ -40,9 +40,12 @@ test "the layout, worked by hand" {
 test "a file reads back the same in either byte order" (
   sketches: List<Sketch>,
   seed: u32,
+  district: District?,
   order: ByteOrder,
 ) {
-  file = GridFile { order, set: small_world(sketches, seed) }
+  var set = small_world(sketches, seed)
+  if district is some(wanted) { set = set.trimmed(wanted.rect()) }
+  file = GridFile { order, set }
   expect decode(encode(file)) == file
 }
 

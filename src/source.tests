@@ -1,4 +1,4 @@
-import ./samples { Sketch, small_world }
+import ./samples { District, Sketch, small_world }
 
 const header = "grid base origin -10 20.5 spacing 100 50 nodes 2 2\n"
 
@@ -35,8 +35,9 @@ test mistake_in {
   "{header}0,0 0,0\n0,0 0,0\n0,0 0,0\n"      => (4, :bad_header)
 }
 
-test "what's written reads back the same" (sketches: List<Sketch>, seed: u32) {
-  set = small_world(sketches, seed)
+test "what's written reads back the same" (sketches: List<Sketch>, seed: u32, district: District?) {
+  var set = small_world(sketches, seed)
+  if district is some(wanted) { set = set.trimmed(wanted.rect()) }
   expect read_set(write_set(set)) == set
 }
 
