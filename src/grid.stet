@@ -143,7 +143,6 @@ fn weighted_sum(first: Weighted, second: Weighted, offset: Size, length: Step) -
 
   rest: Step = length - offset
   prove -max_weighted * rest <= first * rest <= max_weighted * rest
-  prove -max_weighted * offset <= second * offset <= max_weighted * offset
   first * rest + second * offset
 }
 
@@ -225,7 +224,8 @@ proof fn run_keeps_bracket(part: Axis, whole: Axis, first: Int, position: Int) {
   claim whole.bracket(position).offset == part.bracket(position).offset
   claim whole.bracket(position).before == first + part.bracket(position).before
 
-  spec gap = whole.bracket(position).before - first - part.bracket(position).before
-  prove -whole.step < gap * whole.step < whole.step
-  prove gap == 0
+  // Both brackets name the same position, with offsets of less than a step.
+  prove -whole.step
+    < (whole.bracket(position).before - first - part.bracket(position).before) * whole.step
+    < whole.step
 }

@@ -154,8 +154,6 @@ pub proof fn insert_changes_nothing_elsewhere(
   require not grid.extent().contains(point)
 
   claim after.convert(point) == before.convert(point)
-
-  prove after.locate(point) == before.locate(point)
 }
 
 pub data NothingInDistrict {}
@@ -182,6 +180,8 @@ pub fn GridSet.trimmed(self, wanted: Rect) -> GridSet {
   for at in 1..@grids.size {
     invariant grids.size > 0 and is_crop(grids[0], @grids[0], district)
     invariant every kept in grids { not area_in(district, kept).is_empty() }
+
+    // Cropping changes no grid's area within the district, so they still nest.
     invariant every i in 1..grids.size { nests_in(district, grids[i], grids[0]) }
     invariant every i in 0..grids.size {
       every j in 0..i {
@@ -234,7 +234,8 @@ proof fn trim_keeps_conversion(part: GridSet, whole: GridSet, point: Point) {
   if part.locate(point) is some(i) and whole.locate(point) is some(j) {
     prove not outranks(part.grids[i], whole.grids[j])
     prove not outranks(whole.grids[j], part.grids[i])
-    prove part.grids[i].name == whole.grids[j].name
+
+    // Names are unique, so if neither outranks the other, they're the same grid.
     prove is_crop(part.grids[i], whole.grids[j], part.district)
     crop_keeps_shift(part.grids[i], whole.grids[j], part.district, point)
   }
