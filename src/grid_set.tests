@@ -51,6 +51,9 @@ test "a grid has to nest" {
 
   // A grid may go between two levels.
   expect set.insert(flat("b", 0, 0, 25, 2)) succeeds
+  expect set.insert(flat("c", 20, 20, 5, 1)) succeeds
+  expect set.insert(flat("d", 0, 0, 24, 2)) succeeds
+  expect set.grids.map(grid => set.parent_of(grid)?.name else "") == ["", "d", "base", "a", "b"]
 }
 
 test "grids end where the district does" {
@@ -58,6 +61,7 @@ test "grids end where the district does" {
   expect name_at(set, 10, 60) == "base"
   expect name_at(set, 9, 60) == "outside" and name_at(set, 10, 61) == "outside"
 
+  expect GridSet.new(flat("base", 0, 61, 50, 2), set.district) fails :outside_district("base")
   expect set.insert(flat("a", 0, 61, 10, 2)) fails :outside_district("a")
   expect set.insert(flat("a", 90, 20, 10, 2)) succeeds
   expect name_at(set, 100, 20) == "a" and name_at(set, 101, 20) == "outside"

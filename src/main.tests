@@ -238,3 +238,39 @@ test "two commands at once act as if one ran after the other" (
 ) with scenarios {
   with_tool(() => check_concurrent(first.arguments, second.arguments))
 }
+
+test "reverse says why a point at a jump has no answer" with scenarios {
+  with_tool(() => {
+    write_file(
+      "step.txt",
+      """
+        grid base origin 0 0 spacing 100 100 nodes 2 2
+        0,0 0,0
+        0,0 0,0
+        grid local origin 40 40 spacing 20 20 nodes 2 2
+        1,0 1,0
+        1,0 1,0
+        """,
+    )
+    expect run_command("build step.txt -o step.grid") == CommandResult {}
+    expect run_command("reverse step.grid", input: "40.5 50\n60.5 50\n") == CommandResult {
+      exit_code: 1,
+      stdout: "# refused: 40.5 50\n# refused: 60.5 50\n",
+      stderr: """
+        shiftgrid: line 1: no old point converts to it, because of a jump between grids
+        shiftgrid: line 2: both 59.500000 50.000000 and 60.500000 50.000000 convert to it
+
+        """,
+    }
+  })
+}
+
+test "no command uses a damaged file" with scenarios {
+  with_tool(() => {
+    bytes = read_file_bytes("n.grid") else panic("it was built")
+    write_file("n.grid", bytes[..bytes.size - 8])
+    command = each("convert n.grid", "reverse n.grid", "check n.grid", "insert n.grid harbor.txt")
+    expect run_command(command)
+      == failed("n.grid: it's damaged or incomplete: its checksum doesn't match")
+  })
+}
