@@ -63,7 +63,13 @@ pub fn Rect.is_empty(self) -> Bool { @x.low > @x.high or @y.low > @y.high }
 // False for a line or a single point, such as two rectangles share when they only touch.
 pub fn Rect.has_area(self) -> Bool { @x.low < @x.high and @y.low < @y.high }
 
-pub fn Rect.encloses(self, other: Rect) -> Bool { @x.encloses(other.x) and @y.encloses(other.y) }
+pub fn Rect.encloses(self, other: Rect) -> Bool {
+  claim every point: Point {
+    if result and other.contains(point) { @contains(point) }
+  }
+
+  @x.encloses(other.x) and @y.encloses(other.y)
+}
 
 // Whether the point is within `margin` of the rectangle along both axes.
 pub fn Rect.is_near(self, point: Point, margin: Size) -> Bool {
