@@ -22,3 +22,22 @@
 6. Inserting a grid changes no point outside it, and a refused or interrupted insert leaves my file
    as it was.
 7. A file means the same in either byte order, and a damaged one is refused.
+
+## Other rules
+- Points and shifts with more than six decimal places are rounded as they're read. An origin, a
+  spacing or a district with more is refused, since rounding would move an edge.
+- A grid has at least two columns and two rows. Its name is one word, and is unique in its file.
+- Blank lines and lines that begin with `#` are skipped in grid text, and copied in lists of points.
+- `reverse` goes by the old point. The new one may be just outside the grids or the district.
+- `reverse` gives up on a grid after 100 rounds. That's enough unless shifts change by more than
+  about half the distance between two points. It doesn't look for a second answer within one grid,
+  which takes shifts so steep that the map folds over.
+- `check` doesn't count the base's border or a trim's cuts as seams, nor two grids that meet only at
+  a corner. Shifts are rounded, so between nodes a jump can be up to 3 micrometers more than it says.
+- If one grid in an insert's text doesn't fit, none is inserted. An insert never replaces a grid.
+- In a trimmed file, a grid only has to nest within the district, and one that's wholly outside it
+  can't be inserted.
+- A trim's district has to share an area with the file. Trimming again keeps what the two districts
+  have in common.
+- `insert` and `trim` keep the byte order, and `build` writes little-endian unless it's told otherwise.
+- `build` and `trim` replace an existing output, but never their own input.
