@@ -192,6 +192,27 @@ test "check reports each jump that's over the tolerance" with scenarios {
   })
 }
 
+test "a jump that's barely over the tolerance prints as over it" with scenarios {
+  with_tool(() => {
+    meters = each(1, 100)
+    row = "{meters},0.000001 {meters},0.000001\n"
+    write_file(
+      "step.txt",
+      "grid base origin 0 0 spacing 100 100 nodes 2 2\n0,0 0,0\n0,0 0,0\n"
+        + "grid local origin 0 0 spacing 10 100 nodes 2 2\n{row}{row}",
+    )
+    expect run_command("build step.txt -o step.grid") == CommandResult {}
+    expect run_command("check step.grid --tolerance {meters}") == CommandResult {
+      exit_code: 1,
+      stdout: """
+        local, east edge, against base: {meters}.000001 m at 10 0 (east {meters}, north 0.000001)
+        1 seam checked, 1 with a jump over {meters} m
+
+        """,
+    }
+  })
+}
+
 test "insert gives the file that a build of both would" with scenarios {
   with_tool(() => {
     order = each("big", "little")

@@ -9,17 +9,36 @@ import ./grid_set { GridSet, outranks }
 
 pub type Side = west | east | south | north
 
+const max_difference = 1 << 32  // Between two shifts, along one axis.
+
+pub type Difference = Int where -max_difference <= it <= max_difference
+
 // A grid's shift at a point, less its neighbor's.
-pub data Jump { at: Point, x: Int, y: Int }
+pub data Jump { at: Point, x: Difference, y: Difference }
 
 fn Jump.squared(self) -> i128 { i128(@x) * @x + i128(@y) * @y }
 
-pub fn Jump.exceeds(self, tolerance: Int) -> Bool { @squared() > i128(tolerance) * tolerance }
+pub fn Jump.exceeds(self, tolerance: Int) -> Bool {
+  claim result == (@x * @x + @y * @y > tolerance * tolerance)
+
+  @squared() > i128(tolerance) * tolerance
+}
 
 // In micrometers. It's rounded up, so that a jump that's over a tolerance never prints as within
-// it.
-pub fn Jump.length(self) -> Int {
-  F64(@squared()).sqrt().ceil().to_int() else panic("a jump is the difference of two shifts")
+// it. A float's square root would lose that last micrometer from about 67 m up.
+pub fn Jump.length(self) -> Size {
+  claim every tolerance: Size { (result > tolerance) == @exceeds(tolerance) }
+
+  var low = 0, high = 2 * max_difference
+  while low < high {
+    invariant 0 <= low <= high <= 2 * max_difference
+    invariant not @exceeds(high) and (low == 0 or @exceeds(low - 1))
+
+    middle = (low + high) / 2
+    if @exceeds(middle) { low = middle + 1 } else { high = middle }
+  }
+
+  low
 }
 
 // All of one side of a grid that has the same neighbor beyond it. Points on it use `grid`.

@@ -36,6 +36,20 @@ test "a jump between a grid's own nodes is found" {
   expect seams[0].largest.exceeds(4) and not seams[0].largest.exceeds(5)
 }
 
+fn length_of(x: Difference, y: Difference) -> Int {
+  Jump { at: Point { x: 0, y: 0 }, x, y }.length()
+}
+
+test length_of {
+  0, 0                          => 0
+  -3, 4                         => 5
+  1, 1                          => 2
+  1000, -1                      => 1001
+  100_000_000, 0                => 100_000_000
+  100_000_000, 1                => 100_000_001
+  -4_294_967_295, 4_294_967_295 => 6_074_000_999
+}
+
 test "a trim's cuts aren't seams, but an edge that it leaves on the border is" {
   set = set_of([flat("base", 0, 0, 100, 1), flat("a", 20, 20, 10, 6, shift: 7)])
   expect listed(set.trimmed(rect(35, 35, 55, 55))) == []
