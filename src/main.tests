@@ -158,6 +158,27 @@ test "a trimmed file converts inside its district, and refuses outside it" with 
   })
 }
 
+test "a trim keeps the byte order, and replaces an output that has the other" with scenarios {
+  with_tool(() => {
+    (order, other) = each(("big", "little"), ("little", "big"))
+    expect run_command("build national.txt -o n.grid --byte-order {order}") == CommandResult {}
+    expect run_command("build national.txt -o d.grid --byte-order {other}") == CommandResult {}
+    full = read_file_bytes("n.grid")
+
+    expect run_command("trim n.grid --district 416000 101000 424000 104000 -o d.grid")
+      == CommandResult {}
+    expect run_command("info d.grid").stdout.starts_with("{order}-endian, 2 grids\ntrimmed to")
+    expect read_file_bytes("n.grid") == full
+  })
+}
+
+test "whatever fails, a trim leaves the old output or the new one" with scenarios {
+  with_tool(() => {
+    expect run_command("build national.txt -o d.grid") == CommandResult {}
+    check_all_or_nothing("trim n.grid --district 416000 101000 424000 104000 -o d.grid")
+  })
+}
+
 test "a trim needs a district that the file covers" with scenarios {
   with_tool(() => {
     expect run_command("trim n.grid --district -5 -5 5 5 -o d.grid")
