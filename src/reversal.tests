@@ -1,5 +1,5 @@
 import ./grid { Axis, Shift }
-import ./samples { Sketch, flat, set_of, small_world }
+import ./samples { District, Sketch, flat, rect, set_of, small_world }
 
 const meter = 1_000_000
 
@@ -37,6 +37,39 @@ test "an overlap of up to a millimeter has one answer" {
   expect find_source(with_jump(1001), at(61 * meter + 1001)) fails :ambiguous(_, _)
 }
 
+// One cell that's 8 km wide. Along each axis, its shift changes by `slope` quarters of the
+// distance.
+fn sloping(slope: Int) -> GridSet {
+  axis = Axis { start: -4000 * meter, step: 8000 * meter, count: 2 }
+  ends = [i32(-slope * 1000 * meter), i32(slope * 1000 * meter)]
+  rows = ends.map(y => ends.map(x => Shift { x, y }))
+  set_of([Grid { name: "sloping", x: axis, y: axis, rows }])
+}
+
+// Each round only halves the error, which starts at up to 2 km.
+test "shifts may change by half of the distance between two points" {
+  set = sloping(each(-2, 2))
+  positions = [-4000 * meter, -2_345_678_901, -1, 0, 2_666_666_667, 4000 * meter - 1, 4000 * meter]
+  for x in positions {
+    for y in positions {
+      point = Point { x, y }
+      target = set.convert(point) else panic("it's in the grid")
+      found = find_source(set, target)
+      expect set.convert(found) == target and distance(found, point) <= 1
+    }
+  }
+}
+
+test "a source that's beyond the district is outside, and not in a gap" {
+  set = with_jump(0).trimmed(rect(10 * meter, 10 * meter, 45 * meter, 90 * meter))
+  expect find_source(set, at(11 * meter)) == at(10 * meter)
+  expect find_source(set, at(46 * meter)) == at(45 * meter)
+
+  // The cells that were kept have all of these.
+  beyond = each(6 * meter, 11 * meter - 2, 46 * meter + 2, 48 * meter)
+  expect find_source(set, at(beyond)) fails :outside
+}
+
 test "a grid that's too steep is reported" {
   axis = Axis { start: 0, step: 100 * meter, count: 2 }
   row: List<Shift> = [Shift { x: 0, y: 0 }, Shift { x: 200 * meter, y: 0 }]
@@ -46,8 +79,31 @@ test "a grid that's too steep is reported" {
 
 // The small world's shifts are up to 1 m, so at this scale they're steep, and jump at every edge.
 test "a converted point comes back, or is named as one of two" (sketches: List<Sketch>, seed: u32) {
-  set = small_world(sketches, seed, scale: 10 * meter)
+  expect_points_come_back(small_world(sketches, seed, scale: 10 * meter))
+}
 
+test "a trimmed set reverses its district's points, and no others" (
+  sketches: List<Sketch>,
+  seed: u32,
+  district: District,
+) {
+  full = small_world(sketches, seed, scale: 10 * meter)
+  set = full.trimmed(district.rect(scale: 10 * meter))
+  expect_points_come_back(set)
+
+  // These are 5 m from any edge, which is further than two shifts can differ.
+  for i in 0..24 * 24 {
+    point = Point { x: (i % 24 * 10 + 5) * meter, y: (i / 24 * 10 + 5) * meter }
+    target = full.convert(point) else panic("it's in the base")
+    if set.district.contains(point) {
+      expect find_source(set, target) == find_source(full, target)
+    } else {
+      expect find_source(set, target) fails :outside
+    }
+  }
+}
+
+fn expect_points_come_back(set: GridSet) {
   // Points on every possible edge, a micrometer to each side, and further in.
   for i in 0..25 * 25 {
     for nudge in [0, 1, -1, 345_678] {
