@@ -1,6 +1,8 @@
 // One regular grid of shifts, and interpolation within it.
 import ./geometry { Coordinate, Point, Rect, Span, max_coordinate }
 
+part bilinear
+
 // What's added to an old point to make the new one, in micrometers.
 pub data Shift { x: i32, y: i32 }
 
@@ -69,7 +71,7 @@ pub fn Grid.extent(self) -> Rect { Rect { x: @x.span(), y: @y.span() } }
 
 pub fn Grid.cell_area(self) -> i128 { i128(@x.step) * @y.step }
 
-// Interpolates bilinearly between the corners of the point's cell.
+// Interpolates bilinearly between the corners of the point's cell. `shift_is_bilinear` says how.
 pub fn Grid.shift_at(self, point: Point) -> Shift {
   require @extent().contains(point)
 
@@ -106,6 +108,12 @@ fn PlaceInCell.blend(
   north_east: i32,
 ) -> i32 {
   claim never panics
+
+  claim is_rounded(
+    result,
+    weighted_corners(south_west, south_east, north_west, north_east, @x, @y, @width, @height),
+    @width * @height,
+  )
 
   // An interpolated shift never overshoots the nodes around it.
   claim result >= min(min(south_west, south_east), min(north_west, north_east))
