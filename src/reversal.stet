@@ -39,12 +39,47 @@ spec fn converts_to(set: GridSet, point: Point, target: Point) -> Bool {
   set.convert(point) is some(back) and -1 <= back.x - target.x <= 1 and -1 <= back.y - target.y <= 1
 }
 
+// The distance that claims use. It's the larger of the differences along the two axes.
+spec fn apart(a: Point, b: Point) -> Int {
+  max(max(a.x - b.x, b.x - a.x), max(a.y - b.y, b.y - a.y))
+}
+
+// How far from the target one grid's shift leaves a point, whether or not the point uses that grid.
+spec fn miss_in(grid: Grid, point: Point, target: Point) -> Int {
+  require grid.extent().contains(point)
+
+  x = point.x + grid.shift_at(point).x - target.x
+  y = point.y + grid.shift_at(point).y - target.y
+  max(max(x, -x), max(y, -y))
+}
+
+// A grid would have shifted a point of its own to the target, but that point uses another grid.
+spec fn is_behind_jump(set: GridSet, target: Point) -> Bool {
+  any i, grid in set.grids {
+    any point: Point {
+      set.area_of(grid).contains(point)
+        and miss_in(grid, point, target) <= 1
+        and set.locate(point) != i
+    }
+  }
+}
+
 pub fn find_source(set: GridSet, target: Point) -> Point fails NoSource {
+  claim never panics
   claim if succeeds { converts_to(set, result, target) }
+
+  // What a refusal says is true.
+  claim if fails :ambiguous(a, b) {
+    converts_to(set, a, target) and converts_to(set, b, target) and apart(a, b) > 1000
+  }
+
+  claim if fails :in_gap { is_behind_jump(set, target) }
 
   var candidates = List<Candidate>(), reason = NoSource.outside
   for grid in set.grids {
     invariant every each in candidates { converts_to(set, each.point, target) }
+    invariant reason is not :ambiguous(_, _)
+    invariant if reason == :in_gap { is_behind_jump(set, target) }
 
     match refine(grid, set.area_of(grid), target) {
       :beyond_edge => {}
@@ -71,6 +106,10 @@ type Refinement = settled(Point) | beyond_edge | unsettled
 // Subtracts the shift at the estimate from the target, over and over. The estimate is held within
 // `area`, because a point near the edge can be shifted out of it, and has to be found all the same.
 fn refine(grid: Grid, area: Rect, target: Point) -> Refinement {
+  require not area.is_empty(), grid.extent().encloses(area)
+
+  claim if result is :settled(point) { area.contains(point) and miss_in(grid, point, target) <= 1 }
+
   if not area.is_near(target, reach) { return :beyond_edge }
 
   var estimate = area.nearest_to(target)
@@ -93,6 +132,7 @@ fn refine(grid: Grid, area: Rect, target: Point) -> Refinement {
 // its neighbors too.
 fn best_near(set: GridSet, estimate: Point, target: Point) -> Candidate? {
   claim if result is some(found) { converts_to(set, found.point, target) }
+  claim if converts_to(set, estimate, target) { result is not none }
 
   var best: Candidate? = none
   for dx in [0, -1, 1] {
