@@ -35,38 +35,21 @@ pub NoSource is Shown {
 // An old point that converts to within `miss` of the target.
 data Candidate { point: Point, miss: Int }
 
-spec fn converts_to(set: GridSet, point: Point, target: Point) -> Bool {
-  set.convert(point) is some(back) and -1 <= back.x - target.x <= 1 and -1 <= back.y - target.y <= 1
-}
-
-// The distance that claims use. It's the larger of the differences along the two axes.
-spec fn apart(a: Point, b: Point) -> Int {
-  max(max(a.x - b.x, b.x - a.x), max(a.y - b.y, b.y - a.y))
-}
-
-// How far from the target one grid's shift leaves a point, whether or not the point uses that grid.
-spec fn miss_in(grid: Grid, point: Point, target: Point) -> Int {
-  require grid.extent().contains(point)
-
-  x = point.x + grid.shift_at(point).x - target.x
-  y = point.y + grid.shift_at(point).y - target.y
-  max(max(x, -x), max(y, -y))
-}
-
-// A grid would have shifted a point of its own to the target, but that point uses another grid.
-spec fn is_behind_jump(set: GridSet, target: Point) -> Bool {
-  any i, grid in set.grids {
-    any point: Point {
-      set.area_of(grid).contains(point)
-        and miss_in(grid, point, target) <= 1
-        and set.locate(point) != i
-    }
-  }
-}
-
 pub fn find_source(set: GridSet, target: Point) -> Point fails NoSource {
   claim never panics
   claim if succeeds { converts_to(set, result, target) }
+
+  // If an old point converts to the target, the answer is exact and is at that place, or else the
+  // refusal names two. So one of two places is never given as if it were the only one.
+  claim every source: Point {
+    if is_findable(set, source, target) {
+      if succeeds {
+        set.convert(result) == target and apart(result, source) <= 1002
+      } else {
+        fails :ambiguous(_, _)
+      }
+    }
+  }
 
   // What a refusal says is true.
   claim if fails :ambiguous(a, b) {
@@ -76,8 +59,14 @@ pub fn find_source(set: GridSet, target: Point) -> Point fails NoSource {
   claim if fails :in_gap { is_behind_jump(set, target) }
 
   var candidates = List<Candidate>(), reason = NoSource.outside
-  for grid in set.grids {
-    invariant every each in candidates { converts_to(set, each.point, target) }
+  for at, grid in set.grids {
+    invariant every each in candidates { is_candidate(set, each, target) }
+    invariant every source: Point {
+      if is_findable(set, source, target) and set.locate(source) is some(used) and used < at {
+        any each in candidates { each.miss == 0 and apart(each.point, source) <= 2 }
+      }
+    }
+
     invariant reason is not :ambiguous(_, _)
     invariant if reason == :in_gap { is_behind_jump(set, target) }
 
@@ -109,15 +98,40 @@ fn refine(grid: Grid, area: Rect, target: Point) -> Refinement {
   require not area.is_empty(), grid.extent().encloses(area)
 
   claim if result is :settled(point) { area.contains(point) and miss_in(grid, point, target) <= 1 }
+  claim every source: Point {
+    if is_findable_in(grid, area, source, target) {
+      result is :settled(point) and apart(point, source) <= 1
+    }
+  }
 
   if not area.is_near(target, reach) { return :beyond_edge }
 
   var estimate = area.nearest_to(target)
-  for round in 1..=max_rounds {
+  for round in 0..max_rounds {
+    invariant area.contains(estimate)
+
+    // Each round halves the error, down to the micrometer that rounding leaves.
+    invariant every source: Point {
+      if is_findable_in(grid, area, source, target) {
+        round < max_rounds
+          and apart(estimate, source) <= 1 + (reach >> min(round, 32))
+          and if round > 32 { miss_in(grid, estimate, target) <= 1 }
+      }
+    }
+
     shift = grid.shift_at(estimate)
     wanted = Point { x: target.x - shift.x, y: target.y - shift.y }
     next = area.nearest_to(wanted)
-    if next == estimate or round == max_rounds {
+    prove if is_gentle(grid) { changes_by_half(grid, estimate, next) }
+    prove every source: Point {
+      if is_findable_in(grid, area, source, target) {
+        2 * apart(wanted, source) <= apart(estimate, source) + 1
+      }
+    } by {
+      prove changes_by_half(grid, estimate, source)
+    }
+
+    if next == estimate or round == max_rounds - 1 {
       if distance(wanted, estimate) <= max_miss { return :settled(estimate) }
       if distance(next, estimate) <= max_miss { return :beyond_edge }
     }
@@ -131,7 +145,16 @@ fn refine(grid: Grid, area: Rect, target: Point) -> Refinement {
 // Rounding can leave an estimate a micrometer off, and on the wrong side of an edge, so this tries
 // its neighbors too.
 fn best_near(set: GridSet, estimate: Point, target: Point) -> Candidate? {
-  claim if result is some(found) { converts_to(set, found.point, target) }
+  claim if result is some(found) {
+    is_candidate(set, found, target) and apart(found.point, estimate) <= 1
+  }
+
+  claim every source: Point {
+    if apart(source, estimate) <= 1 and set.convert(source) == target {
+      result is some(found) and found.miss == 0
+    }
+  }
+
   claim if converts_to(set, estimate, target) { result is not none }
 
   var best: Candidate? = none
@@ -149,3 +172,69 @@ fn best_near(set: GridSet, estimate: Point, target: Point) -> Candidate? {
 
 // The larger of the differences along the two axes.
 fn distance(a: Point, b: Point) -> Int { max((a.x - b.x).abs(), (a.y - b.y).abs()) }
+
+// ## The terms that the claims use
+
+spec fn converts_to(set: GridSet, point: Point, target: Point) -> Bool {
+  set.convert(point) is some(back) and -1 <= back.x - target.x <= 1 and -1 <= back.y - target.y <= 1
+}
+
+spec fn is_candidate(set: GridSet, candidate: Candidate, target: Point) -> Bool {
+  set.convert(candidate.point) is some(back)
+    and candidate.miss == apart(back, target)
+    and candidate.miss <= 1
+}
+
+// The same as `distance`, and kept apart from it so that a slip there can't change the claims.
+spec fn apart(a: Point, b: Point) -> Int {
+  max(max(a.x - b.x, b.x - a.x), max(a.y - b.y, b.y - a.y))
+}
+
+// How far from the target one grid's shift leaves a point, whether or not the point uses that grid.
+spec fn miss_in(grid: Grid, point: Point, target: Point) -> Int {
+  require grid.extent().contains(point)
+
+  x = point.x + grid.shift_at(point).x - target.x
+  y = point.y + grid.shift_at(point).y - target.y
+  max(max(x, -x), max(y, -y))
+}
+
+// A grid would have shifted a point of its own to the target, but that point uses another grid.
+spec fn is_behind_jump(set: GridSet, target: Point) -> Bool {
+  any i, grid in set.grids {
+    any point: Point {
+      set.area_of(grid).contains(point)
+        and miss_in(grid, point, target) <= 1
+        and set.locate(point) != i
+    }
+  }
+}
+
+// The shift changes by at most half of the distance between any two points, apart from rounding.
+spec fn is_gentle(grid: Grid) -> Bool {
+  opaque
+  every a: Point {
+    every b: Point {
+      if grid.extent().contains(a) and grid.extent().contains(b) { changes_by_half(grid, a, b) }
+    }
+  }
+}
+
+spec fn changes_by_half(grid: Grid, a: Point, b: Point) -> Bool {
+  require grid.extent().contains(a), grid.extent().contains(b)
+
+  x = grid.shift_at(a).x - grid.shift_at(b).x
+  y = grid.shift_at(a).y - grid.shift_at(b).y
+  2 * max(max(x, -x), max(y, -y)) <= apart(a, b) + 1
+}
+
+// An old point that converts exactly to the target, by a grid that's gentle.
+spec fn is_findable(set: GridSet, source: Point, target: Point) -> Bool {
+  set.convert(source) == target and set.locate(source) is some(at) and is_gentle(set.grids[at])
+}
+
+spec fn is_findable_in(grid: Grid, area: Rect, source: Point, target: Point) -> Bool {
+  require grid.extent().encloses(area)
+
+  is_gentle(grid) and area.contains(source) and miss_in(grid, source, target) == 0
+}

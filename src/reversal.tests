@@ -60,6 +60,16 @@ test "shifts may change by half of the distance between two points" {
   }
 }
 
+// Where the map is stretched, a third of the new positions along each axis have no exact source.
+test "a point that rounding skips still has an answer" {
+  set = sloping(2)
+  start = each(-5_999_999_990, -3, 1_234_567_890)
+  for i in 0..36 {
+    target = Point { x: start + i % 6, y: start + i / 6 }
+    expect set.convert(find_source(set, target)) is some(back) and distance(back, target) <= 1
+  }
+}
+
 test "a source that's beyond the district is outside, and not in a gap" {
   set = with_jump(0).trimmed(rect(10 * meter, 10 * meter, 45 * meter, 90 * meter))
   expect find_source(set, at(11 * meter)) == at(10 * meter)
