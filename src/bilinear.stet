@@ -19,31 +19,8 @@ pub proof fn shift_is_bilinear(
     grid.x.step * grid.y.step,
   )
 
-  bracket_in_cell(grid.x, column, point.x)
-  bracket_in_cell(grid.y, row, point.y)
-  across = grid.x.bracket(point.x)
-  up = grid.y.bracket(point.y)
-  blended = weighted_corners(
-    grid.rows[up.before][across.before].along(component),
-    grid.rows[up.before][across.after].along(component),
-    grid.rows[up.after][across.before].along(component),
-    grid.rows[up.after][across.after].along(component),
-    across.offset,
-    up.offset,
-    grid.x.step,
-    grid.y.step,
-  )
-  prove is_rounded(grid.shift_at(point).along(component), blended, grid.x.step * grid.y.step) by {
-    cases component
-  }
-
-  // On a line, the code leaves out the corners whose weight is 0.
-  prove blended == grid.blend_in(column, row, point, component) by {
-    cases point.x == grid.x.line(column)
-    cases point.x == grid.x.line(column) + grid.x.step
-    cases point.y == grid.y.line(row)
-    cases point.y == grid.y.line(row) + grid.y.step
-  }
+  cell_gives_unrounded(grid, column, row, point, component)
+  shift_is_rounded(grid, point, component)
 }
 
 // A point that's on a node gets exactly that node's shift.
@@ -106,6 +83,65 @@ pub spec fn weighted_corners(
 // Whether `whole` is the nearest whole number to a fraction, with halves going up.
 pub spec fn is_rounded(whole: Int, dividend: Int, divisor: Int) -> Bool {
   -divisor < 2 * (whole * divisor - dividend) <= divisor
+}
+
+// The last cell that has a position.
+pub spec fn Axis.cell_at(self, position: Int) -> Int {
+  require @span().contains(position)
+
+  claim @cell_has(result, position)
+  claim position < @line(result) + @step or position == @span().high
+
+  min((position - @start) / @step, @count - 2)
+}
+
+// The shift as the code works it out, before it's rounded, and times the area of a cell.
+pub spec fn Grid.unrounded_at(self, point: Point, component: Component) -> Int {
+  opaque
+
+  require @extent().contains(point)
+
+  column = @x.bracket(point.x)
+  row = @y.bracket(point.y)
+  weighted_corners(
+    @rows[row.before][column.before].along(component),
+    @rows[row.before][column.after].along(component),
+    @rows[row.after][column.before].along(component),
+    @rows[row.after][column.after].along(component),
+    column.offset,
+    row.offset,
+    @x.step,
+    @y.step,
+  )
+}
+
+pub proof fn shift_is_rounded(grid: Grid, point: Point, component: Component) {
+  require grid.extent().contains(point)
+
+  claim is_rounded(
+    grid.shift_at(point).along(component),
+    grid.unrounded_at(point, component),
+    grid.x.step * grid.y.step,
+  ) by {
+    cases component
+    unfold grid.unrounded_at(point, component)
+  }
+}
+
+pub proof fn cell_gives_unrounded(
+  grid: Grid,
+  column: Int,
+  row: Int,
+  point: Point,
+  component: Component,
+) {
+  require grid.x.cell_has(column, point.x), grid.y.cell_has(row, point.y)
+
+  claim grid.extent().contains(point)
+  claim grid.unrounded_at(point, component) == grid.blend_in(column, row, point, component)
+
+  bracket_in_cell(grid.x, column, point.x)
+  bracket_in_cell(grid.y, row, point.y)
 }
 
 proof fn bracket_in_cell(axis: Axis, cell: Int, position: Int) {

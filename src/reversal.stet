@@ -5,6 +5,7 @@
 import ./geometry { Point, Rect }
 import ./grid { Grid }
 import ./grid_set { GridSet }
+import ./slopes { apart, changes_by_half, is_gentle, magnitude }
 
 // In micrometers along each axis. Shifts are rounded, so a few new points have no exact source.
 const max_miss = 1
@@ -126,10 +127,13 @@ fn refine(grid: Grid, area: Rect, target: Point) -> Refinement {
     prove every source: Point {
       if is_findable_in(grid, area, source, target) {
         2 * apart(wanted, source) <= apart(estimate, source) + 1
+          and apart(next, source) <= apart(wanted, source)
       }
     } by {
       prove changes_by_half(grid, estimate, source)
     }
+
+    prove reach >> min(round + 1, 32) == (reach >> min(round, 32)) / 2
 
     if next == estimate or round == max_rounds - 1 {
       if distance(wanted, estimate) <= max_miss { return :settled(estimate) }
@@ -185,18 +189,13 @@ spec fn is_candidate(set: GridSet, candidate: Candidate, target: Point) -> Bool 
     and candidate.miss <= 1
 }
 
-// The same as `distance`, and kept apart from it so that a slip there can't change the claims.
-spec fn apart(a: Point, b: Point) -> Int {
-  max(max(a.x - b.x, b.x - a.x), max(a.y - b.y, b.y - a.y))
-}
-
 // How far from the target one grid's shift leaves a point, whether or not the point uses that grid.
 spec fn miss_in(grid: Grid, point: Point, target: Point) -> Int {
   require grid.extent().contains(point)
 
   x = point.x + grid.shift_at(point).x - target.x
   y = point.y + grid.shift_at(point).y - target.y
-  max(max(x, -x), max(y, -y))
+  max(magnitude(x), magnitude(y))
 }
 
 // A grid would have shifted a point of its own to the target, but that point uses another grid.
@@ -208,24 +207,6 @@ spec fn is_behind_jump(set: GridSet, target: Point) -> Bool {
         and set.locate(point) != i
     }
   }
-}
-
-// The shift changes by at most half of the distance between any two points, apart from rounding.
-spec fn is_gentle(grid: Grid) -> Bool {
-  opaque
-  every a: Point {
-    every b: Point {
-      if grid.extent().contains(a) and grid.extent().contains(b) { changes_by_half(grid, a, b) }
-    }
-  }
-}
-
-spec fn changes_by_half(grid: Grid, a: Point, b: Point) -> Bool {
-  require grid.extent().contains(a), grid.extent().contains(b)
-
-  x = grid.shift_at(a).x - grid.shift_at(b).x
-  y = grid.shift_at(a).y - grid.shift_at(b).y
-  2 * max(max(x, -x), max(y, -y)) <= apart(a, b) + 1
 }
 
 // An old point that converts exactly to the target, by a grid that's gentle.
