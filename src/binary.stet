@@ -5,6 +5,8 @@ import ./geometry { Rect }
 import ./grid { Axis, Grid, Name, Shift }
 import ./grid_set { GridSet, Misfit }
 
+part layout
+
 const magic = "SHFG"
 const byte_order_mark: u16 = 0x0102
 const version: u16 = 1
@@ -41,16 +43,13 @@ pub Unreadable is Shown {
 }
 
 pub fn encode(file: GridFile) -> List<u8> {
+  claim result == file_bytes(file) and has_sizes_that_fit(file.set)
+
   var writer = Writer { order: file.order, bytes: copy magic.bytes }
   writer.put_u16(byte_order_mark)
   writer.put_u16(version)
-  district = file.set.district
-  for edge in [district.x.low, district.y.low, district.x.high, district.y.high] {
-    writer.put_i64(edge)
-  }
-
-  writer.put_u32(u32(file.set.grids.size))
-  for grid in file.set.grids { writer.put_grid(grid) }
+  prove writer.bytes == header_bytes(file.order)
+  writer.put_set(file.set)
   writer.put_u32(crc.crc32(0, writer.bytes))
   writer.bytes
 }
@@ -62,28 +61,66 @@ fn Writer.put_u16(edit self, number: u16) {
 }
 
 fn Writer.put_u32(edit self, number: u32) {
+  claim @bytes == old @bytes + u32_bytes(@order, number)
+
   if @order == :big { @bytes.put_be32(number) } else { @bytes.put_le32(number) }
 }
 
 fn Writer.put_i64(edit self, number: Int) {
+  claim @bytes == old @bytes + i64_bytes(@order, number)
+
   bits = u64.wrap(number)
   if @order == :big { @bytes.put_be64(bits) } else { @bytes.put_le64(bits) }
 }
 
+fn Writer.put_set(edit self, set: GridSet) {
+  claim @bytes == old @bytes + set_bytes(@order, set) and has_sizes_that_fit(set)
+
+  @put_i64(set.district.x.low)
+  @put_i64(set.district.y.low)
+  @put_i64(set.district.x.high)
+  @put_i64(set.district.y.high)
+  @put_u32(u32(set.grids.size))
+  spec start = @bytes
+  for i, grid in set.grids {
+    invariant @bytes == start + grids_bytes(@order, set.grids[..i])
+    invariant every j in 0..i { set.grids[j].name.size <= 0xffff_ffff }
+
+    @put_grid(grid)
+  }
+}
+
 fn Writer.put_grid(edit self, grid: Grid) {
+  claim @bytes == old @bytes + grid_bytes(@order, grid) and grid.name.size <= 0xffff_ffff
+
   @put_u32(u32(grid.name.size))
   @bytes.extend(grid.name)
-  for axis in [grid.x, grid.y] {
-    @put_i64(axis.start)
-    @put_i64(axis.step)
-    @put_u32(u32(axis.count))
-  }
+  @put_axis(grid.x)
+  @put_axis(grid.y)
+  spec start = @bytes
+  for i, row in grid.rows {
+    invariant @bytes == start + rows_bytes(@order, grid.rows[..i])
 
-  for row in grid.rows {
-    for node in row {
-      @put_u32(u32.wrap(node.x))
-      @put_u32(u32.wrap(node.y))
-    }
+    @put_row(row)
+  }
+}
+
+fn Writer.put_axis(edit self, axis: Axis) {
+  claim @bytes == old @bytes + axis_bytes(@order, axis)
+
+  @put_i64(axis.start)
+  @put_i64(axis.step)
+  @put_u32(u32(axis.count))
+}
+
+fn Writer.put_row(edit self, row: [Shift]) {
+  claim @bytes == old @bytes + row_bytes(@order, row)
+
+  for i, node in row {
+    invariant @bytes == old @bytes + row_bytes(@order, row[..i])
+
+    @put_u32(u32.wrap(node.x))
+    @put_u32(u32.wrap(node.y))
   }
 }
 

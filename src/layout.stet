@@ -1,0 +1,76 @@
+// The bytes of each part of a file, as README.md gives them. Nothing here is compiled.
+part of binary
+
+spec fn file_bytes(file: GridFile) -> List<u8> {
+  body = header_bytes(file.order) + set_bytes(file.order, file.set)
+  body + u32_bytes(file.order, crc.crc32_of(0, body))
+}
+
+spec fn header_bytes(order: ByteOrder) -> List<u8> {
+  if order == :big { ['S', 'H', 'F', 'G', 1, 2, 0, 1] } else { ['S', 'H', 'F', 'G', 2, 1, 1, 0] }
+}
+
+spec fn set_bytes(order: ByteOrder, set: GridSet) -> List<u8> {
+  district_bytes(order, set.district)
+    + u32_bytes(order, u32.wrap(set.grids.size))
+    + grids_bytes(order, set.grids)
+}
+
+spec fn district_bytes(order: ByteOrder, district: Rect) -> List<u8> {
+  i64_bytes(order, district.x.low)
+    + i64_bytes(order, district.y.low)
+    + i64_bytes(order, district.x.high)
+    + i64_bytes(order, district.y.high)
+}
+
+spec fn grids_bytes(order: ByteOrder, grids: [Grid]) -> List<u8> {
+  grids.flat_map(grid => grid_bytes(order, grid))
+}
+
+spec fn grid_bytes(order: ByteOrder, grid: Grid) -> List<u8> {
+  name_bytes(order, grid.name)
+    + axis_bytes(order, grid.x)
+    + axis_bytes(order, grid.y)
+    + rows_bytes(order, grid.rows)
+}
+
+spec fn name_bytes(order: ByteOrder, name: Str) -> List<u8> {
+  u32_bytes(order, u32.wrap(name.size)) + name.bytes
+}
+
+spec fn axis_bytes(order: ByteOrder, axis: Axis) -> List<u8> {
+  i64_bytes(order, axis.start) + i64_bytes(order, axis.step) + u32_bytes(order, u32(axis.count))
+}
+
+spec fn rows_bytes(order: ByteOrder, rows: [List<Shift>]) -> List<u8> {
+  rows.flat_map(row => row_bytes(order, row))
+}
+
+spec fn row_bytes(order: ByteOrder, row: [Shift]) -> List<u8> {
+  row.flat_map(node => node_bytes(order, node))
+}
+
+spec fn node_bytes(order: ByteOrder, node: Shift) -> List<u8> {
+  u32_bytes(order, u32.wrap(node.x)) + u32_bytes(order, u32.wrap(node.y))
+}
+
+spec fn u32_bytes(order: ByteOrder, number: u32) -> List<u8> {
+  claim result.size == 4
+
+  in_order(order, big_endian_bytes(number, 4))
+}
+
+spec fn i64_bytes(order: ByteOrder, number: Int) -> List<u8> {
+  claim result.size == 8
+
+  in_order(order, big_endian_bytes(Int(u64.wrap(number)), 8))
+}
+
+spec fn in_order(order: ByteOrder, highest_first: [u8]) -> List<u8> {
+  if order == :big { highest_first } else { highest_first.reversed() }
+}
+
+// The format has 32 bits for the number of grids, and for the size of a name.
+spec fn has_sizes_that_fit(set: GridSet) -> Bool {
+  set.grids.size <= 0xffff_ffff and every grid in set.grids { grid.name.size <= 0xffff_ffff }
+}
