@@ -2,7 +2,7 @@
 import crc
 import cursor { ByteOrder, Cursor }
 import ./geometry { Rect }
-import ./grid { Axis, Grid, Name, Shift }
+import ./grid { Axis, Grid, Name, NodeCount, Shift }
 import ./grid_set { GridSet, Misfit }
 
 part layout
@@ -127,6 +127,11 @@ fn Writer.put_row(edit self, row: [Shift]) {
 pub fn decode(bytes: [u8]) -> GridFile fails Unreadable {
   claim never panics
 
+  // Nothing is accepted but the very bytes that would be written.
+  claim if succeeds {
+    bytes == file_bytes(result) and has_sizes_that_fit(result.set)
+  }
+
   read_file(bytes) catch failure {
     fail match failure {
       Unreadable(reason) => reason
@@ -137,21 +142,22 @@ pub fn decode(bytes: [u8]) -> GridFile fails Unreadable {
 }
 
 fn read_file(bytes: [u8]) -> GridFile {
+  claim if succeeds {
+    bytes == file_bytes(result) and has_sizes_that_fit(result.set)
+  }
+
   if not bytes.starts_with(magic) { fail Unreadable.not_a_grid_file }
   order = byte_order_of(bytes) else fail Unreadable.not_a_grid_file
   body = bytes[..bytes.size - checksum_size]
   var input = cursor.new(body), trailer = cursor.new(bytes[body.size..])
-  if trailer.u32(order) != crc.crc32(0, body) { fail Unreadable.bad_checksum }
+  if read_u32(edit trailer, order) != crc.crc32(0, body) { fail Unreadable.bad_checksum }
 
   _ = input.bytes(magic.size + 2)
   found_version = input.u16(order)
   if found_version != version { fail Unreadable.unknown_version(found_version) }
-  district = read_district(edit input, order)
-  grid_count = input.u32(order)
-  if grid_count == 0 { fail Unreadable.no_grids }
+  prove body == header_bytes(order) + input.rest
 
-  var set = GridSet.new(read_grid(edit input, order), district)
-  for _ in 1..grid_count { set.insert(read_grid(edit input, order)) }
+  set = read_set(edit input, order)
   if not input.is_at_end() { fail Unreadable.wrong_size }
   GridFile { order, set }
 }
@@ -162,36 +168,122 @@ fn byte_order_of(bytes: [u8]) -> ByteOrder? {
   none
 }
 
+fn read_set(edit input: Cursor, order: ByteOrder) -> GridSet {
+  claim if succeeds {
+    old input.rest == set_bytes(order, result) + input.rest and has_sizes_that_fit(result)
+  }
+
+  district = read_district(edit input, order)
+  grid_count = read_u32(edit input, order)
+  if grid_count == 0 { fail Unreadable.no_grids }
+
+  spec start = input.rest
+  var set = GridSet.new(read_grid(edit input, order), district)
+  for i in 1..grid_count {
+    invariant set.district == district and set.grids.size == i and has_sizes_that_fit(set)
+    invariant start == grids_bytes(order, set.grids) + input.rest
+
+    set.insert(read_grid(edit input, order))
+  }
+
+  set
+}
+
 fn read_district(edit input: Cursor, order: ByteOrder) -> Rect {
-  west = Int.wrap(input.u64(order))
-  south = Int.wrap(input.u64(order))
-  east = Int.wrap(input.u64(order))
-  north = Int.wrap(input.u64(order))
+  claim if succeeds { old input.rest == district_bytes(order, result) + input.rest }
+
+  west = read_i64(edit input, order)
+  south = read_i64(edit input, order)
+  east = read_i64(edit input, order)
+  north = read_i64(edit input, order)
   Rect.checked(west, south, east, north) else fail Unreadable.bad_district
 }
 
 fn read_grid(edit input: Cursor, order: ByteOrder) -> Grid {
-  name_size = input.u32(order)
-  text = input.bytes(name_size).utf8() else fail Unreadable.bad_name
-  name = Name.of(text) else fail Unreadable.bad_name
+  claim if succeeds {
+    old input.rest == grid_bytes(order, result) + input.rest and result.name.size <= 0xffff_ffff
+  }
+
+  name = read_name(edit input, order)
   x = read_axis(edit input, order)
   y = read_axis(edit input, order)
 
   // The counts come from the file, so see that the nodes are there before making room for them.
   if x.count > input.remaining() / node_size / y.count { fail Unreadable.wrong_size }
-  var rows = List<List<Shift>>()
-  for _ in 0..y.count {
-    rows.push(List.filled_by(x.count, _ => Shift {
-      x: i32.wrap(input.u32(order)),
-      y: i32.wrap(input.u32(order)),
-    }))
+  Grid { name, x, y, rows: read_rows(edit input, order, y.count, x.count) }
+}
+
+fn read_name(edit input: Cursor, order: ByteOrder) -> Name {
+  claim if succeeds {
+    old input.rest == name_bytes(order, result) + input.rest and result.size <= 0xffff_ffff
   }
 
-  Grid { name, x, y, rows }
+  size = read_u32(edit input, order)
+  text = input.bytes(size).utf8() else fail Unreadable.bad_name
+  Name.of(text) else fail Unreadable.bad_name
 }
 
 fn read_axis(edit input: Cursor, order: ByteOrder) -> Axis {
-  start = Int.wrap(input.u64(order))
-  step = Int.wrap(input.u64(order))
-  Axis.checked(start, step, input.u32(order)) else fail Unreadable.bad_axis
+  claim if succeeds { old input.rest == axis_bytes(order, result) + input.rest }
+
+  start = read_i64(edit input, order)
+  step = read_i64(edit input, order)
+  Axis.checked(start, step, read_u32(edit input, order)) else fail Unreadable.bad_axis
+}
+
+fn read_rows(
+  edit input: Cursor,
+  order: ByteOrder,
+  count: NodeCount,
+  columns: NodeCount,
+) -> List<List<Shift>> {
+  claim if succeeds {
+    result.size == count and every row in result { row.size == columns }
+  }
+
+  claim if succeeds { old input.rest == rows_bytes(order, result) + input.rest }
+
+  var rows = List<List<Shift>>()
+  for i in 0..count {
+    invariant rows.size == i and every row in rows { row.size == columns }
+    invariant old input.rest == rows_bytes(order, rows) + input.rest
+
+    rows.push(read_row(edit input, order, columns))
+  }
+
+  rows
+}
+
+fn read_row(edit input: Cursor, order: ByteOrder, columns: NodeCount) -> List<Shift> {
+  claim if succeeds {
+    result.size == columns and old input.rest == row_bytes(order, result) + input.rest
+  }
+
+  var row = List<Shift>()
+  row.reserve(columns)
+  for i in 0..columns {
+    invariant row.size == i and old input.rest == row_bytes(order, row) + input.rest
+
+    row.push(read_node(edit input, order))
+  }
+
+  row
+}
+
+fn read_node(edit input: Cursor, order: ByteOrder) -> Shift {
+  claim if succeeds { old input.rest == node_bytes(order, result) + input.rest }
+
+  Shift { x: i32.wrap(read_u32(edit input, order)), y: i32.wrap(read_u32(edit input, order)) }
+}
+
+fn read_u32(edit input: Cursor, order: ByteOrder) -> u32 {
+  claim if succeeds { old input.rest == u32_bytes(order, result) + input.rest }
+
+  input.u32(order)
+}
+
+fn read_i64(edit input: Cursor, order: ByteOrder) -> Int {
+  claim if succeeds { old input.rest == i64_bytes(order, result) + input.rest }
+
+  Int.wrap(input.u64(order))
 }

@@ -1,6 +1,26 @@
 // The bytes of each part of a file, as README.md gives them. Nothing here is compiled.
 part of binary
 
+// Changing any one byte of a good file makes it one that's refused.
+pub proof fn changed_byte_is_refused(good: [u8], damaged: [u8], at: Int, byte: u8) {
+  require 0 <= at < good.size, byte != good[at], damaged == good.with_item_at(at, byte)
+
+  claim if decode(good) succeeds { decode(damaged) fails _ }
+
+  if decode(good) returns original and decode(damaged) returns other {
+    // The two byte order marks differ in both of their bytes.
+    prove original.order == other.order
+    size = good.size - checksum_size
+    if at < size {
+      crc.crc32_shows_change(0, good[..size], at, byte)
+      prove damaged[..size] == good[..size].with_item_at(at, byte)
+      prove damaged[size..] == good[size..]
+    } else {
+      prove damaged[..size] == good[..size]
+    }
+  }
+}
+
 spec fn file_bytes(file: GridFile) -> List<u8> {
   body = header_bytes(file.order) + set_bytes(file.order, file.set)
   body + u32_bytes(file.order, crc.crc32_of(0, body))
