@@ -132,6 +132,13 @@ pub fn decode(bytes: [u8]) -> GridFile fails Unreadable {
     bytes == file_bytes(result) and has_sizes_that_fit(result.set)
   }
 
+  // Those bytes are always accepted, unless more follow them.
+  claim every file: GridFile {
+    if has_sizes_that_fit(file.set) and bytes.starts_with(file_bytes(file)) {
+      if bytes.size == file_bytes(file).size { succeeds and result == file } else { fails }
+    }
+  }
+
   read_file(bytes) catch failure {
     fail match failure {
       Unreadable(reason) => reason
@@ -144,6 +151,12 @@ pub fn decode(bytes: [u8]) -> GridFile fails Unreadable {
 fn read_file(bytes: [u8]) -> GridFile {
   claim if succeeds {
     bytes == file_bytes(result) and has_sizes_that_fit(result.set)
+  }
+
+  claim every file: GridFile {
+    if has_sizes_that_fit(file.set) and bytes.starts_with(file_bytes(file)) {
+      if bytes.size == file_bytes(file).size { succeeds and result == file } else { fails }
+    }
   }
 
   if not bytes.starts_with(magic) { fail Unreadable.not_a_grid_file }
@@ -173,15 +186,45 @@ fn read_set(edit input: Cursor, order: ByteOrder) -> GridSet {
     old input.rest == set_bytes(order, result) + input.rest and has_sizes_that_fit(result)
   }
 
+  claim every written: GridSet {
+    if has_sizes_that_fit(written) and (old input.rest).starts_with(set_bytes(order, written)) {
+      succeeds and result == written
+    }
+  }
+
   district = read_district(edit input, order)
   grid_count = read_u32(edit input, order)
   if grid_count == 0 { fail Unreadable.no_grids }
 
   spec start = input.rest
+  prove every written: GridSet {
+    if has_sizes_that_fit(written) and (old input.rest).starts_with(set_bytes(order, written)) {
+      written.district == district
+        and written.grids.size == grid_count
+        and start.starts_with(grids_bytes(order, written.grids))
+        and start.starts_with(grid_bytes(order, written.grids[0]))
+    }
+  } by {
+    next_grid(order, written.grids, 0, start, start)
+  }
+
   var set = GridSet.new(read_grid(edit input, order), district)
   for i in 1..grid_count {
     invariant set.district == district and set.grids.size == i and has_sizes_that_fit(set)
     invariant start == grids_bytes(order, set.grids) + input.rest
+    invariant every written: GridSet {
+      if has_sizes_that_fit(written) and (old input.rest).starts_with(set_bytes(order, written)) {
+        set.grids == written.grids[..i]
+      }
+    }
+
+    prove every written: GridSet {
+      if has_sizes_that_fit(written) and (old input.rest).starts_with(set_bytes(order, written)) {
+        input.rest.starts_with(grid_bytes(order, written.grids[i]))
+      }
+    } by {
+      next_grid(order, written.grids, i, start, input.rest)
+    }
 
     set.insert(read_grid(edit input, order))
   }
@@ -191,6 +234,11 @@ fn read_set(edit input: Cursor, order: ByteOrder) -> GridSet {
 
 fn read_district(edit input: Cursor, order: ByteOrder) -> Rect {
   claim if succeeds { old input.rest == district_bytes(order, result) + input.rest }
+  claim every district: Rect {
+    if district.has_area() and (old input.rest).starts_with(district_bytes(order, district)) {
+      succeeds and result == district
+    }
+  }
 
   west = read_i64(edit input, order)
   south = read_i64(edit input, order)
@@ -204,9 +252,29 @@ fn read_grid(edit input: Cursor, order: ByteOrder) -> Grid {
     old input.rest == grid_bytes(order, result) + input.rest and result.name.size <= 0xffff_ffff
   }
 
+  claim every grid: Grid {
+    if grid.name.size <= 0xffff_ffff and (old input.rest).starts_with(grid_bytes(order, grid)) {
+      succeeds and result == grid
+    }
+  }
+
   name = read_name(edit input, order)
   x = read_axis(edit input, order)
   y = read_axis(edit input, order)
+  prove every grid: Grid {
+    if grid.name.size <= 0xffff_ffff and (old input.rest).starts_with(grid_bytes(order, grid)) {
+      grid.x == x
+        and grid.y == y
+        and input.rest.starts_with(rows_bytes(order, grid.rows))
+        and input.rest.size >= 8 * x.count * y.count
+    }
+  } by {
+    size_of_rows(order, grid.rows, grid.x.count)
+  }
+
+  prove if input.rest.size >= 8 * x.count * y.count {
+    x.count <= input.remaining() / node_size / y.count
+  }
 
   // The counts come from the file, so see that the nodes are there before making room for them.
   if x.count > input.remaining() / node_size / y.count { fail Unreadable.wrong_size }
@@ -218,6 +286,12 @@ fn read_name(edit input: Cursor, order: ByteOrder) -> Name {
     old input.rest == name_bytes(order, result) + input.rest and result.size <= 0xffff_ffff
   }
 
+  claim every name: Name {
+    if name.size <= 0xffff_ffff and (old input.rest).starts_with(name_bytes(order, name)) {
+      succeeds and result == name
+    }
+  }
+
   size = read_u32(edit input, order)
   text = input.bytes(size).utf8() else fail Unreadable.bad_name
   Name.of(text) else fail Unreadable.bad_name
@@ -225,6 +299,9 @@ fn read_name(edit input: Cursor, order: ByteOrder) -> Name {
 
 fn read_axis(edit input: Cursor, order: ByteOrder) -> Axis {
   claim if succeeds { old input.rest == axis_bytes(order, result) + input.rest }
+  claim every axis: Axis {
+    if (old input.rest).starts_with(axis_bytes(order, axis)) { succeeds and result == axis }
+  }
 
   start = read_i64(edit input, order)
   step = read_i64(edit input, order)
@@ -242,11 +319,23 @@ fn read_rows(
   }
 
   claim if succeeds { old input.rest == rows_bytes(order, result) + input.rest }
+  claim every written: List<List<Shift>> {
+    if has_shape(written, count, columns)
+        and (old input.rest).starts_with(rows_bytes(order, written)) {
+      succeeds and result == written
+    }
+  }
 
   var rows = List<List<Shift>>()
   for i in 0..count {
-    invariant rows.size == i and every row in rows { row.size == columns }
+    invariant has_shape(rows, i, columns)
     invariant old input.rest == rows_bytes(order, rows) + input.rest
+    invariant every written: List<List<Shift>> {
+      if has_shape(written, count, columns)
+          and (old input.rest).starts_with(rows_bytes(order, written)) {
+        rows == written[..i]
+      }
+    }
 
     rows.push(read_row(edit input, order, columns))
   }
@@ -259,10 +348,21 @@ fn read_row(edit input: Cursor, order: ByteOrder, columns: NodeCount) -> List<Sh
     result.size == columns and old input.rest == row_bytes(order, result) + input.rest
   }
 
+  claim every written: List<Shift> {
+    if written.size == columns and (old input.rest).starts_with(row_bytes(order, written)) {
+      succeeds and result == written
+    }
+  }
+
   var row = List<Shift>()
   row.reserve(columns)
   for i in 0..columns {
     invariant row.size == i and old input.rest == row_bytes(order, row) + input.rest
+    invariant every written: List<Shift> {
+      if written.size == columns and (old input.rest).starts_with(row_bytes(order, written)) {
+        row == written[..i]
+      }
+    }
 
     row.push(read_node(edit input, order))
   }
@@ -272,18 +372,27 @@ fn read_row(edit input: Cursor, order: ByteOrder, columns: NodeCount) -> List<Sh
 
 fn read_node(edit input: Cursor, order: ByteOrder) -> Shift {
   claim if succeeds { old input.rest == node_bytes(order, result) + input.rest }
+  claim every node: Shift {
+    if (old input.rest).starts_with(node_bytes(order, node)) { succeeds and result == node }
+  }
 
   Shift { x: i32.wrap(read_u32(edit input, order)), y: i32.wrap(read_u32(edit input, order)) }
 }
 
 fn read_u32(edit input: Cursor, order: ByteOrder) -> u32 {
   claim if succeeds { old input.rest == u32_bytes(order, result) + input.rest }
+  claim every number: u32 {
+    if (old input.rest).starts_with(u32_bytes(order, number)) { succeeds and result == number }
+  }
 
   input.u32(order)
 }
 
 fn read_i64(edit input: Cursor, order: ByteOrder) -> Int {
   claim if succeeds { old input.rest == i64_bytes(order, result) + input.rest }
+  claim every number: Int {
+    if (old input.rest).starts_with(i64_bytes(order, number)) { succeeds and result == number }
+  }
 
   Int.wrap(input.u64(order))
 }

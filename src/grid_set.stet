@@ -9,6 +9,7 @@ import ./grid { Grid, crop_keeps_shift, is_crop }
 // where the district does.
 pub type GridSet { pub readonly district: Rect, pub readonly grids: List<Grid> }
   where grids.size > 0
+  claim @district.has_area()
   claim every grid in @grids { not area_in(@district, grid).is_empty() }
   claim every i in 1..@grids.size { nests_in(@district, @grids[i], @grids[0]) }
   claim every i in 0..@grids.size {
@@ -52,6 +53,8 @@ fn can_coexist(district: Rect, a: Grid, b: Grid) -> Bool {
 }
 
 pub fn GridSet.new(take base: Grid, district: Rect = everywhere) -> GridSet {
+  require district.has_area()
+
   if area_in(district, base).is_empty() { fail Misfit.outside_district(base.name) }
   GridSet { district, grids: [base] }
 }

@@ -1,6 +1,19 @@
 // The bytes of each part of a file, as README.md gives them. Nothing here is compiled.
 part of binary
 
+// A file reads back as it was written, so it means the same in either byte order.
+pub proof fn reads_back(file: GridFile) {
+  claim if encode(file) returns bytes { decode(bytes) == file }
+}
+
+// A good file is refused if it loses its end, or if anything is added to it.
+pub proof fn changed_size_is_refused(shorter: [u8], longer: [u8]) {
+  require shorter.size < longer.size, longer.starts_with(shorter)
+
+  claim if decode(shorter) succeeds { decode(longer) fails _ }
+  claim if decode(longer) succeeds { decode(shorter) fails _ }
+}
+
 // Changing any one byte of a good file makes it one that's refused.
 pub proof fn changed_byte_is_refused(good: [u8], damaged: [u8], at: Int, byte: u8) {
   require 0 <= at < good.size, byte != good[at], damaged == good.with_item_at(at, byte)
@@ -93,4 +106,33 @@ spec fn in_order(order: ByteOrder, highest_first: [u8]) -> List<u8> {
 // The format has 32 bits for the number of grids, and for the size of a name.
 spec fn has_sizes_that_fit(set: GridSet) -> Bool {
   set.grids.size <= 0xffff_ffff and every grid in set.grids { grid.name.size <= 0xffff_ffff }
+}
+
+spec fn has_shape(rows: [List<Shift>], count: Int, columns: Int) -> Bool {
+  rows.size == count and every row in rows { row.size == columns }
+}
+
+proof fn size_of_rows(order: ByteOrder, rows: [List<Shift>], columns: Int) {
+  require every row in rows { row.size == columns }
+
+  claim rows_bytes(order, rows).size == 8 * columns * rows.size
+
+  if rows.last() is some(last) {
+    size_of_row(order, last)
+    size_of_rows(order, rows[..rows.size - 1], columns)
+  }
+}
+
+proof fn size_of_row(order: ByteOrder, row: [Shift]) {
+  claim row_bytes(order, row).size == 8 * row.size
+}
+
+proof fn next_grid(order: ByteOrder, grids: [Grid], at: Int, bytes: [u8], rest: [u8]) {
+  require 0 <= at < grids.size
+  require bytes.starts_with(grids_bytes(order, grids)),
+    bytes == grids_bytes(order, grids[..at]) + rest
+
+  claim rest.starts_with(grid_bytes(order, grids[at]))
+
+  prove grids == grids[..at] + [grids[at]] + grids[at + 1..]
 }
