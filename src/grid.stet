@@ -34,9 +34,21 @@ pub fn Axis.span(self) -> Span { Span { low: @start, high: @position(@count - 1)
 pub fn Axis.positions_in(self, part: Span) -> List<Int> {
   require part.low <= part.high, @span().encloses(part)
 
+  claim every position in result { part.contains(position) }
+  claim every index in 0..@count {
+    if part.low <= @line(index) <= part.high { result.has(@line(index)) }
+  }
+
   first = @bracket(part.low).after
   last = @bracket(part.high).before
-  List.filled_by(last - first + 1, i => Int(@position(first + i)))
+  positions = List.filled_by(last - first + 1, i => Int(@position(first + i)))
+  prove every index in 0..@count {
+    if part.low <= @line(index) <= part.high {
+      first <= index <= last and positions[index - first] == @line(index)
+    }
+  }
+
+  positions
 }
 
 // The nodes on either side of a position, which is `offset` past the first of them. For a position

@@ -6,6 +6,7 @@
 import ./geometry { Coordinate, Point, Rect, Span }
 import ./grid { Axis, Grid, Name }
 import ./grid_set { GridSet, outranks }
+import ./jump_bound { differ_by_over, jump_is_largest_at_an_end }
 
 pub type Side = west | east | south | north
 
@@ -131,17 +132,104 @@ fn seams_along(set: GridSet, areas: [Rect], grid: Grid, side: Side) -> List<Seam
 }
 
 fn largest_jump(piece: Edge, grid: Grid, neighbor: Grid) -> Jump {
+  require piece.span.low <= piece.span.high
+  require grid.extent().encloses(piece.rect()), neighbor.extent().encloses(piece.rect())
+
+  claim is_jump_between(result, grid, neighbor) and piece.rect().contains(result.at)
+  claim every point: Point {
+    every tolerance: Size {
+      if piece.rect().contains(point) and differ_by_over(grid, neighbor, point, tolerance + 3) {
+        result.exceeds(tolerance)
+      }
+    }
+  }
+
   var positions: List<Int> = [piece.span.low, piece.span.high]
   positions += piece.axis_of(grid).positions_in(piece.span)
   positions += piece.axis_of(neighbor).positions_in(piece.span)
   positions.sort()
 
   jumps = positions.map(position => jump_at(piece.point_at(position), grid, neighbor))
-  jumps.max_by(jump => jump.squared()) else panic("a piece has ends")
+  largest = jumps.max_by(jump => jump.squared()) else panic("a piece has ends")
+  prove every position in positions {
+    piece.span.contains(position)
+      and jump_at(piece.point_at(position), grid, neighbor).squared() <= largest.squared()
+  }
+
+  prove every point: Point {
+    every tolerance: Size {
+      if piece.rect().contains(point) and not largest.exceeds(tolerance) {
+        not differ_by_over(grid, neighbor, point, tolerance + 3)
+      }
+    }
+  } by {
+    lines_are_enough(piece, grid, neighbor, positions, point, tolerance)
+  }
+
+  largest
 }
 
 fn jump_at(point: Point, grid: Grid, neighbor: Grid) -> Jump {
+  require grid.extent().contains(point), neighbor.extent().contains(point)
+
   inner = grid.shift_at(point)
   outer = neighbor.shift_at(point)
   Jump { at: point, x: Int(inner.x) - outer.x, y: Int(inner.y) - outer.y }
+}
+
+// The jump is really there.
+spec fn is_jump_between(jump: Jump, grid: Grid, neighbor: Grid) -> Bool {
+  grid.extent().contains(jump.at)
+    and neighbor.extent().contains(jump.at)
+    and jump.x == grid.shift_at(jump.at).x - neighbor.shift_at(jump.at).x
+    and jump.y == grid.shift_at(jump.at).y - neighbor.shift_at(jump.at).y
+}
+
+spec fn has_lines(positions: [Int], axis: Axis, span: Span) -> Bool {
+  every index in 0..axis.count {
+    if span.low <= axis.line(index) <= span.high { positions.has(axis.line(index)) }
+  }
+}
+
+// A point is between the nearest positions on either side of it, with no line in between.
+proof fn lines_are_enough(
+  piece: Edge,
+  grid: Grid,
+  neighbor: Grid,
+  positions: [Int],
+  point: Point,
+  tolerance: Size,
+) {
+  require piece.rect().contains(point)
+  require grid.extent().encloses(piece.rect()), neighbor.extent().encloses(piece.rect())
+  require positions.has(piece.span.low), positions.has(piece.span.high)
+  require has_lines(positions, piece.axis_of(grid), piece.span),
+    has_lines(positions, piece.axis_of(neighbor), piece.span)
+  require every position in positions {
+    piece.span.contains(position)
+      and not differ_by_over(grid, neighbor, piece.point_at(position), tolerance)
+  }
+
+  claim not differ_by_over(grid, neighbor, point, tolerance + 3)
+
+  position = if piece.runs_north() { point.y } else { point.x }
+  own = piece.axis_of(grid)
+  other = piece.axis_of(neighbor)
+  low = max(
+    piece.span.low,
+    max(own.line(own.cell_at(position)), other.line(other.cell_at(position))),
+  )
+  high = min(
+    piece.span.high,
+    min(own.line(own.cell_at(position) + 1), other.line(other.cell_at(position) + 1)),
+  )
+  prove positions.has(low) and positions.has(high)
+  jump_is_largest_at_an_end(
+    grid,
+    neighbor,
+    piece.point_at(low),
+    point,
+    piece.point_at(high),
+    tolerance,
+  )
 }
