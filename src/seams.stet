@@ -3,10 +3,12 @@
 // Each edge is cut into pieces that have the same grid on them and the same grid beyond them. Along
 // a piece, both shifts are linear between the lines of the two grids, so the largest jump is on one
 // of those lines or at an end, and nothing has to be sampled.
-import ./geometry { Coordinate, Point, Rect, Span }
+import ./geometry { Coordinate, Point, Rect, Span, everywhere }
 import ./grid { Axis, Grid, Name }
 import ./grid_set { GridSet, outranks }
 import ./jump_bound { differ_by_over, jump_is_largest_at_an_end }
+
+part crossings
 
 pub type Side = west | east | south | north
 
@@ -46,10 +48,36 @@ pub fn Jump.length(self) -> Size {
 pub data Seam { grid: Name, side: Side, neighbor: Name, largest: Jump }
 
 pub fn find_seams(set: GridSet) -> List<Seam> {
+  // No jump is missed, or said to be within a tolerance that it's over.
+  claim every crossing: Crossing {
+    every tolerance: Size {
+      if is_over(set, crossing, tolerance) { is_reported(result, set, crossing, tolerance) }
+    }
+  }
+
   areas = set.grids.map(grid => set.area_of(grid))
   var seams = List<Seam>()
-  for grid in set.grids {
-    for side in Side.all { seams += seams_along(set, areas, grid, side) }
+  for at in 0..set.grids.size {
+    invariant every crossing: Crossing {
+      every tolerance: Size {
+        if is_over(set, crossing, tolerance) and crossing.from < at {
+          is_reported(seams, set, crossing, tolerance)
+        }
+      }
+    }
+
+    for i, side in Side.all {
+      invariant every crossing: Crossing {
+        every tolerance: Size {
+          if is_over(set, crossing, tolerance)
+              and (crossing.from < at or (crossing.from == at and Int(crossing.side) < i)) {
+            is_reported(seams, set, crossing, tolerance)
+          }
+        }
+      }
+
+      seams += seams_along(set, areas, at, side)
+    }
   }
 
   seams
@@ -87,40 +115,129 @@ fn Edge.is_passed_by(self, area: Rect) -> Bool { Edge.of_area(area, @side).line 
 
 // Cuts the edge wherever one of these areas, which all touch it, begins or ends.
 fn Edge.pieces(self, areas: [Rect]) -> List<Edge> {
+  require @span.low <= @span.high, areas.size > 0
+  proved require every area in areas { not area.intersection(@rect()).is_empty() }
+
+  claim every piece in result {
+    piece.side == @side
+      and piece.line == @line
+      and piece.span.low <= piece.span.high
+      and @span.encloses(piece.span)
+  }
+
+  // Where an area runs along the edge, each point is on a piece that's wholly in that area.
+  claim every area in areas {
+    every position: Int {
+      if run_together(@span, along(area, @side))
+          and @span.contains(position)
+          and along(area, @side).contains(position) {
+        any piece in result {
+          piece.span.contains(position) and along(area, @side).encloses(piece.span)
+        }
+      }
+    }
+  }
+
   // A trim can leave just one point of an edge.
   if @span.low == @span.high { return [self] }
 
   var cuts = List<Coordinate>()
-  for area in areas {
+  for i, area in areas {
+    invariant every cut in cuts { @span.contains(cut) }
+    invariant every done in areas[..i] {
+      cuts.has(max(@span.low, along(done, @side).low))
+        and cuts.has(min(@span.high, along(done, @side).high))
+    }
+
     shared = Edge.of_area(area, @side).span.intersection(@span)
     cuts.extend([shared.low, shared.high])
   }
 
   cuts.sort()
   cuts.dedup()
-  List.filled_by(cuts.size - 1, i => Edge {
+  prove cuts.is_sorted()
+  prove every area in areas {
+    cuts.has(max(@span.low, along(area, @side).low))
+      and cuts.has(min(@span.high, along(area, @side).high))
+  }
+
+  pieces = List.filled_by(cuts.size - 1, i => Edge {
     ..self,
     span: Span { low: cuts[i], high: cuts[i + 1] },
   })
+
+  prove every area in areas {
+    every position: Int {
+      if run_together(@span, along(area, @side))
+          and @span.contains(position)
+          and along(area, @side).contains(position) {
+        any piece in pieces {
+          piece.span.contains(position) and along(area, @side).encloses(piece.span)
+        }
+      }
+    }
+  } by {
+    position_has_piece(cuts, pieces, along(area, @side).intersection(@span), position)
+  }
+
+  pieces
 }
 
 // `areas` has the area of each of the set's grids.
-fn seams_along(set: GridSet, areas: [Rect], grid: Grid, side: Side) -> List<Seam> {
-  edge = Edge.of_area(set.area_of(grid), side)
-  var touching = List<Size>()
-  for i, area in areas {
-    if not area.intersection(edge.rect()).is_empty() { touching.push(i) }
+fn seams_along(set: GridSet, areas: [Rect], at: Size, side: Side) -> List<Seam> {
+  require at < set.grids.size
+  proved require are_areas(areas, set)
+
+  claim every crossing: Crossing {
+    every tolerance: Size {
+      if is_over(set, crossing, tolerance) and crossing.from == at and crossing.side == side {
+        is_reported(result, set, crossing, tolerance)
+      }
+    }
   }
 
-  touching.sort_with((a, b) => outranks(set.grids[a], set.grids[b]))
+  grid = set.grids[at]
+  edge = Edge.of_area(areas[at], side)
+  touching = grids_touching(set, areas, edge)
+  prove touching.has(at)
+  touched = touching.map(i => areas[i])
+  pieces = edge.pieces(touched)
+  prove every crossing: Crossing {
+    if is_crossing(set, crossing) and crossing.from == at and crossing.side == side {
+      touching.has(crossing.to) and any piece in pieces { is_on_piece(set, crossing, piece) }
+    }
+  } by {
+    prove edge.rect().contains(crossing.point)
+    prove touching.has(crossing.to)
+    prove touched.has(areas[crossing.to])
+    prove any piece in pieces {
+      piece.span.contains(if edge.runs_north() { crossing.point.y } else { crossing.point.x })
+        and along(areas[crossing.to], side).encloses(piece.span)
+    }
+  }
 
   var seams = Map<Size, Seam>()
-  for piece in edge.pieces(touching.map(i => areas[i])) {
-    holders = touching.filter(i => areas[i].encloses(piece.rect()))
+  for done, piece in pieces {
+    invariant every beyond, seam in seams {
+      beyond < set.grids.size
+        and seam.grid == grid.name
+        and seam.side == side
+        and seam.neighbor == set.grids[beyond].name
+    }
 
-    // A grid that outranks this one here reports the piece itself, if it ends here too.
-    if set.grids[holders[0]].name != grid.name { continue }
-    beyond = holders.first_where(i => piece.is_passed_by(areas[i])) else continue
+    invariant every crossing: Crossing {
+      every tolerance: Size {
+        every i in 0..done {
+          if is_over(set, crossing, tolerance)
+              and crossing.from == at
+              and is_on_piece(set, crossing, pieces[i]) {
+            seams.get(crossing.to) is some(seam) and seam.largest.exceeds(tolerance)
+          }
+        }
+      }
+    }
+
+    beyond = grid_beyond(set, areas, touching, at, piece) else continue
     neighbor = set.grids[beyond]
     largest = largest_jump(piece, grid, neighbor)
     edit seam =
@@ -129,6 +246,48 @@ fn seams_along(set: GridSet, areas: [Rect], grid: Grid, side: Side) -> List<Seam
   }
 
   seams.values()
+}
+
+// Returns their indexes, with the grid that outranks the others first.
+fn grids_touching(set: GridSet, areas: [Rect], edge: Edge) -> List<Size> {
+  require areas.size == set.grids.size
+
+  claim is_ranked(result, set)
+  claim every i, area in areas {
+    result.has(i) == not area.intersection(edge.rect()).is_empty()
+  }
+
+  var touching = List<Size>()
+  for i, area in areas {
+    invariant every each in touching { each < i }
+    invariant every j in 0..i {
+      touching.has(j) == not areas[j].intersection(edge.rect()).is_empty()
+    }
+
+    if not area.intersection(edge.rect()).is_empty() { touching.push(i) }
+  }
+
+  touching.sort_with((a, b) => outranks(set.grids[a], set.grids[b]))
+  touching
+}
+
+// The grid that takes over beyond a piece of the edge of the grid at `at`, if that's a seam.
+fn grid_beyond(set: GridSet, areas: [Rect], touching: [Size], at: Size, piece: Edge) -> Size? {
+  proved require are_areas(areas, set), is_ranked(touching, set)
+
+  claim if result is some(beyond) { beyond < areas.size and areas[beyond].encloses(piece.rect()) }
+  claim every crossing: Crossing {
+    if is_on_piece(set, crossing, piece)
+        and crossing.from == at
+        and touching.has(at)
+        and touching.has(crossing.to) {
+      result == crossing.to
+    }
+  }
+
+  // A grid that outranks this one here reports the piece itself, if it ends here too.
+  if touching.first_where(i => areas[i].encloses(piece.rect())) != at { return none }
+  touching.first_where(i => areas[i].encloses(piece.rect()) and piece.is_passed_by(areas[i]))
 }
 
 fn largest_jump(piece: Edge, grid: Grid, neighbor: Grid) -> Jump {

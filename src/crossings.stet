@@ -1,0 +1,111 @@
+// What `find_seams` has to find, in terms of the grid that each point uses. Nothing here is
+// compiled.
+part of seams
+
+// A step of one micrometer from a point, and the indexes of the grids at its two ends.
+pub data Crossing { point: Point, side: Side, from: Size, to: Size }
+
+// The step leaves one grid for another that reaches the point too, and not only by a corner.
+pub spec fn is_crossing(set: GridSet, crossing: Crossing) -> Bool {
+  set.locate(crossing.point) == crossing.from
+    and set.locate(step_from(crossing.point, crossing.side)) == crossing.to
+    and crossing.from != crossing.to
+    and set.grids[crossing.to].extent().contains(crossing.point)
+    and run_together(
+      along(set.area_of(set.grids[crossing.from]), crossing.side),
+      along(set.area_of(set.grids[crossing.to]), crossing.side),
+    )
+}
+
+// A crossing where the shift jumps by more than the tolerance, and the 3 micrometers that rounding
+// can add.
+pub spec fn is_over(set: GridSet, crossing: Crossing, tolerance: Size) -> Bool {
+  is_crossing(set, crossing)
+    and differ_by_over(
+      set.grids[crossing.from],
+      set.grids[crossing.to],
+      crossing.point,
+      tolerance + 3,
+    )
+}
+
+// There's a seam for the crossing's two grids and its side, and that's over the tolerance.
+pub spec fn is_reported(seams: [Seam], set: GridSet, crossing: Crossing, tolerance: Size) -> Bool {
+  require crossing.from < set.grids.size, crossing.to < set.grids.size
+
+  any seam in seams {
+    seam.grid == set.grids[crossing.from].name
+      and seam.side == crossing.side
+      and seam.neighbor == set.grids[crossing.to].name
+      and seam.largest.exceeds(tolerance)
+  }
+}
+
+spec fn step_from(point: Point, side: Side) -> Point {
+  require everywhere.contains(point)
+
+  match side {
+    :west => Point { x: point.x - 1, y: point.y }
+    :east => Point { x: point.x + 1, y: point.y }
+    :south => Point { x: point.x, y: point.y - 1 }
+    :north => Point { x: point.x, y: point.y + 1 }
+  }
+}
+
+spec fn along(area: Rect, side: Side) -> Span {
+  if side is :west | :east { area.y } else { area.x }
+}
+
+// They share more than a point, unless a trim has left no more than that of the edge.
+spec fn run_together(edge: Span, other: Span) -> Bool {
+  max(edge.low, other.low) < min(edge.high, other.high) or edge.low == edge.high
+}
+
+// The piece has the crossing's point on it, and lies in both of its grids.
+spec fn is_on_piece(set: GridSet, crossing: Crossing, piece: Edge) -> Bool {
+  is_crossing(set, crossing)
+    and piece.side == crossing.side
+    and piece.rect().contains(crossing.point)
+    and set.area_of(set.grids[crossing.from]).encloses(piece.rect())
+    and set.area_of(set.grids[crossing.to]).encloses(piece.rect())
+}
+
+spec fn are_areas(areas: [Rect], set: GridSet) -> Bool {
+  areas.size == set.grids.size and every i, area in areas { area == set.area_of(set.grids[i]) }
+}
+
+// Indexes of grids, with the one that a point would use first.
+spec fn is_ranked(indexes: [Size], set: GridSet) -> Bool {
+  (every i in indexes { i < set.grids.size }) and every later in 0..indexes.size {
+    every earlier in 0..later {
+      not outranks(set.grids[indexes[later]], set.grids[indexes[earlier]])
+    }
+  }
+}
+
+// Returns the first of two neighboring cuts that have the position between them.
+spec fn cut_before(cuts: [Coordinate], first: Int, last: Int, position: Int) -> Int {
+  require 0 <= first < last < cuts.size, cuts[first] <= position <= cuts[last]
+
+  decreases last - first
+  claim first <= result < last and cuts[result] <= position <= cuts[result + 1]
+
+  if position <= cuts[first + 1] { first } else { cut_before(cuts, first + 1, last, position) }
+}
+
+proof fn position_has_piece(cuts: [Coordinate], pieces: [Edge], span: Span, position: Int) {
+  require cuts.is_sorted(),
+    cuts.has(span.low),
+    cuts.has(span.high),
+    span.low < span.high,
+    span.contains(position)
+  require pieces.size == cuts.size - 1
+  require every i, piece in pieces { piece.span.low == cuts[i] and piece.span.high == cuts[i + 1] }
+
+  claim any piece in pieces { piece.span.contains(position) and span.encloses(piece.span) }
+
+  if cuts.find(span.low) is some(first) and cuts.find(span.high) is some(last) {
+    piece = pieces[cut_before(cuts, first, last, position)]
+    prove piece.span.contains(position) and span.encloses(piece.span)
+  }
+}
