@@ -19,7 +19,7 @@ pub spec fn is_crossing(set: GridSet, crossing: Crossing) -> Bool {
 
 // A crossing where the shift jumps by more than the tolerance, and the 3 micrometers that rounding
 // can add.
-pub spec fn is_over(set: GridSet, crossing: Crossing, tolerance: Size) -> Bool {
+pub spec fn is_over(set: GridSet, crossing: Crossing, tolerance: Distance) -> Bool {
   is_crossing(set, crossing)
     and differ_by_over(
       set.grids[crossing.from],
@@ -29,8 +29,19 @@ pub spec fn is_over(set: GridSet, crossing: Crossing, tolerance: Size) -> Bool {
     )
 }
 
+pub spec fn lists_every_jump(seams: [Seam], set: GridSet, tolerance: Distance) -> Bool {
+  every crossing: Crossing {
+    if is_over(set, crossing, tolerance) { is_reported(seams, set, crossing, tolerance) }
+  }
+}
+
 // There's a seam for the crossing's two grids and its side, and that's over the tolerance.
-pub spec fn is_reported(seams: [Seam], set: GridSet, crossing: Crossing, tolerance: Size) -> Bool {
+pub spec fn is_reported(
+  seams: [Seam],
+  set: GridSet,
+  crossing: Crossing,
+  tolerance: Distance,
+) -> Bool {
   require crossing.from < set.grids.size, crossing.to < set.grids.size
 
   any seam in seams {
@@ -38,6 +49,19 @@ pub spec fn is_reported(seams: [Seam], set: GridSet, crossing: Crossing, toleran
       and seam.side == crossing.side
       and seam.neighbor == set.grids[crossing.to].name
       and seam.largest.exceeds(tolerance)
+  }
+}
+
+// The seam's jump is the difference between its two grids, at a point on that side of the first.
+pub spec fn is_real(seam: Seam, set: GridSet) -> Bool {
+  any grid in set.grids {
+    any neighbor in set.grids {
+      grid.name == seam.grid
+        and neighbor.name == seam.neighbor
+        and is_jump_between(seam.largest, grid, neighbor)
+        and set.area_of(grid).contains(seam.largest.at)
+        and not set.area_of(grid).contains(step_from(seam.largest.at, seam.side))
+    }
   }
 }
 
@@ -108,4 +132,61 @@ proof fn position_has_piece(cuts: [Coordinate], pieces: [Edge], span: Span, posi
     piece = pieces[cut_before(cuts, first, last, position)]
     prove piece.span.contains(position) and span.encloses(piece.span)
   }
+}
+
+// The jump is really there.
+spec fn is_jump_between(jump: Jump, grid: Grid, neighbor: Grid) -> Bool {
+  grid.extent().contains(jump.at)
+    and neighbor.extent().contains(jump.at)
+    and jump.x == grid.shift_at(jump.at).x - neighbor.shift_at(jump.at).x
+    and jump.y == grid.shift_at(jump.at).y - neighbor.shift_at(jump.at).y
+}
+
+spec fn has_lines(positions: [Int], axis: Axis, span: Span) -> Bool {
+  every index in 0..axis.count {
+    if span.low <= axis.line(index) <= span.high { positions.has(axis.line(index)) }
+  }
+}
+
+// A point is between the nearest positions on either side of it, with no line in between.
+proof fn lines_are_enough(
+  piece: Edge,
+  grid: Grid,
+  neighbor: Grid,
+  positions: [Int],
+  point: Point,
+  tolerance: Distance,
+) {
+  require piece.rect().contains(point)
+  require grid.extent().encloses(piece.rect()), neighbor.extent().encloses(piece.rect())
+  require positions.has(piece.span.low), positions.has(piece.span.high)
+  require has_lines(positions, piece.axis_of(grid), piece.span),
+    has_lines(positions, piece.axis_of(neighbor), piece.span)
+  require every position in positions {
+    piece.span.contains(position)
+      and not differ_by_over(grid, neighbor, piece.point_at(position), tolerance)
+  }
+
+  claim not differ_by_over(grid, neighbor, point, tolerance + 3)
+
+  position = if piece.runs_north() { point.y } else { point.x }
+  own = piece.axis_of(grid)
+  other = piece.axis_of(neighbor)
+  low = max(
+    piece.span.low,
+    max(own.line(own.cell_at(position)), other.line(other.cell_at(position))),
+  )
+  high = min(
+    piece.span.high,
+    min(own.line(own.cell_at(position) + 1), other.line(other.cell_at(position) + 1)),
+  )
+  prove positions.has(low) and positions.has(high)
+  jump_is_largest_at_an_end(
+    grid,
+    neighbor,
+    piece.point_at(low),
+    point,
+    piece.point_at(high),
+    tolerance,
+  )
 }

@@ -6,6 +6,7 @@ import ./meters
 pub const max_coordinate = 100_000_000_000_000
 
 pub type Coordinate = Int where -max_coordinate <= it <= max_coordinate
+pub type Distance = Int where it >= 0
 
 // A point needn't be a Coordinate, since a shift can carry it past that limit.
 pub data Point { x: Int, y: Int }

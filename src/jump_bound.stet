@@ -1,5 +1,5 @@
 // Why it's enough to measure a jump on the lines of the two grids. Nothing here is compiled.
-import ./geometry { Point }
+import ./geometry { Distance, Point }
 import ./grid { Component, Grid, cell_gives_unrounded, is_rounded, shift_is_rounded }
 import ./slopes { magnitude }
 
@@ -42,7 +42,7 @@ pub proof fn jump_is_largest_at_an_end(
   first: Point,
   middle: Point,
   last: Point,
-  limit: Size,
+  limit: Distance,
 ) {
   require are_in_line(first, middle, last)
   require share_cell(grid, first, middle, last), share_cell(neighbor, first, middle, last)

@@ -134,6 +134,17 @@ fn convert(file: cli.File, list: cli.FileOrDash?, direction: Direction, options:
 }
 
 fn check_seams(file: cli.File, options: Check) -> u8 {
+  // Each jump that's over the tolerance gets into the report, and into the exit code.
+  claim before reports.describe_jumps(listed, _, _) {
+    last load returned loaded
+      and seams.lists_every_jump(listed, loaded.set, options.tolerance.units)
+  }
+
+  claim if succeeds {
+    last load returned loaded
+      and (result == 1 or seams.lists_every_jump([], loaded.set, options.tolerance.units))
+  }
+
   found = seams.find_seams(load(file).set)
   tolerance = options.tolerance.units
   too_large = found.filter(seam => seam.largest.exceeds(tolerance))

@@ -3,7 +3,7 @@
 // Each edge is cut into pieces that have the same grid on them and the same grid beyond them. Along
 // a piece, both shifts are linear between the lines of the two grids, so the largest jump is on one
 // of those lines or at an end, and nothing has to be sampled.
-import ./geometry { Coordinate, Point, Rect, Span, everywhere }
+import ./geometry { Coordinate, Distance, Point, Rect, Span, everywhere }
 import ./grid { Axis, Grid, Name }
 import ./grid_set { GridSet, outranks }
 import ./jump_bound { differ_by_over, jump_is_largest_at_an_end }
@@ -30,7 +30,7 @@ pub fn Jump.exceeds(self, tolerance: Int) -> Bool {
 // In micrometers. It's rounded up, so that a jump that's over a tolerance never prints as within
 // it. A float's square root would lose that last micrometer from about 67 m up.
 pub fn Jump.length(self) -> Size {
-  claim every tolerance: Size { (result > tolerance) == @exceeds(tolerance) }
+  claim every tolerance: Distance { (result > tolerance) == @exceeds(tolerance) }
 
   var low = 0, high = 2 * max_difference
   while low < high {
@@ -48,9 +48,14 @@ pub fn Jump.length(self) -> Size {
 pub data Seam { grid: Name, side: Side, neighbor: Name, largest: Jump }
 
 pub fn find_seams(set: GridSet) -> List<Seam> {
+  claim never panics
+
+  // No jump is made up.
+  claim every seam in result { is_real(seam, set) }
+
   // No jump is missed, or said to be within a tolerance that it's over.
   claim every crossing: Crossing {
-    every tolerance: Size {
+    every tolerance: Distance {
       if is_over(set, crossing, tolerance) { is_reported(result, set, crossing, tolerance) }
     }
   }
@@ -58,8 +63,9 @@ pub fn find_seams(set: GridSet) -> List<Seam> {
   areas = set.grids.map(grid => set.area_of(grid))
   var seams = List<Seam>()
   for at in 0..set.grids.size {
+    invariant every seam in seams { is_real(seam, set) }
     invariant every crossing: Crossing {
-      every tolerance: Size {
+      every tolerance: Distance {
         if is_over(set, crossing, tolerance) and crossing.from < at {
           is_reported(seams, set, crossing, tolerance)
         }
@@ -67,8 +73,9 @@ pub fn find_seams(set: GridSet) -> List<Seam> {
     }
 
     for i, side in Side.all {
+      invariant every seam in seams { is_real(seam, set) }
       invariant every crossing: Crossing {
-        every tolerance: Size {
+        every tolerance: Distance {
           if is_over(set, crossing, tolerance)
               and (crossing.from < at or (crossing.from == at and Int(crossing.side) < i)) {
             is_reported(seams, set, crossing, tolerance)
@@ -188,8 +195,9 @@ fn seams_along(set: GridSet, areas: [Rect], at: Size, side: Side) -> List<Seam> 
   require at < set.grids.size
   proved require are_areas(areas, set)
 
+  claim every seam in result { is_real(seam, set) }
   claim every crossing: Crossing {
-    every tolerance: Size {
+    every tolerance: Distance {
       if is_over(set, crossing, tolerance) and crossing.from == at and crossing.side == side {
         is_reported(result, set, crossing, tolerance)
       }
@@ -223,10 +231,12 @@ fn seams_along(set: GridSet, areas: [Rect], at: Size, side: Side) -> List<Seam> 
         and seam.grid == grid.name
         and seam.side == side
         and seam.neighbor == set.grids[beyond].name
+        and is_jump_between(seam.largest, grid, set.grids[beyond])
+        and edge.rect().contains(seam.largest.at)
     }
 
     invariant every crossing: Crossing {
-      every tolerance: Size {
+      every tolerance: Distance {
         every i in 0..done {
           if is_over(set, crossing, tolerance)
               and crossing.from == at
@@ -296,7 +306,7 @@ fn largest_jump(piece: Edge, grid: Grid, neighbor: Grid) -> Jump {
 
   claim is_jump_between(result, grid, neighbor) and piece.rect().contains(result.at)
   claim every point: Point {
-    every tolerance: Size {
+    every tolerance: Distance {
       if piece.rect().contains(point) and differ_by_over(grid, neighbor, point, tolerance + 3) {
         result.exceeds(tolerance)
       }
@@ -316,7 +326,7 @@ fn largest_jump(piece: Edge, grid: Grid, neighbor: Grid) -> Jump {
   }
 
   prove every point: Point {
-    every tolerance: Size {
+    every tolerance: Distance {
       if piece.rect().contains(point) and not largest.exceeds(tolerance) {
         not differ_by_over(grid, neighbor, point, tolerance + 3)
       }
@@ -334,61 +344,4 @@ fn jump_at(point: Point, grid: Grid, neighbor: Grid) -> Jump {
   inner = grid.shift_at(point)
   outer = neighbor.shift_at(point)
   Jump { at: point, x: Int(inner.x) - outer.x, y: Int(inner.y) - outer.y }
-}
-
-// The jump is really there.
-spec fn is_jump_between(jump: Jump, grid: Grid, neighbor: Grid) -> Bool {
-  grid.extent().contains(jump.at)
-    and neighbor.extent().contains(jump.at)
-    and jump.x == grid.shift_at(jump.at).x - neighbor.shift_at(jump.at).x
-    and jump.y == grid.shift_at(jump.at).y - neighbor.shift_at(jump.at).y
-}
-
-spec fn has_lines(positions: [Int], axis: Axis, span: Span) -> Bool {
-  every index in 0..axis.count {
-    if span.low <= axis.line(index) <= span.high { positions.has(axis.line(index)) }
-  }
-}
-
-// A point is between the nearest positions on either side of it, with no line in between.
-proof fn lines_are_enough(
-  piece: Edge,
-  grid: Grid,
-  neighbor: Grid,
-  positions: [Int],
-  point: Point,
-  tolerance: Size,
-) {
-  require piece.rect().contains(point)
-  require grid.extent().encloses(piece.rect()), neighbor.extent().encloses(piece.rect())
-  require positions.has(piece.span.low), positions.has(piece.span.high)
-  require has_lines(positions, piece.axis_of(grid), piece.span),
-    has_lines(positions, piece.axis_of(neighbor), piece.span)
-  require every position in positions {
-    piece.span.contains(position)
-      and not differ_by_over(grid, neighbor, piece.point_at(position), tolerance)
-  }
-
-  claim not differ_by_over(grid, neighbor, point, tolerance + 3)
-
-  position = if piece.runs_north() { point.y } else { point.x }
-  own = piece.axis_of(grid)
-  other = piece.axis_of(neighbor)
-  low = max(
-    piece.span.low,
-    max(own.line(own.cell_at(position)), other.line(other.cell_at(position))),
-  )
-  high = min(
-    piece.span.high,
-    min(own.line(own.cell_at(position) + 1), other.line(other.cell_at(position) + 1)),
-  )
-  prove positions.has(low) and positions.has(high)
-  jump_is_largest_at_an_end(
-    grid,
-    neighbor,
-    piece.point_at(low),
-    point,
-    piece.point_at(high),
-    tolerance,
-  )
 }
