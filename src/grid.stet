@@ -81,7 +81,12 @@ pub data Grid { name: Name, x: Axis, y: Axis, rows: List<List<Shift>> }
 
 pub fn Grid.extent(self) -> Rect { Rect { x: @x.span(), y: @y.span() } }
 
-pub fn Grid.cell_area(self) -> i128 { i128(@x.step) * @y.step }
+pub fn Grid.cell_area(self) -> i128 {
+  // The claims about which grid is finest call this, so they can't see a slip in it.
+  claim result == @x.step * @y.step
+
+  i128(@x.step) * @y.step
+}
 
 // Interpolates bilinearly between the corners of the point's cell. `shift_is_bilinear` says how.
 pub fn Grid.shift_at(self, point: Point) -> Shift {

@@ -52,6 +52,30 @@ fn can_coexist(district: Rect, a: Grid, b: Grid) -> Bool {
     or nests_in(district, b, a)
 }
 
+// What nesting comes to, without the helpers that the code and the other claims share. If two grids
+// have a square micrometer of the district in common, one is finer, and the other has all its
+// points.
+pub proof fn overlapping_grids_nest(set: GridSet, i: Size, j: Size, corner: Point, point: Point) {
+  require i < set.grids.size, j < set.grids.size, i != j
+
+  spec fine = set.grids[i]
+  spec coarse = set.grids[j]
+
+  require fine.x.step * fine.y.step <= coarse.x.step * coarse.y.step
+  require has_square(set.district, corner),
+    has_square(fine.extent(), corner),
+    has_square(coarse.extent(), corner)
+
+  claim fine.x.step * fine.y.step < coarse.x.step * coarse.y.step
+  claim if set.district.contains(point) and fine.extent().contains(point) {
+    coarse.extent().contains(point)
+  }
+}
+
+spec fn has_square(area: Rect, south_west: Point) -> Bool {
+  area.x.low <= south_west.x < area.x.high and area.y.low <= south_west.y < area.y.high
+}
+
 pub fn GridSet.new(take base: Grid, district: Rect = everywhere) -> GridSet {
   require district.has_area()
 

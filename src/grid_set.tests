@@ -1,4 +1,4 @@
-import ./grid { Shift }
+import ./grid { Axis, Shift }
 import ./samples { District, Sketch, flat, rect, set_of, small_world }
 
 fn name_at(set: GridSet, x: Int, y: Int) -> Str {
@@ -27,6 +27,40 @@ test "a point uses the finest grid, whatever order they were inserted in" {
   expect name_at(set, 40, 31) == "a"
   expect name_at(set, 60, 40) == "a"
   expect name_at(set, 60, 41) == "base"
+}
+
+fn oblong(name: Str, west: Int, width: Int, height: Int) -> Grid {
+  Grid {
+    ..flat(name, 0, 0, 1, 1),
+    x: Axis { start: west, step: width, count: 2 },
+    y: Axis { start: 0, step: height, count: 2 },
+  }
+}
+
+test "the finest cell is the one with the smallest area, whatever its shape" {
+  // The thin one has the longer side and the longer border, and the later name.
+  (width, height) = each((2, 12), (12, 2))
+  set = set_of([
+    flat("base", 0, 0, 50, 2),
+    oblong("square", 0, 5, 5),
+    oblong("thin", 5, width, height),
+  ])
+  expect name_at(set, 5, 1) == "thin"
+}
+
+// Goes by the numbers in each grid's header, and calls none of the code.
+test "each point uses the grid that a plain search finds" (sketches: List<Sketch>, seed: u32) {
+  set = small_world(sketches, seed)
+  for x in -1..=25 {
+    for y in -1..=25 {
+      holders = set.grids.filter(
+        grid => 0 <= x - grid.x.start <= grid.x.step * (grid.x.count - 1)
+          and 0 <= y - grid.y.start <= grid.y.step * (grid.y.count - 1)
+      )
+      finest = holders.min_by(grid => (grid.x.step * grid.y.step, grid.name[..]))
+      expect name_at(set, x, y) == (finest?.name else "outside")
+    }
+  }
 }
 
 test "the base's edges are inside, and a micrometer further isn't" {
