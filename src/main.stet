@@ -11,6 +11,9 @@ import ./reports
 import ./seams
 import ./source
 
+// A file is only ever replaced whole, by a call that waits for other runs to finish with it.
+claim never uses files except [files.read, io.update]
+
 // Builds, trims and checks nested grids of coordinate shifts, and converts points with them.
 type Command =
   | build(source: cli.File, Build)  // make a grid file from text
