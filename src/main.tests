@@ -109,6 +109,18 @@ test "convert refuses a point and goes on" with scenarios {
   })
 }
 
+test "one refused point sets the exit code, wherever it is in the list" with scenarios {
+  with_tool(() => {
+    command = each("convert", "reverse")
+    at = each(0..5)
+    var lines = List.filled(4, "405000 115000")
+    lines.insert(at, "0 0")
+    outcome = run_command("{command} n.grid", input: lines.join("\n"))
+    expect outcome.exit_code == 1
+    expect outcome.stdout.lines().size == 5 and outcome.stdout.lines()[at] == "# refused: 0 0"
+  })
+}
+
 test "reverse undoes convert" with scenarios {
   with_tool(() => {
     old_points = "412345.678901 103456.789012 a\n430000.000000 100000.000000 corner\n"
@@ -210,6 +222,34 @@ test "check reports each jump that's over the tolerance" with scenarios {
     expect run_command("check both.grid --tolerance 0.05").exit_code == 0
     expect run_command("check both.grid --tolerance 0.049999").exit_code == 1
     expect run_command("check both.grid --tolerance=-1").exit_code == 2
+  })
+}
+
+test "check prints a line for every seam that's over, with the jump's direction" with scenarios {
+  with_tool(() => {
+    write_file(
+      "step.txt",
+      """
+        grid base origin -100 -100 spacing 200 200 nodes 2 2
+        1,1 1,1
+        1,1 1,1
+        grid local origin -20 -10 spacing 10 30 nodes 2 2
+        -2,-3 1,1.5
+        1,0 7,-7
+        """,
+    )
+    expect run_command("build step.txt -o step.grid") == CommandResult {}
+    expect run_command("check step.grid") == CommandResult {
+      exit_code: 1,
+      stdout: """
+        local, west edge, against base: 5 m at -20 -10 (east -3, north -4)
+        local, east edge, against base: 10 m at -10 20 (east 6, north -8)
+        local, south edge, against base: 5 m at -20 -10 (east -3, north -4)
+        local, north edge, against base: 10 m at -10 20 (east 6, north -8)
+        4 seams checked, 4 with a jump over 0.001 m
+
+        """,
+    }
   })
 }
 
