@@ -68,3 +68,5 @@ test "interpolation matches a weighted sum over all nodes" (
     }
   }
 }
+
+expect Name.of("") is none

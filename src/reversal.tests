@@ -80,10 +80,28 @@ test "a source that's beyond the district is outside, and not in a gap" {
   expect find_source(set, at(beyond)) fails :outside
 }
 
-test "a grid that's too steep is reported" {
+// It takes each easting to three times that.
+fn steep() -> Grid {
   axis = Axis { start: 0, step: 100 * meter, count: 2 }
   row: List<Shift> = [Shift { x: 0, y: 0 }, Shift { x: 200 * meter, y: 0 }]
-  set = set_of([Grid { name: "steep", x: axis, y: axis, rows: [row, row] }])
+  Grid { name: "steep", x: axis, y: axis, rows: [row, row] }
+}
+
+test "a grid that's too steep is reported" {
+  set = set_of([steep()])
+  expect find_source(set, at(90 * meter)) fails :unsettled
+}
+
+test "a gap isn't blamed while a steep grid may hide the source" {
+  var locals = [steep(), flat("hidden", 100 * meter, 0, 100 * meter, 1, shift: -60 * meter)]
+  locals.swap(0, each(0, 1))
+
+  // The source, at 30 m, is in the steep grid. The one at 150 m is under another grid.
+  set = set_of(
+    [flat("base", 0, 0, 200 * meter, 1)]
+      + locals
+      + [flat("top", 140 * meter, 40 * meter, 20 * meter, 1)]
+  )
   expect find_source(set, at(90 * meter)) fails :unsettled
 }
 

@@ -28,6 +28,9 @@ test mistake_in {
   "grid a origin 0 0 spacing 1 -1 nodes 2 2" => (1, :bad_axis)
   "grid a origin 99999999.5 0 spacing 1 1 nodes 2 2" => (1, :bad_axis)
   "grid a origin 0 0 spacing 1 1 nodes 9999 99999999" => (1, :missing_rows)
+  "grid a origin 0 0 spacing 1 1 nodes 2 2.0" => (1, :bad_count)
+  "{header}0,0 0,x\n"                        => (2, :bad_shift)
+  "{header}0,0 ,0\n"                         => (2, :bad_shift)
   "{header}0,0 0\n"                          => (2, :bad_shift)
   "{header}0,0 0,2147.483648\n"              => (2, :shift_too_large)
   "{header}0,0 0,0\n0,0 0,0 0,0\n"           => (3, :wrong_row_size)
@@ -44,5 +47,10 @@ test "what's written reads back the same" (sketches: List<Sketch>, seed: u32, di
 test "a district is read and written" {
   text = "district -5 21 30.5 40\n{header}0,0 0,0\n0,0 0,0\n"
   expect read_set(text).district.x.high == 30_500_000
+  expect write_set(read_set(text)) == text
+}
+
+test "a grid's origin and shifts keep their signs" {
+  text = "grid a origin -1.5 -2.5 spacing 3 4 nodes 2 2\n-1,2 3,-4\n-2147.483648,2147.483647 0,0\n"
   expect write_set(read_set(text)) == text
 }
