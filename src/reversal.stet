@@ -96,7 +96,7 @@ type Refinement = settled(Point) | beyond_edge | unsettled
 // Subtracts the shift at the estimate from the target, over and over. The estimate is held within
 // `area`, because a point near the edge can be shifted out of it, and has to be found all the same.
 fn refine(grid: Grid, area: Rect, target: Point) -> Refinement {
-  require not area.is_empty(), grid.extent().encloses(area)
+  proved require not area.is_empty(), grid.extent().encloses(area)
 
   claim if result is :settled(point) { area.contains(point) and miss_in(grid, point, target) <= 1 }
   claim every source: Point {
