@@ -20,7 +20,7 @@ pub proof fn shift_is_bilinear(
   )
 
   cell_gives_unrounded(grid, column, row, point, component)
-  shift_is_rounded(grid, point, component)
+  shift_is_rounded(grid, point, component)  // And that's what the code rounds.
 }
 
 // A point that's on a node gets exactly that node's shift.
@@ -122,10 +122,7 @@ pub proof fn shift_is_rounded(grid: Grid, point: Point, component: Component) {
     grid.shift_at(point).along(component),
     grid.unrounded_at(point, component),
     grid.x.step * grid.y.step,
-  ) by {
-    cases component
-    unfold grid.unrounded_at(point, component)
-  }
+  )
 }
 
 pub proof fn cell_gives_unrounded(

@@ -48,7 +48,6 @@ pub fn encode(file: GridFile) -> List<u8> {
   var writer = Writer { order: file.order, bytes: copy magic.bytes }
   writer.put_u16(byte_order_mark)
   writer.put_u16(version)
-  prove writer.bytes == header_bytes(file.order)
   writer.put_set(file.set)
   writer.put_u32(crc.crc32(0, writer.bytes))
   writer.bytes
@@ -84,7 +83,6 @@ fn Writer.put_set(edit self, set: GridSet) {
   spec start = @bytes
   for i, grid in set.grids {
     invariant @bytes == start + grids_bytes(@order, set.grids[..i])
-    invariant every j in 0..i { set.grids[j].name.size <= 0xffff_ffff }
 
     @put_grid(grid)
   }
@@ -116,9 +114,7 @@ fn Writer.put_axis(edit self, axis: Axis) {
 fn Writer.put_row(edit self, row: [Shift]) {
   claim @bytes == old @bytes + row_bytes(@order, row)
 
-  for i, node in row {
-    invariant @bytes == old @bytes + row_bytes(@order, row[..i])
-
+  for node in row {
     @put_u32(u32.wrap(node.x))
     @put_u32(u32.wrap(node.y))
   }
@@ -328,7 +324,6 @@ fn read_rows(
 
   var rows = List<List<Shift>>()
   for i in 0..count {
-    invariant has_shape(rows, i, columns)
     invariant old input.rest == rows_bytes(order, rows) + input.rest
     invariant every written: List<List<Shift>> {
       if has_shape(written, count, columns)

@@ -105,6 +105,8 @@ proof fn shift_is_nearly_linear(
   cell_gives_unrounded(grid, column, row, first, component)
   cell_gives_unrounded(grid, column, row, middle, component)
   cell_gives_unrounded(grid, column, row, last, component)
+
+  // Each shift is a rounded blend, and the three blends are on a straight line.
   shift_is_rounded(grid, first, component)
   shift_is_rounded(grid, middle, component)
   shift_is_rounded(grid, last, component)
@@ -114,9 +116,7 @@ proof fn shift_is_nearly_linear(
     grid.blend_in(column, row, last, component),
     way(first, middle),
     way(middle, last),
-  ) == 0 by {
-    cases first.x == last.x
-  }
+  ) == 0
 
   rounding_bends_little(
     grid.shift_at(first).along(component),
@@ -155,9 +155,6 @@ proof fn rounding_bends_little(
   scale_bounds(2 * (first * area - exact_first), area, after)
   scale_bounds(2 * (middle * area - exact_middle), area, before + after)
   scale_bounds(2 * (last * area - exact_last), area, before)
-  prove -(before + after) * area
-    <= bend(first, middle, last, before, after) * area
-    <= (before + after) * area
 }
 
 proof fn scale_bounds(number: Int, limit: Int, factor: Int) {
@@ -187,6 +184,8 @@ proof fn near_mix_is_within(
   length = before + after
   bend_x = bend(first_x, x, last_x, before, after)
   bend_y = bend(first_y, y, last_y, before, after)
+
+  // A mix of the two ends is within the limit, and the bend adds less than 3 to that.
   scaling_keeps_within(first_x, first_y, limit, after)
   scaling_keeps_within(last_x, last_y, limit, before)
   triangle(
@@ -215,12 +214,6 @@ proof fn scaling_keeps_within(x: Int, y: Int, length: Int, factor: Int) {
 
   claim is_within(factor * x, factor * y, factor * length)
     == (factor == 0 or is_within(x, y, length))
-
-  if is_within(x, y, length) {
-    mul_monotonic(x * x + y * y, length * length, factor * factor)
-  } else {
-    mul_monotonic(length * length + 1, x * x + y * y, factor * factor)
-  }
 }
 
 proof fn square_grows(number: Int, limit: Int) {
@@ -238,7 +231,7 @@ proof fn triangle(a_x: Int, a_y: Int, a: Int, b_x: Int, b_y: Int, b: Int) {
   dot = a_x * b_x + a_y * b_y
   cross = a_x * b_y - a_y * b_x
   product_grows(a_x * a_x + a_y * a_y, b_x * b_x + b_y * b_y, a * a, b * b)
-  square_grows(0, magnitude(cross))
+  mul_nonnegative(magnitude(cross), magnitude(cross))
   prove dot * dot + cross * cross <= (a * b) * (a * b)
   root_grows(dot, a * b)
 }

@@ -35,6 +35,8 @@ pub fn Jump.length(self) -> Size {
   var low = 0, high = 2 * max_difference
   while low < high {
     invariant 0 <= low <= high <= 2 * max_difference
+
+    // The length is from low to high.
     invariant not @exceeds(high) and (low == 0 or @exceeds(low - 1))
 
     middle = (low + high) / 2
@@ -64,16 +66,8 @@ pub fn find_seams(set: GridSet) -> List<Seam> {
   var seams = List<Seam>()
   for at in 0..set.grids.size {
     invariant every seam in seams { is_real(seam, set) }
-    invariant every crossing: Crossing {
-      every tolerance: Distance {
-        if is_over(set, crossing, tolerance) and crossing.from < at {
-          is_reported(seams, set, crossing, tolerance)
-        }
-      }
-    }
 
     for i, side in Side.all {
-      invariant every seam in seams { is_real(seam, set) }
       invariant every crossing: Crossing {
         every tolerance: Distance {
           if is_over(set, crossing, tolerance)
@@ -162,11 +156,6 @@ fn Edge.pieces(self, areas: [Rect]) -> List<Edge> {
 
   cuts.sort()
   cuts.dedup()
-  prove cuts.is_sorted()
-  prove every area in areas {
-    cuts.has(max(@span.low, along(area, @side).low))
-      and cuts.has(min(@span.high, along(area, @side).high))
-  }
 
   pieces = List.filled_by(cuts.size - 1, i => Edge {
     ..self,

@@ -77,6 +77,8 @@ proof fn component_changes_by_half(grid: Grid, a: Point, b: Point, component: Co
     straight_walk(grid, b, corner, component)
   }
 
+  // Each leg changes the blend by at most a quarter of the distance, and then both ends are
+  // rounded.
   shift_is_rounded(grid, a, component)
   shift_is_rounded(grid, b, component)
   area = grid.x.step * grid.y.step
@@ -119,7 +121,6 @@ proof fn straight_walk(grid: Grid, from: Point, to: Point, component: Component)
     next = Point { x: min(from.x + 1, to.x), y: min(from.y + 1, to.y) }
     one_step(grid, from, next, component)
     straight_walk(grid, next, to, component)
-    multiply_both_sides(apart(from, to), apart(next, to) + 1, grid.x.step * grid.y.step)
   }
 }
 
@@ -140,6 +141,8 @@ proof fn one_step(grid: Grid, from: Point, to: Point, component: Component) {
   north_east = grid.rows[row + 1][column + 1].along(component)
   x = from.x - grid.x.line(column)
   y = from.y - grid.y.line(row)
+
+  // The change is a mix of the changes along the two sides of the cell that run the same way.
   change = grid.blend_in(column, row, to, component) - grid.blend_in(column, row, from, component)
   if to.x > from.x {
     prove change == (grid.y.step - y) * (south_east - south_west) + y * (north_east - north_west)
