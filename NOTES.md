@@ -32,8 +32,11 @@
 - `reverse` gives up on a grid after 100 rounds. That's enough unless shifts change by more than
   about half the distance between two points. It doesn't look for a second answer within one grid,
   which takes shifts so steep that the map folds over.
+- If `reverse` gives up on one grid, an answer from another still stands. With no answer, it blames
+  the steep grid, and not a gap.
 - `check` doesn't count the base's border or a trim's cuts as seams, nor two grids that meet only at
   a corner. Shifts are rounded, so between nodes a jump can be up to 3 micrometers more than it says.
+- `check` rounds a jump's length up to a micrometer, so one that's over the tolerance prints as over.
 - If one grid in an insert's text doesn't fit, none is inserted. An insert never replaces a grid.
 - In a trimmed file, a grid only has to nest within the district, and one that's wholly outside it
   can't be inserted.

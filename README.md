@@ -71,24 +71,53 @@ So grids lie within 100,000 km of 0, and shifts are up to about 2,147 m.
 
 ## How sure is it?
 **Proved,** of grids and points once they've been read:
-- A point uses the finest grid that contains it, with ties settled by name. It's refused exactly
-  when it's outside all grids or the district. Converting it can't overflow or crash.
-- A trim keeps every grid's part of the district, and each node that it keeps has its old place and
-  value. Every point in the district converts exactly as before, and every other is refused.
-- Grids always nest, after a read, an insert or a trim. An insert is accepted exactly when the grid
-  fits, keeps the other grids as they were, and changes no point outside the new one.
-- A blend of four nodes is never outside their range.
-- No bytes can crash the reader of binary files, short of running out of memory.
+- **Converting.** A point uses the finest grid that contains it, with ties settled by name. It's
+  refused exactly when it's outside all grids or the district. Converting it can't overflow or crash.
+- **Interpolating.** The shift is the bilinear blend of the four corners of the point's cell, to the
+  nearest micrometer, and is never outside their range. Two cells agree on the line between them,
+  and a point on a node gets that node's shift.
+- **Trimming.** A trim keeps every grid's part of the district, and each node that it keeps has its
+  old place and value. Every point in the district converts exactly as before, and every other is
+  refused. The file is saved in the byte order that was read.
+- **Inserting.** Grids always nest, after a read, an insert or a trim. An insert is accepted exactly
+  when the grid fits, keeps the other grids as they were, and changes no point outside the new one.
+- **Reversing.** If an old point converts exactly to yours, you get one that does too, within
+  1.002 mm of it along each axis, or else a refusal that names two points. Those two are always over
+  1 mm apart, and both convert to within a micrometer of yours. A gap is only blamed if some grid
+  would have shifted a point there, but that point uses another grid. The search can't crash.
+  - Finding the old point is only proved if its grid is gentle, which means that its shift changes
+    by at most half of the distance between any two points. It's proved that a grid is gentle if no
+    two neighboring nodes differ by more than a quarter of their spacing.
+- **Checking.** Wherever a step across an edge goes from one grid into another that reaches that
+  edge, and the shift jumps by over the tolerance plus 3 micrometers, `check` lists that seam and
+  exits with 1, unless it can't print. Each jump that it lists is the true difference between the
+  two grids, at a point on that edge, and its length is rounded up. The search can't crash.
+  - This leaves out grids that meet only at a corner. The 3 micrometers are for rounding.
+- **The binary file.** What's written has the layout above, and reads back the same in either byte
+  order. Nothing else is accepted. A good file is refused if any one byte is changed, if it's cut
+  short, or if anything is added to its end. No bytes can crash the reader, short of running out of
+  memory.
+  - Wider damage is left to the CRC-32, which misses about one case in four billion.
+
+The compiler also checks that the tool only changes a file by replacing it whole, in turn with other
+runs. The proofs about the commands themselves trust Stet's library.
 
 **Checked on every call:** a reversed point converts forward to within a micrometer, along each axis,
-of the point that you gave.
+of the point that you gave. That holds for steep grids too.
 
 **Only tested:**
-- That interpolation picks the right four nodes and weights, against a plain model.
-- That `reverse` finds an answer when there is one, and notices a second one across a jump.
-- That `check` finds every seam and its largest jump, against a walk over the whole map.
-- Reading and writing text and both byte orders, and refusing damaged files.
-- That a crash or a second run during `build` or `insert` leaves a whole file, and loses no insert.
+- That `reverse` answers a point that rounding skips, so that no old point converts to it exactly,
+  and which reason it gives when there's no answer.
+- That `check` lists no seam against a grid that isn't the one beyond the edge, against a walk over
+  the whole map.
+- Reading and writing grid text and lists of points, the text of reports, and that each command
+  passes on the grids, points and options that you gave it.
+- That a refused insert leaves the file as it was. That a crash or a second run during `build`,
+  `trim` or `insert` leaves a whole file, and loses no insert.
+
+The claims are beside the code. Their longer definitions and proofs are in files of their own in
+src/: bilinear.stet for interpolating, slopes.stet for reversing, crossings.stet and jump_bound.stet
+for checking, and layout.stet for the binary file.
 
 Time grows with the number of grids, since each point is tried against them all. A million points
 took 0.3 s each way with one grid. With 2,500 grids and 8 million nodes, they took 6 s to convert
