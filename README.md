@@ -110,8 +110,9 @@ of the point that you gave. That holds for steep grids too.
   and which reason it gives when there's no answer.
 - That `check` lists no seam against a grid that isn't the one beyond the edge, against a walk over
   the whole map.
+- That a trim keeps no more cells than it needs.
 - Reading and writing grid text and lists of points, the text of reports, and that each command
-  passes on the grids, points and options that you gave it.
+  passes on your grids, points and options, and its own exit code.
 - That a refused insert leaves the file as it was. That a crash or a second run during `build`,
   `trim` or `insert` leaves a whole file, and loses no insert.
 

@@ -69,6 +69,11 @@ pub fn Rect.encloses(self, other: Rect) -> Bool {
     if result and other.contains(point) { @contains(point) }
   }
 
+  claim if @contains(Point { x: other.x.low, y: other.y.low })
+      and @contains(Point { x: other.x.high, y: other.y.high }) {
+    result
+  }
+
   @x.encloses(other.x) and @y.encloses(other.y)
 }
 

@@ -102,7 +102,7 @@ fn insert(file: cli.File, source_file: cli.File) {
 
 fn trim(file: cli.File, options: Trim) {
   // The output has the byte order of the file that was read.
-  claim before save(_, contents, _) { last load returned full and contents.order == full.order }
+  claim before binary.encode(contents) { last load returned full and contents.order == full.order }
 
   (west, south, east, north) = options.district
   district = Rect.checked(west.units, south.units, east.units, north.units) else fail Failure {
