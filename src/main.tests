@@ -86,6 +86,24 @@ test "convert keeps labels, comments and blank lines" with scenarios {
   })
 }
 
+test "a carriage return by itself ends a line of points" with scenarios {
+  with_tool(() => {
+    expect run_command("convert n.grid", input: "405000 115000 a\r415000 105000 b\r")
+      == CommandResult { stdout: "405001.100000 114997.700000 a\n415001.350000 104997.880000 b\n" }
+
+    expect run_command("reverse n.grid", input: "# Marks\r405001.1 114997.7\r")
+      == CommandResult { stdout: "# Marks\n405000.000000 115000.000000\n" }
+  })
+}
+
+test "a carriage return by itself ends a comment in grid text" with scenarios {
+  with_tool(() => {
+    write_file("both.txt", national + harbor.replace("\n", "\r"))
+    expect run_command("build both.txt -o both.grid") == CommandResult {}
+    expect run_command("info both.grid").stdout.starts_with("little-endian, 3 grids")
+  })
+}
+
 test "convert refuses a point and goes on" with scenarios {
   with_tool(() => {
     expect run_command(
