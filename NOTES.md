@@ -28,6 +28,7 @@
   spacing or a district with more is refused, since rounding would move an edge.
 - A grid has at least two columns and two rows. Its name is one word, and is unique in its file.
 - Blank lines and lines that begin with `#` are skipped in grid text, and copied in lists of points.
+- A line of text may end in LF, CR LF, CR CR LF or CR alone. What's printed always has LF.
 - `reverse` goes by the old point. The new one may be just outside the grids or the district.
 - `reverse` gives up on a grid after 100 rounds. That's enough unless shifts change by more than
   about half the distance between two points. It doesn't look for a second answer within one grid,

@@ -5,6 +5,7 @@ import io
 import system
 import ./binary { GridFile }
 import ./geometry { Rect }
+import ./line_ends { split_at_returns }
 import ./meters { Meters }
 import ./points { Direction }
 import ./reports
@@ -121,16 +122,18 @@ fn trim(file: cli.File, options: Trim) {
 fn convert(file: cli.File, list: cli.FileOrDash?, direction: Direction, options: Convert) -> u8 {
   set = load(file).set
   var line_number = 0, exit_code = exit_ok
-  io.with_stdout(print => io.reader_or_stdin(list?.path()).each_line(line => {
-    line_number += 1
-    output = points.convert_line(set, line, direction, options.show_grid) catch refusal {
-      complain("line {line_number}: {refusal}")
-      exit_code = exit_findings
-      points.refused_line(line)
-    }
+  io.with_stdout(print => io.reader_or_stdin(list?.path()).each_line(text => {
+    for line in split_at_returns(text) {
+      line_number += 1
+      output = points.convert_line(set, line, direction, options.show_grid) catch refusal {
+        complain("line {line_number}: {refusal}")
+        exit_code = exit_findings
+        points.refused_line(line)
+      }
 
-    print(output)
-    print("\n")
+      print(output)
+      print("\n")
+    }
   }))
 
   exit_code

@@ -2,6 +2,7 @@
 import ./geometry { Rect, everywhere }
 import ./grid { Axis, Grid, Name, Shift }
 import ./grid_set { GridSet }
+import ./line_ends { split_at_returns }
 import ./meters
 
 pub table Problem | message: Str {
@@ -46,7 +47,8 @@ pub fn read_grids(text: [u8]) -> List<Grid> {
 type Reader { lines: List<[u8]>, line_number: Size = 0 }
 
 fn Reader.new(text: [u8]) -> Reader {
-  Reader { lines: text.strip_prefix("\u{feff}").map(rest => rest.lines()) else text.lines() }
+  body = text.strip_prefix("\u{feff}") else text
+  Reader { lines: body.lines().flat_map(line => split_at_returns(line)) }
 }
 
 fn Reader.mistake(self, problem: Problem) -> Mistake {
