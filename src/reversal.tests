@@ -151,3 +151,32 @@ fn expect_points_come_back(set: GridSet) {
     }
   }
 }
+
+// Cells of 10 m from 100 m east and 45 m north. Both rows have these shifts east, in decimeters.
+fn site(shifts: [Int]) -> Grid {
+  row = shifts.map(shift => Shift { x: i32(shift * meter / 10), y: 0 })
+  x = Axis { start: 100 * meter, step: 10 * meter, count: shifts.size }
+  y = Axis { start: 45 * meter, step: 10 * meter, count: 2 }
+  Grid { name: "site", x, y, rows: [row, row] }
+}
+
+fn in_base(grid: Grid) -> GridSet { set_of([flat("base", 0, 0, 1000 * meter, 1), grid]) }
+
+test "a slipped decimal point doesn't bring a point back to another place" {
+  set = set_of([site([15, 15, 150, 15, 15])])
+  expect set.convert(at(120 * meter)) == at(135 * meter)
+  expect find_source(set, at(135 * meter)) fails :ambiguous(_, _)
+}
+
+test "the base's source isn't given as the only one, if a steep grid has another" {
+  set = in_base(site([0, 200]))
+  expect set.convert(at(105 * meter)) == at(115 * meter)
+  expect find_source(set, at(115 * meter)) fails :ambiguous(_, _)
+}
+
+test "a source in a steep grid isn't said to be outside, or in a gap" {
+  mirror = site([100, -100])
+  set = each(set_of([mirror]), in_base(mirror))
+  expect set.convert(at(104 * meter)) == at(106 * meter)
+  expect find_source(set, at(106 * meter)) == at(104 * meter)
+}
