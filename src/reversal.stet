@@ -52,6 +52,18 @@ pub fn find_source(set: GridSet, target: Point) -> Point fails NoSource {
     }
   }
 
+  // However steep the grids are, a point never comes back as another place, and is never said to
+  // have no source if it has one.
+  claim every source: Point {
+    if set.convert(source) == target {
+      if succeeds {
+        set.convert(result) == target and apart(result, source) <= 1002
+      } else {
+        fails :ambiguous(_, _) or fails :unsettled
+      }
+    }
+  }
+
   // What a refusal says is true.
   claim if fails :ambiguous(a, b) {
     converts_to(set, a, target) and converts_to(set, b, target) and apart(a, b) > 1000
