@@ -17,7 +17,8 @@
 2. A point outside all grids is refused, and never given a guessed shift.
 3. A trimmed file has every node that my district needs, with the same values, and converts each
    point there exactly as the full file does.
-4. A reversed point converts forward to the point that I gave, or else I'm told that it has no answer.
+4. A reversed point converts forward to the point that I gave, and is the only place that does, or
+   else I'm told why it has no answer.
 5. No jump along an edge that's over my tolerance goes unreported.
 6. Inserting a grid changes no point outside it, and a refused or interrupted insert leaves my file
    as it was.
@@ -30,11 +31,9 @@
 - Blank lines and lines that begin with `#` are skipped in grid text, and copied in lists of points.
 - A line of text may end in LF, CR LF, CR CR LF or CR alone. What's printed always has LF.
 - `reverse` goes by the old point. The new one may be just outside the grids or the district.
-- `reverse` gives up on a grid after 100 rounds. That's enough unless shifts change by more than
-  about half the distance between two points. It doesn't look for a second answer within one grid,
-  which takes shifts so steep that the map folds over.
-- If `reverse` gives up on one grid, an answer from another still stands. With no answer, it blames
-  the steep grid, and not a gap.
+- `reverse` refuses a point as too steep if a steep grid stretches the map so far that its old point
+  falls between two micrometers, or if 20,000 steps of searching that grid aren't enough, as where a
+  cell is squeezed to a line. It does so even if another grid has an answer.
 - `check` doesn't count the base's border or a trim's cuts as seams, nor two grids that meet only at
   a corner. Shifts are rounded, so between nodes a jump can be up to 3 micrometers more than it says.
 - `check` rounds a jump's length up to a micrometer, so one that's over the tolerance prints as over.

@@ -31,6 +31,9 @@ job.
 - **A point uses the finest grid that contains it,** edges included. That's the one whose cells have
   the smallest area, and among equals, the one whose name sorts first by bytes. The shift is
   interpolated bilinearly, and added.
+- **reverse** refuses a point that has no old point, or has two. A grid is *steep* if two
+  neighboring nodes differ by more than a quarter of their spacing, which usually means a mistake in
+  it. Points near one take longer to reverse, and may be refused as too steep.
 - **check** gives the largest jump on each seam, which is where one side of a grid meets one
   neighbor. The tolerance is 1 mm unless you give one.
 - **insert** changes the file in place. A new grid has to be finer than the base grid and inside it.
@@ -85,9 +88,9 @@ So grids lie within 100,000 km of 0, and shifts are up to about 2,147 m.
   1.002 mm of it along each axis, or else a refusal that names two points. Those two are always over
   1 mm apart, and both convert to within a micrometer of yours. A gap is only blamed if some grid
   would have shifted a point there, but that point uses another grid. The search can't crash.
-  - Finding the old point is only proved if its grid is gentle, which means that its shift changes
-    by at most half of the distance between any two points. It's proved that a grid is gentle if no
-    two neighboring nodes differ by more than a quarter of their spacing.
+  - Within 2,148 m of a steep grid, your point may be refused as too steep, even if it has an
+    answer. The rest holds there too, so it never comes back as another place, and isn't said to be
+    outside or in a gap if an old point converts exactly to it.
 - **Checking.** Wherever a step across an edge goes from one grid into another that reaches that
   edge, and the shift jumps by over the tolerance plus 3 micrometers, `check` lists that seam and
   exits with 1, unless it can't print. Each jump that it lists is the true difference between the
@@ -108,6 +111,7 @@ of the point that you gave. That holds for steep grids too.
 **Only tested:**
 - That `reverse` answers a point that rounding skips, so that no old point converts to it exactly,
   and which reason it gives when there's no answer.
+- That `reverse` answers a point in a steep grid, if it has just one old point.
 - That `check` lists no seam against a grid that isn't the one beyond the edge, against a walk over
   the whole map.
 - That a trim keeps no more cells than it needs.
@@ -117,8 +121,8 @@ of the point that you gave. That holds for steep grids too.
   `trim` or `insert` leaves a whole file, and loses no insert.
 
 The claims are beside the code. Their longer definitions and proofs are in files of their own in
-src/: bilinear.stet for interpolating, slopes.stet for reversing, crossings.stet and jump_bound.stet
-for checking, and layout.stet for the binary file.
+src/: bilinear.stet for interpolating, slopes.stet and corner_bound.stet for reversing,
+crossings.stet and jump_bound.stet for checking, and layout.stet for the binary file.
 
 Time grows with the number of grids, since each point is tried against them all. A million points
 took 0.3 s each way with one grid. With 2,500 grids and 8 million nodes, they took 6 s to convert

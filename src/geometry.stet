@@ -26,6 +26,10 @@ pub fn Span.intersection(self, other: Span) -> Span {
   Span { low: max(@low, other.low), high: min(@high, other.high) }
 }
 
+pub fn Span.length(self) -> Int { @high - @low }
+
+pub fn Span.middle(self) -> Coordinate { (@low + @high) / 2 }
+
 // Includes all four edges.
 pub data Rect { x: Span, y: Span }
 
@@ -86,4 +90,22 @@ pub fn Rect.nearest_to(self, point: Point) -> Point {
   require not @is_empty()
 
   Point { x: point.x.clamp(@x.low, @x.high), y: point.y.clamp(@y.low, @y.high) }
+}
+
+pub fn Rect.corners(self) -> [Point; 4] {
+  [
+    Point { x: @x.low, y: @y.low },
+    Point { x: @x.high, y: @y.low },
+    Point { x: @x.low, y: @y.high },
+    Point { x: @x.high, y: @y.high },
+  ]
+}
+
+// Both parts have the line that's cut along.
+pub fn Rect.cut_at_x(self, x: Coordinate) -> [Rect; 2] {
+  [Rect { ..self, x: Span { ..@x, high: x } }, Rect { ..self, x: Span { ..@x, low: x } }]
+}
+
+pub fn Rect.cut_at_y(self, y: Coordinate) -> [Rect; 2] {
+  [Rect { ..self, y: Span { ..@y, high: y } }, Rect { ..self, y: Span { ..@y, low: y } }]
 }

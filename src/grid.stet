@@ -107,6 +107,14 @@ pub fn Grid.shift_at(self, point: Point) -> Shift {
   }
 }
 
+// Where this grid's shift takes a point.
+pub fn Grid.moved(self, point: Point) -> Point {
+  require @extent().contains(point)
+
+  shift = @shift_at(point)
+  Point { x: point.x + shift.x, y: point.y + shift.y }
+}
+
 // These bounds show that an interpolation fits in 128 bits. A Weighted is a shift times a step.
 const max_area = i128(2 * max_coordinate) * 2 * max_coordinate
 const max_weighted = i128(1 << 31) * 2 * max_coordinate

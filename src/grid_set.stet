@@ -166,8 +166,7 @@ pub fn GridSet.convert(self, point: Point) -> Point? {
       and moved.y == point.y + @grids[at].shift_at(point).y
   }
 
-  shift = @grids[try @locate(point)].shift_at(point)
-  Point { x: point.x + shift.x, y: point.y + shift.y }
+  @grids[try @locate(point)].moved(point)
 }
 
 // This is the harm that an insert mustn't do. Its first two conditions are what `insert` claims.

@@ -72,11 +72,11 @@ pub proof fn jump_is_largest_at_an_end(
   }
 }
 
-spec fn way(from: Point, to: Point) -> Int { to.x - from.x + to.y - from.y }
+pub spec fn way(from: Point, to: Point) -> Int { to.x - from.x + to.y - from.y }
 
 // How far the middle of three values is from the straight line between the others, times that
 // line's length.
-spec fn bend(first: Int, middle: Int, last: Int, before: Int, after: Int) -> Int {
+pub spec fn bend(first: Int, middle: Int, last: Int, before: Int, after: Int) -> Int {
   (before + after) * middle - after * first - before * last
 }
 

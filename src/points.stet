@@ -2,7 +2,7 @@
 import ./geometry { Point }
 import ./grid_set { GridSet }
 import ./meters
-import ./reversal { NoSource }
+import ./reversal { NoSource, Converter }
 
 pub type Direction = old_to_new | new_to_old
 
@@ -20,14 +20,20 @@ pub Refusal is Shown {
 }
 
 // Returns the line with its point converted. Blank lines and comments come back as they are.
-pub fn convert_line(set: GridSet, line: [u8], direction: Direction, show_grid: Bool) -> List<u8> {
+pub fn convert_line(
+  converter: Converter,
+  line: [u8],
+  direction: Direction,
+  show_grid: Bool,
+) -> List<u8> {
   if line.trim().is_empty() or line.trim().starts_with("#") { return copy line }
 
+  set = converter.set
   words = line.words_n(3)
   point = read_point(words) else fail Refusal.not_a_point
   answer = match direction {
     :old_to_new => set.convert(point) else fail why_outside(set, point)
-    :new_to_old => reversal.find_source(set, point) catch reason { fail Refusal.no_source(reason) }
+    :new_to_old => converter.find_source(point) catch reason { fail Refusal.no_source(reason) }
   }
 
   var output = "{answer}".into_bytes()

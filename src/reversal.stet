@@ -2,10 +2,14 @@
 //
 // Refining against the whole set would bounce across a jump, or miss a second answer behind it. So
 // each grid proposes an answer by itself, and the real conversion decides whether that one stands.
+// A steep grid can have several answers, so it's searched for them all.
 import ./geometry { Point, Rect }
 import ./grid { Grid }
 import ./grid_set { GridSet }
-import ./slopes { apart, changes_by_half, is_gentle, magnitude }
+import ./slopes {
+  apart, changes_by_half, close_nodes_are_gentle, has_close_nodes, is_gentle, magnitude,
+}
+import ./steep { ShiftRange, is_steep }
 
 // In micrometers along each axis. Shifts are rounded, so a few new points have no exact source.
 const max_miss = 1
@@ -13,8 +17,7 @@ const max_miss = 1
 // Answers that are this close along each axis, in micrometers, count as one place.
 const same_place = 1000
 
-// Real grids settle in three or four rounds. This many are enough while shifts change by up to half
-// of the distance between two points.
+// Real grids settle in three or four rounds. This many are enough for any that isn't steep.
 const max_rounds = 100
 
 // No shift is larger, in micrometers.
@@ -36,28 +39,35 @@ pub NoSource is Shown {
 // An old point that converts to within `miss` of the target.
 data Candidate { point: Point, miss: Int }
 
-pub fn find_source(set: GridSet, target: Point) -> Point fails NoSource {
-  claim never panics
-  claim if succeeds { converts_to(set, result, target) }
+// A point that the grid with this index may shift to the target.
+data Estimate { grid: Size, point: Point }
 
-  // If an old point converts to the target, the answer is exact and is at that place, or else the
-  // refusal names two. So one of two places is never given as if it were the only one.
-  claim every source: Point {
-    if is_findable(set, source, target) {
-      if succeeds {
-        set.convert(result) == target and apart(result, source) <= 1002
-      } else {
-        fails :ambiguous(_, _)
-      }
-    }
+// A set, with what reversing has to know about it: the range of shifts in each grid that's steep.
+pub type Converter { pub readonly set: read GridSet, steep_shifts: List<ShiftRange?> }
+  claim @steep_shifts.size == @set.grids.size
+  claim every at, grid in @set.grids {
+    (@steep_shifts[at] is none) == has_close_nodes(grid)
+      and if @steep_shifts[at] is some(shifts) { shifts.covers(grid) }
   }
+
+// This looks at every node, so make one for all the points of a run.
+pub fn Converter.new(set: GridSet) -> Converter {
+  claim result.set == set
+
+  steep_shifts = set.grids.map(grid => if is_steep(grid) { ShiftRange.of(grid) } else { none })
+  Converter { set, steep_shifts }
+}
+
+pub fn Converter.find_source(self, target: Point) -> Point fails NoSource {
+  claim never panics
+  claim if succeeds { converts_to(@set, result, target) }
 
   // However steep the grids are, a point never comes back as another place, and is never said to
   // have no source if it has one.
   claim every source: Point {
-    if set.convert(source) == target {
+    if @set.convert(source) == target {
       if succeeds {
-        set.convert(result) == target and apart(result, source) <= 1002
+        @set.convert(result) == target and apart(result, source) <= 1002
       } else {
         fails :ambiguous(_, _) or fails :unsettled
       }
@@ -66,58 +76,125 @@ pub fn find_source(set: GridSet, target: Point) -> Point fails NoSource {
 
   // What a refusal says is true.
   claim if fails :ambiguous(a, b) {
-    converts_to(set, a, target) and converts_to(set, b, target) and apart(a, b) > 1000
+    converts_to(@set, a, target) and converts_to(@set, b, target) and apart(a, b) > 1000
   }
 
-  claim if fails :in_gap { is_behind_jump(set, target) }
-
-  var candidates = List<Candidate>(), reason = NoSource.outside
-  for at, grid in set.grids {
-    invariant every each in candidates { is_candidate(set, each, target) }
-    invariant every source: Point {
-      if is_findable(set, source, target) and set.locate(source) is some(used) and used < at {
-        any each in candidates { each.miss == 0 and apart(each.point, source) <= 2 }
-      }
-    }
-
-    invariant reason is not :ambiguous(_, _)
-    invariant if reason == :in_gap { is_behind_jump(set, target) }
-
-    match refine(grid, set.area_of(grid), target) {
-      :beyond_edge => {}
-      :unsettled => reason = :unsettled
-      :settled(estimate) => if best_near(set, estimate, target) is some(candidate) {
-        candidates.push(candidate)
-      } else if reason == :outside {
-        reason = :in_gap
-      }
-    }
+  claim if fails :in_gap { is_behind_jump(@set, target) }
+  claim if fails :unsettled {
+    any grid in @set.grids { is_steep_near(@set, grid, target) }
   }
+
+  estimates = @estimates(target) else fail :unsettled
+  candidates = candidates_near(@set, estimates, target)
 
   // The position breaks ties, so that the order of the grids doesn't.
-  best = candidates.min_by(each => (each.miss, each.point.x, each.point.y)) else fail reason
+  best = candidates.min_by(each => (each.miss, each.point.x, each.point.y))
+    else fail why_no_source(@set, estimates, target)
   if candidates.first_where(each => distance(each.point, best.point) > same_place) is some(rival) {
     fail :ambiguous(best.point, rival.point)
+  }
+
+  // A steep grid can stretch the map so far that a source falls between two micrometers. It has no
+  // candidate, but it's a rival all the same.
+  if estimates.any(
+    each => distance(each.point, best.point) > same_place + 1 and each.applies(@set)
+  ) {
+    fail :unsettled
   }
 
   best.point
 }
 
-type Refinement = settled(Point) | beyond_edge | unsettled
+// Returns none if the search of a steep grid gives up.
+fn Converter.estimates(self, target: Point) -> List<Estimate>? {
+  claim if result is none {
+    any grid in @set.grids { is_steep_near(@set, grid, target) }
+  }
 
-// Subtracts the shift at the estimate from the target, over and over. The estimate is held within
-// `area`, because a point near the edge can be shifted out of it, and has to be found all the same.
-fn refine(grid: Grid, area: Rect, target: Point) -> Refinement {
-  proved require not area.is_empty(), grid.extent().encloses(area)
+  claim if result is some(found) {
+    every each in found { is_estimate(@set, each, target) }
+  }
 
-  claim if result is :settled(point) { area.contains(point) and miss_in(grid, point, target) <= 1 }
   claim every source: Point {
-    if is_findable_in(grid, area, source, target) {
-      result is :settled(point) and apart(point, source) <= 1
+    if result is some(found) and @set.convert(source) == target {
+      any each in found { apart(each.point, source) <= 1 }
     }
   }
 
-  if not area.is_near(target, reach) { return :beyond_edge }
+  var estimates = List<Estimate>()
+  for at, grid in @set.grids {
+    invariant every each in estimates { is_estimate(@set, each, target) }
+    invariant every source: Point {
+      if @set.convert(source) == target and @set.locate(source) is some(used) and used < at {
+        any each in estimates { apart(each.point, source) <= 1 }
+      }
+    }
+
+    area = @set.area_of(grid)
+    if not area.is_near(target, reach) { continue }
+    if @steep_shifts[at] is some(shifts) {
+      places = try steep.search(grid, shifts, area, target)
+      estimates += places.map(point => Estimate { grid: at, point })
+    } else {
+      proof close_nodes_are_gentle(grid)
+      if refine(grid, area, target) is some(point) { estimates.push(Estimate { grid: at, point }) }
+    }
+  }
+
+  estimates
+}
+
+fn candidates_near(set: GridSet, estimates: [Estimate], target: Point) -> List<Candidate> {
+  proved require every each in estimates { is_estimate(set, each, target) }
+
+  claim never panics
+  claim every each in result { is_candidate(set, each, target) }
+  claim every estimate in estimates { has_candidates(set, estimate.point, result, target) }
+
+  var candidates = List<Candidate>()
+  for i, estimate in estimates {
+    invariant every each in candidates { is_candidate(set, each, target) }
+    invariant every done in estimates[..i] { has_candidates(set, done.point, candidates, target) }
+
+    if best_near(set, estimate.point, target) is some(candidate) { candidates.push(candidate) }
+  }
+
+  candidates
+}
+
+// Whether the point uses the grid that proposed it.
+fn Estimate.applies(self, set: GridSet) -> Bool { set.locate(@point) == @grid }
+
+fn why_no_source(set: GridSet, estimates: [Estimate], target: Point) -> NoSource {
+  proved require every each in estimates {
+    is_estimate(set, each, target) and not converts_to(set, each.point, target)
+  }
+
+  claim result is not :ambiguous(_, _)
+  claim if result == :in_gap { is_behind_jump(set, target) }
+  claim if result == :unsettled {
+    any grid in set.grids { is_steep_near(set, grid, target) }
+  }
+
+  if estimates.is_empty() { return :outside }
+  if estimates.any(each => each.applies(set)) { return :unsettled }
+  is_hidden =
+    estimates.any(each => distance(set.grids[each.grid].moved(each.point), target) <= max_miss)
+  if is_hidden { :in_gap } else { :unsettled }
+}
+
+// Subtracts the shift at the estimate from the target, over and over. The estimate is held within
+// `area`, because a point near the edge can be shifted out of it, and has to be found all the same.
+fn refine(grid: Grid, area: Rect, target: Point) -> Point? {
+  proved require not area.is_empty(), grid.extent().encloses(area)
+  proved require is_gentle(grid), area.is_near(target, reach)
+
+  claim if result is some(point) { area.contains(point) and miss_in(grid, point, target) <= 1 }
+  claim every source: Point {
+    if is_source_in(grid, area, source, target) {
+      result is some(point) and apart(point, source) <= 1
+    }
+  }
 
   var estimate = area.nearest_to(target)
   for round in 0..max_rounds {
@@ -125,7 +202,7 @@ fn refine(grid: Grid, area: Rect, target: Point) -> Refinement {
 
     // Each round halves the error, down to the micrometer that rounding leaves.
     invariant every source: Point {
-      if is_findable_in(grid, area, source, target) {
+      if is_source_in(grid, area, source, target) {
         round < max_rounds
           and apart(estimate, source) <= 1 + (reach >> min(round, 32))
           and if round > 32 { miss_in(grid, estimate, target) <= 1 }
@@ -135,9 +212,9 @@ fn refine(grid: Grid, area: Rect, target: Point) -> Refinement {
     shift = grid.shift_at(estimate)
     wanted = Point { x: target.x - shift.x, y: target.y - shift.y }
     next = area.nearest_to(wanted)
-    prove if is_gentle(grid) { changes_by_half(grid, estimate, next) }
+    prove changes_by_half(grid, estimate, next)
     prove every source: Point {
-      if is_findable_in(grid, area, source, target) {
+      if is_source_in(grid, area, source, target) {
         2 * apart(wanted, source) <= apart(estimate, source) + 1
           and apart(next, source) <= apart(wanted, source)
       }
@@ -148,14 +225,14 @@ fn refine(grid: Grid, area: Rect, target: Point) -> Refinement {
     prove reach >> min(round + 1, 32) == (reach >> min(round, 32)) / 2
 
     if next == estimate or round == max_rounds - 1 {
-      if distance(wanted, estimate) <= max_miss { return :settled(estimate) }
-      if distance(next, estimate) <= max_miss { return :beyond_edge }
+      if distance(wanted, estimate) <= max_miss { return estimate }
+      break
     }
 
     estimate = next
   }
 
-  :unsettled
+  none
 }
 
 // Rounding can leave an estimate a micrometer off, and on the wrong side of an edge, so this tries
@@ -195,10 +272,36 @@ spec fn converts_to(set: GridSet, point: Point, target: Point) -> Bool {
   set.convert(point) is some(back) and -1 <= back.x - target.x <= 1 and -1 <= back.y - target.y <= 1
 }
 
+// Only a steep grid proposes a point that it doesn't shift to within a micrometer of the target.
+spec fn is_estimate(set: GridSet, estimate: Estimate, target: Point) -> Bool {
+  estimate.grid < set.grids.size
+    and set.area_of(set.grids[estimate.grid]).contains(estimate.point)
+    and set.area_of(set.grids[estimate.grid]).is_near(target, 1 << 31)
+    and (miss_in(set.grids[estimate.grid], estimate.point, target) <= 1
+      or not has_close_nodes(set.grids[estimate.grid]))
+}
+
 spec fn is_candidate(set: GridSet, candidate: Candidate, target: Point) -> Bool {
   set.convert(candidate.point) is some(back)
     and candidate.miss == apart(back, target)
     and candidate.miss <= 1
+}
+
+// If the estimate converts to the target, or is beside a source, a candidate stands for that.
+spec fn has_candidates(
+  set: GridSet,
+  estimate: Point,
+  candidates: [Candidate],
+  target: Point,
+) -> Bool {
+  (if converts_to(set, estimate, target) {
+    any each in candidates { apart(each.point, estimate) <= 1 }
+  })
+    and every source: Point {
+      if apart(source, estimate) <= 1 and set.convert(source) == target {
+        any each in candidates { each.miss == 0 and apart(each.point, source) <= 2 }
+      }
+    }
 }
 
 // How far from the target one grid's shift leaves a point, whether or not the point uses that grid.
@@ -221,13 +324,13 @@ spec fn is_behind_jump(set: GridSet, target: Point) -> Bool {
   }
 }
 
-// An old point that converts exactly to the target, by a grid that's gentle.
-spec fn is_findable(set: GridSet, source: Point, target: Point) -> Bool {
-  set.convert(source) == target and set.locate(source) is some(at) and is_gentle(set.grids[at])
+// The grid is steep, and is close enough for some shift to take a point of it to the target.
+spec fn is_steep_near(set: GridSet, grid: Grid, target: Point) -> Bool {
+  not has_close_nodes(grid) and set.area_of(grid).is_near(target, 1 << 31)
 }
 
-spec fn is_findable_in(grid: Grid, area: Rect, source: Point, target: Point) -> Bool {
+spec fn is_source_in(grid: Grid, area: Rect, source: Point, target: Point) -> Bool {
   require grid.extent().encloses(area)
 
-  is_gentle(grid) and area.contains(source) and miss_in(grid, source, target) == 0
+  area.contains(source) and miss_in(grid, source, target) == 0
 }

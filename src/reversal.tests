@@ -5,6 +5,8 @@ const meter = 1_000_000
 
 fn at(x: Int) -> Point { Point { x, y: 50 * meter } }
 
+fn find_source(set: GridSet, target: Point) -> Point { Converter.new(set).find_source(target) }
+
 // The base shifts by 1 m, and a grid from 40 m to 60 m by `jump` more.
 fn with_jump(jump: i32) -> GridSet {
   set_of([
@@ -46,9 +48,9 @@ fn sloping(slope: Int) -> GridSet {
   set_of([Grid { name: "sloping", x: axis, y: axis, rows }])
 }
 
-// Each round only halves the error, which starts at up to 2 km.
+// A quarter is the most that's left to refinement, and half is steep.
 test "shifts may change by half of the distance between two points" {
-  set = sloping(each(-2, 2))
+  set = sloping(each(-2, -1, 1, 2))
   positions = [-4000 * meter, -2_345_678_901, -1, 0, 2_666_666_667, 4000 * meter - 1, 4000 * meter]
   for x in positions {
     for y in positions {
@@ -60,10 +62,12 @@ test "shifts may change by half of the distance between two points" {
   }
 }
 
-// Where the map is stretched, a third of the new positions along each axis have no exact source.
+// Where the map is stretched, up to a third of the new positions along each axis have no exact
+// source.
 test "a point that rounding skips still has an answer" {
-  set = sloping(2)
-  start = each(-5_999_999_990, -3, 1_234_567_890)
+  slope = each(1, 2)
+  set = sloping(slope)
+  start = each(10 - (4000 + 1000 * slope) * meter, -3, 1_234_567_890)
   for i in 0..36 {
     target = Point { x: start + i % 6, y: start + i / 6 }
     expect set.convert(find_source(set, target)) is some(back) and distance(back, target) <= 1
@@ -80,32 +84,37 @@ test "a source that's beyond the district is outside, and not in a gap" {
   expect find_source(set, at(beyond)) fails :outside
 }
 
-// It takes each easting to three times that.
-fn steep() -> Grid {
+// It takes each easting to ten times that, so most new eastings are far from having a source.
+fn stretched() -> Grid {
   axis = Axis { start: 0, step: 100 * meter, count: 2 }
-  row: List<Shift> = [Shift { x: 0, y: 0 }, Shift { x: 200 * meter, y: 0 }]
-  Grid { name: "steep", x: axis, y: axis, rows: [row, row] }
+  row: List<Shift> = [Shift { x: 0, y: 0 }, Shift { x: 900 * meter, y: 0 }]
+  Grid { name: "stretched", x: axis, y: axis, rows: [row, row] }
 }
 
-test "a grid that's too steep is reported" {
-  set = set_of([steep()])
-  expect find_source(set, at(90 * meter)) fails :unsettled
+test "a steep grid is only reported where it leaves no answer" {
+  set = set_of([stretched()])
+  expect find_source(set, at(90 * meter)) == at(9 * meter)
+  expect distance(find_source(set, at(90 * meter + each(-1, 1))), at(9 * meter)) <= 1
+  expect find_source(set, at(90 * meter + each(2, 5, 8))) fails :unsettled
+  expect find_source(set, at(each(-2, 1000 * meter + 2))) fails :outside
 }
 
 test "a gap isn't blamed while a steep grid may hide the source" {
-  var locals = [steep(), flat("hidden", 100 * meter, 0, 100 * meter, 1, shift: -60 * meter)]
+  var locals = [stretched(), flat("hidden", 100 * meter, 0, 100 * meter, 1, shift: -60 * meter)]
   locals.swap(0, each(0, 1))
 
-  // The source, at 30 m, is in the steep grid. The one at 150 m is under another grid.
+  // The source, at 9 m, is in the steep grid. The one at 150 m is under another grid.
   set = set_of(
     [flat("base", 0, 0, 200 * meter, 1)]
       + locals
       + [flat("top", 140 * meter, 40 * meter, 20 * meter, 1)]
   )
-  expect find_source(set, at(90 * meter)) fails :unsettled
+  expect find_source(set, at(90 * meter)) == at(9 * meter)
+  expect find_source(set, at(90 * meter + 5)) fails :unsettled
 }
 
-// The small world's shifts are up to 1 m, so at this scale they're steep, and jump at every edge.
+// The small world's shifts are up to 1 m, so at this scale they slope by up to a fifth, and jump at
+// every edge.
 test "a converted point comes back, or is named as one of two" (sketches: List<Sketch>, seed: u32) {
   expect_points_come_back(small_world(sketches, seed, scale: 10 * meter))
 }
@@ -179,4 +188,46 @@ test "a source in a steep grid isn't said to be outside, or in a gap" {
   set = each(set_of([mirror]), in_base(mirror))
   expect set.convert(at(104 * meter)) == at(106 * meter)
   expect find_source(set, at(106 * meter)) == at(104 * meter)
+}
+
+test "a source that falls between two micrometers still counts as a rival" {
+  expect find_source(in_base(site([0, 900])), at(150 * meter + 5)) fails :unsettled
+}
+
+test "a cell that's squeezed to a line is refused, and the points beside it aren't" {
+  set = set_of([site([0, 100, 0, 0])])
+  expect find_source(set, at(120 * meter)) fails :unsettled
+  expect find_source(set, at(119 * meter)) == at(109 * meter + 500_000)
+  expect find_source(set, at(121 * meter)) == at(121 * meter)
+}
+
+test "a steep grid doesn't matter where a finer one covers it" {
+  set = set_of([site([100, -100]), flat("top", 102 * meter, 48 * meter, 4 * meter, 1)])
+  expect find_source(set, at(105 * meter)) == at(105 * meter)
+  expect find_source(set, at(107 * meter)) fails :in_gap
+}
+
+type Blunder = Int where -400 <= it <= 400
+type Easting = Int where 100 * meter <= it <= 130 * meter
+
+test "a steep grid's point comes back if it's the only source, and never comes back elsewhere" (
+  shifts: [Blunder; 4],
+  x: Easting,
+  has_base: Bool,
+) {
+  set = if has_base { in_base(site(shifts)) } else { set_of([site(shifts)]) }
+  target = set.convert(at(x)) else panic("it's in the grid")
+
+  // Along this line each cell maps evenly onto the stretch between its two ends.
+  ends = List.filled_by(4, i => (1000 + 100 * i + shifts[i]) * meter / 10)
+  cells = [0, 1, 2].filter(
+    i => min(ends[i], ends[i + 1]) - 1 <= target.x <= max(ends[i], ends[i + 1]) + 1
+  )
+  is_in_base = has_base and not (100 * meter <= target.x <= 130 * meter)
+  if cells.size == 1 and ends[cells[0]] != ends[cells[0] + 1] and not is_in_base {
+    expect distance(find_source(set, target), at(x)) <= 1002
+  } else {
+    found = find_source(set, target) catch :ambiguous(_, _) | :unsettled { return }
+    expect distance(found, at(x)) <= 1002
+  }
 }

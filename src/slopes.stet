@@ -1,6 +1,6 @@
 // How fast a grid's shift changes from place to place. Nothing here is compiled.
 //
-// Reversing is proved for a gentle grid. This shows how to tell from its nodes that a grid is one.
+// Refinement is proved for a gentle grid. This shows how to tell from its nodes that a grid is one.
 import ./geometry { Point }
 import ./grid {
   Axis, Component, Grid, Shift, cell_gives_unrounded, is_rounded, shift_is_rounded,
