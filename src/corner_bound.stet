@@ -7,12 +7,6 @@ spec fn is_in_one_cell(axis: Axis, span: Span) -> Bool {
     and axis.cell_has(axis.cell_at(span.low), span.high)
 }
 
-proof fn shift_is_in_range(grid: Grid, shifts: ShiftRange, point: Point) {
-  require shifts.covers(grid), grid.extent().contains(point)
-
-  claim shifts.has(grid.shift_at(point))
-}
-
 spec fn position(point: Point, component: Component) -> Int {
   if component == :east { point.x } else { point.y }
 }

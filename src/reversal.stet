@@ -123,7 +123,6 @@ fn Converter.estimates(self, target: Point) -> List<Estimate>? {
 
   var estimates = List<Estimate>()
   for at, grid in @set.grids {
-    invariant every each in estimates { is_estimate(@set, each, target) }
     invariant every source: Point {
       if @set.convert(source) == target and @set.locate(source) is some(used) and used < at {
         any each in estimates { apart(each.point, source) <= 1 }
@@ -153,7 +152,6 @@ fn candidates_near(set: GridSet, estimates: [Estimate], target: Point) -> List<C
 
   var candidates = List<Candidate>()
   for i, estimate in estimates {
-    invariant every each in candidates { is_candidate(set, each, target) }
     invariant every done in estimates[..i] { has_candidates(set, done.point, candidates, target) }
 
     if best_near(set, estimate.point, target) is some(candidate) { candidates.push(candidate) }

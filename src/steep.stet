@@ -74,8 +74,6 @@ pub fn search(grid: Grid, shifts: ShiftRange, area: Rect, target: Point) -> List
 
   prove every source: Point {
     if area.contains(source) { shifts.has(grid.shift_at(source)) }
-  } by {
-    shift_is_in_range(grid, shifts, source)
   }
 
   x = within_reach(area.x, shifts.low.x, shifts.high.x, target.x) else return []
