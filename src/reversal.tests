@@ -223,11 +223,20 @@ test "a steep grid's point comes back if it's the only source, and never comes b
   cells = [0, 1, 2].filter(
     i => min(ends[i], ends[i + 1]) - 1 <= target.x <= max(ends[i], ends[i + 1]) + 1
   )
-  is_in_base = has_base and not (100 * meter <= target.x <= 130 * meter)
-  if cells.size == 1 and ends[cells[0]] != ends[cells[0] + 1] and not is_in_base {
-    expect distance(find_source(set, target), at(x)) <= 1002
-  } else {
-    found = find_source(set, target) catch :ambiguous(_, _) | :unsettled { return }
-    expect distance(found, at(x)) <= 1002
+  is_in_base = has_base and not (100 * meter < target.x < 130 * meter)
+  is_only_source = cells.size == 1 and ends[cells[0]] != ends[cells[0] + 1] and not is_in_base
+
+  found = find_source(set, target) catch :ambiguous(_, _) | :unsettled {
+    expect not is_only_source
+    return
   }
+
+  expect distance(found, at(x)) <= 1002
+}
+
+test "a point that converts to within a micrometer is a rival too" {
+  expect find_source(in_base(site([300, 201, 101, 1])), at(130 * meter)) fails :ambiguous(
+    Point { x: 100_000_000, .. },
+    Point { x: 130_000_001, .. },
+  )
 }
