@@ -11,6 +11,17 @@
 - **What is the reverse of a point at a jump?** A jump leaves either a gap that no old point converts
   to, or an overlap that two do. A gap is refused. So is an overlap, if the two old points are more
   than a millimeter apart along either axis. If they're closer, one of them is given.
+- **Should `check` compare grids that share no edge, but are a step apart?** Two that meet only at a
+  corner, or are a micrometer apart, are each compared with the grid around them. If one is 1 mm
+  over and the other 1 mm under, both pass, though a step between them jumps by 2 mm. Comparing them
+  too would report that, and would fail some files that pass today.
+- **Should a trimmed file know of an overlap across its border?** It only has the old points in its
+  district. If the other one is outside, it answers a point that the full file refuses as having two.
+  The other way is to refuse every point near the border.
+- **Should a steep grid be refused, or reported by `check`?** The spec says that shifts are small,
+  but gives no limit. So a slipped decimal point inside a grid is accepted, and `convert` uses it.
+- **Should grid text have to end with a newline?** It needn't, so text that's cut inside its last
+  number is accepted, as `-2` for `-2.06`. Requiring one would refuse some files that were typed.
 
 ## Rules that must always hold
 1. My point is shifted by the finest grid that contains it, and a shared edge always goes the same way.

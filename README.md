@@ -82,8 +82,8 @@ So grids lie within 100,000 km of 0, and shifts are up to about 2,147 m.
 - **Trimming.** A trim keeps every grid's part of the district, and each node that it keeps has its
   old place and value. Every point in the district converts exactly as before, and every other is
   refused. The file is saved in the byte order that was read.
-- **Inserting.** Grids always nest, after a read, an insert or a trim. An insert is accepted exactly
-  when the grid fits, keeps the other grids as they were, and changes no point outside the new one.
+- **Inserting.** Grids always nest, after a read, an insert or a trim. An insert keeps the other
+  grids as they were, and changes no point outside the new one.
 - **Reversing.** If an old point converts exactly to yours, you get one that does too, within
   1.002 mm of it along each axis, or else a refusal that names two points. Those two are always over
   1 mm apart, and both convert to within a micrometer of yours. A gap is only blamed if some grid
@@ -95,7 +95,8 @@ So grids lie within 100,000 km of 0, and shifts are up to about 2,147 m.
   edge, and the shift jumps by over the tolerance plus 3 micrometers, `check` lists that seam and
   exits with 1, unless it can't print. Each jump that it lists is the true difference between the
   two grids, at a point on that edge, and its length is rounded up. The search can't crash.
-  - This leaves out grids that meet only at a corner. The 3 micrometers are for rounding.
+  - This leaves out grids that meet only at a corner, or are a micrometer apart. A step between
+    those can jump by twice the tolerance. The 3 micrometers are for rounding.
 - **The binary file.** What's written has the layout above, and reads back the same in either byte
   order. Nothing else is accepted. A good file is refused if any one byte is changed, if it's cut
   short, or if anything is added to its end. No bytes can crash the reader, short of running out of
@@ -114,6 +115,8 @@ of the point that you gave. That holds for steep grids too.
 - That `reverse` answers a point in a steep grid, if it has just one old point.
 - That `check` lists no seam against a grid that isn't the one beyond the edge, against a walk over
   the whole map.
+- That `insert` accepts every grid that fits, such as one that only touches another. Its claim says
+  so, but by the code's own test of what fits.
 - That a trim keeps no more cells than it needs.
 - Reading and writing grid text and lists of points, the text of reports, and that each command
   passes on your grids, points and options, and its own exit code.
@@ -126,4 +129,5 @@ crossings.stet and jump_bound.stet for checking, and layout.stet for the binary 
 
 Time grows with the number of grids, since each point is tried against them all. A million points
 took 0.3 s each way with one grid. With 2,500 grids and 8 million nodes, they took 6 s to convert
-and 26 s to reverse, in 140 MB.
+and 26 s to reverse, in 140 MB. In a steep grid, reversing takes about 30 s for a million points.
+Reading a file compares every two grids, which took 0.2 s for 10,000 of them and 5 s for 40,000.
