@@ -129,5 +129,5 @@ crossings.stet and jump_bound.stet for checking, and layout.stet for the binary 
 
 Time grows with the number of grids, since each point is tried against them all. A million points
 took 0.3 s each way with one grid. With 2,500 grids and 8 million nodes, they took 6 s to convert
-and 26 s to reverse, in 140 MB. In a steep grid, reversing takes about 30 s for a million points.
+and 26 s to reverse, in 140 MB. In steep grids, 10,000 points took from 0.2 s to 2 s to reverse.
 Reading a file compares every two grids, which took 0.2 s for 10,000 of them and 5 s for 40,000.

@@ -2,7 +2,6 @@
 //
 // Such a grid can fold the map over, so that it has several sources for one target. This cuts its
 // area into smaller and smaller boxes, and drops each box that can't have one.
-import arrays
 import ./geometry { Point, Rect, Span }
 import ./grid { Axis, Component, Grid, Shift, is_rounded, shift_is_bilinear }
 import ./jump_bound { are_in_line, bend, way }
@@ -137,7 +136,7 @@ fn may_have_source(grid: Grid, box: Rect, target: Point) -> Bool {
     corners_bound_box(grid, box, source, :north)
   }
 
-  moved = arrays.map(box.corners(), corner => grid.moved(corner))
+  moved = box.corners().map(corner => grid.moved(corner))
   moved.any(each => each.x - 1 <= target.x)
     and moved.any(each => each.x + 1 >= target.x)
     and moved.any(each => each.y - 1 <= target.y)
