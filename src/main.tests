@@ -467,3 +467,72 @@ test "no command uses a damaged file" with scenarios {
       == failed("n.grid: it's damaged or incomplete: its checksum doesn't match")
   })
 }
+
+test "check reports a slipped decimal point, even beyond the district" with scenarios {
+  with_tool(() => {
+    write_file(
+      "slip.txt",
+      """
+        grid national origin 0 0 spacing 1000 1000 nodes 4 4
+        90,-70 90,-70 90,-70 90,-70
+        90,-70 90,-70 90,-70 90,-70
+        90,-70 90,-70 90,-70 90,-70
+        90,-70 90,-70 90,-70 90,-70
+        grid town origin 1000 1000 spacing 100 100 nodes 5 5
+        90,-70 90,-70 90,-70 90,-70 90,-70
+        90,-70 90,-70 90,-70 90,-70 90,-70
+        90,-70 90,-70 900,-70 90,-70 90,-70
+        90,-70 90,-70 90,-70 90,-70 90,-70
+        90,-70 90,-70 90,-70 90,-70 90,-70
+        """,
+    )
+    expect run_command("build slip.txt -o slip.grid") == CommandResult {}
+    expect run_command("check slip.grid") == CommandResult {
+      exit_code: 1,
+      stdout: """
+        4 seams checked, 0 with a jump over 0.001 m
+        town is steep at 4 pairs of nodes, worst from 1200 1100 to 1200 1200 (east 810, north 0)
+
+        """,
+    }
+
+    expect run_command("trim slip.grid --district 0 0 1150 3000 -o part.grid") == CommandResult {}
+    expect run_command("check part.grid") == CommandResult {
+      exit_code: 1,
+      stdout: """
+        3 seams checked, 0 with a jump over 0.001 m
+        town is steep at 3 pairs of nodes, worst from 1200 1100 to 1200 1200 (east 810, north 0)
+
+        """,
+    }
+  })
+}
+
+test "check reports each grid that's over a quarter, whatever the tolerance" with scenarios {
+  with_tool(() => {
+    write_file(
+      "edges.txt",
+      """
+        grid base origin 0 0 spacing 100 100 nodes 3 2
+        0,0 25,0 0,0
+        0,0 25,0 0,0
+        grid west origin 10 10 spacing 10 20 nodes 2 2
+        0,0 0,0
+        0,5.5 0,2.5
+        grid east origin 110 10 spacing 10 10 nodes 2 2
+        0,0 2.500001,0
+        0,0 1,0
+        """,
+    )
+    expect run_command("build edges.txt -o edges.grid") == CommandResult {}
+    expect run_command("check edges.grid --tolerance 100") == CommandResult {
+      exit_code: 1,
+      stdout: """
+        8 seams checked, 0 with a jump over 100 m
+        west is steep at 2 pairs of nodes, worst from 10 30 to 20 30 (east 0, north -3)
+        east is steep at 1 pair of nodes, worst from 110 10 to 120 10 (east 2.500001, north 0)
+
+        """,
+    }
+  })
+}
