@@ -11,6 +11,7 @@ import ./points { Direction }
 import ./reports
 import ./reversal { Converter }
 import ./seams
+import ./slopes { has_close_nodes }
 import ./source
 
 // A file is only ever replaced whole, by a call that waits for other runs to finish with it.
@@ -151,6 +152,11 @@ fn check_seams(file: cli.File, options: Check) -> u8 {
   claim if succeeds {
     last load returned loaded
       and (result == 1 or seams.lists_every_jump([], loaded.set, options.tolerance.units))
+  }
+
+  // A file with a steep grid never passes.
+  claim if succeeds and result != 1 {
+    last load returned loaded and every grid in loaded.set.grids { has_close_nodes(grid) }
   }
 
   found = seams.find_seams(load(file).set)
