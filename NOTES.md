@@ -1,7 +1,8 @@
 # Notes
 
 ## Open questions about the spec
-None.
+- **Should a count of steep pairs have commas?** Its numbers are written "as in the lines about
+  jumps", which have none, so it's `1200 pairs`. The line that counts the seams says `1,200 seams`.
 
 ## Rules that must always hold
 1. My point is shifted by the finest grid that contains it, and a shared edge always goes the same way.

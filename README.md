@@ -1,8 +1,8 @@
 # shiftgrid
 
 Builds and trims files of nested shift grids, converts points with them between an old survey and a
-new one, and finds jumps where the grids meet. Coordinates are eastings and northings in meters,
-and are kept exactly, to the micrometer.
+new one, and finds steep grids and jumps where the grids meet. Coordinates are eastings and
+northings in meters, and are kept exactly, to the micrometer.
 
     stet build -o shiftgrid
 
@@ -22,8 +22,8 @@ and are kept exactly, to the micrometer.
     ./shiftgrid trim national.grid --district 416000 101000 424000 104000 -o district.grid
     ./shiftgrid dump district.grid
 
-It exits with 0 if all is well, 1 if it refused a point or found a jump, and 2 if it couldn't do the
-job.
+It exits with 0 if all is well, 1 if it refused a point or found a jump or a steep grid, and 2 if it
+couldn't do the job.
 
 - **convert** and **reverse** read a file of points, or standard input. A line has an easting and a
   northing, separated by spaces or tabs, and what follows them is copied. A refused line comes out
@@ -31,11 +31,17 @@ job.
 - **A point uses the finest grid that contains it,** edges included. That's the one whose cells have
   the smallest area, and among equals, the one whose name sorts first by bytes. The shift is
   interpolated bilinearly, and added.
-- **reverse** refuses a point that has no old point, or has two. A grid is *steep* if two
-  neighboring nodes differ by more than a quarter of their spacing, which usually means a mistake in
-  it. Points near one take longer to reverse, and may be refused as too steep.
+- **reverse** refuses a point that has no old point, or has two. Points near a steep grid take
+  longer to reverse, and may be refused as too steep.
 - **check** gives the largest jump on each seam, which is where one side of a grid meets one
-  neighbor. The tolerance is 1 mm unless you give one.
+  neighbor. The tolerance is 1 mm unless you give one. Then it lists each steep grid, whatever the
+  tolerance, with its worst pair of nodes:
+
+      town is steep at 4 pairs of nodes, worst from 1200 1100 to 1200 1200 (east 810, north 0)
+
+  A grid is *steep* if the east or north shifts of two neighbors in a row or a column differ by more
+  than a quarter of the distance between them, which usually means a mistake in it. **A slip within
+  a quarter of the spacing isn't found,** such as 15 for 1.5 in a 100 m grid.
 - **insert** changes the file in place. A new grid has to be finer than the base grid and inside it.
   Two grids may touch, but may overlap only if one is a finer grid inside the other. Their nodes
   needn't line up.
@@ -97,6 +103,8 @@ So grids lie within 100,000 km of 0, and shifts are up to about 2,147 m.
   two grids, at a point on that edge, and its length is rounded up. The search can't crash.
   - This leaves out grids that meet only at a corner, or are a micrometer apart. A step between
     those can jump by twice the tolerance. The 3 micrometers are for rounding.
+- **Steep grids.** `check` lists every steep grid, and no other, in the file's order. If there is
+  one, it exits with 1, unless it can't print.
 - **The binary file.** What's written has the layout above, and reads back the same in either byte
   order. Nothing else is accepted. A good file is refused if any one byte is changed, if it's cut
   short, or if anything is added to its end. No bytes can crash the reader, short of running out of
@@ -115,6 +123,7 @@ of the point that you gave. That holds for steep grids too.
 - That `reverse` answers a point in a steep grid, if it has just one old point.
 - That `check` lists no seam against a grid that isn't the one beyond the edge, against a walk over
   the whole map.
+- A steep grid's count of pairs, and which is the worst, against a sorted list of them all.
 - That `insert` accepts every grid that fits, such as one that only touches another. Its claim says
   so, but by the code's own test of what fits.
 - That a trim keeps no more cells than it needs.

@@ -13,6 +13,7 @@ import ./reversal { Converter }
 import ./seams
 import ./slopes { has_close_nodes }
 import ./source
+import ./steep_pairs
 
 // A file is only ever replaced whole, by a call that waits for other runs to finish with it.
 claim never uses files except [files.read, io.update]
@@ -24,7 +25,7 @@ type Command =
   | info(file: cli.File)  // list a file's grids
   | convert(file: cli.File, points: cli.FileOrDash?, Convert)  // convert old points to new ones
   | reverse(file: cli.File, points: cli.FileOrDash?, Convert)  // convert new points to old ones
-  | check(file: cli.File, Check)  // find jumps along the edges of grids
+  | check(file: cli.File, Check)  // find steep grids, and jumps along the edges of grids
   | insert(file: cli.File, source: cli.File)  // add local grids from text to a grid file
   | trim(file: cli.File, Trim)  // cut out a smaller file for one district
 
@@ -58,7 +59,7 @@ Trim is cli.Cli {
 }
 
 const exit_ok: u8 = 0
-const exit_findings: u8 = 1  // The command ran, and refused a point or found a jump.
+const exit_findings: u8 = 1  // The command ran, and refused a point or found a fault.
 const exit_failed: u8 = 2
 
 // Why a command couldn't be done.
@@ -142,7 +143,7 @@ fn convert(file: cli.File, list: cli.FileOrDash?, direction: Direction, options:
   exit_code
 }
 
-fn check_seams(file: cli.File, options: Check) -> u8 {
+fn check_file(file: cli.File, options: Check) -> u8 {
   // Each jump that's over the tolerance gets into the report, and into the exit code.
   claim before reports.describe_jumps(listed, _, _) {
     last load returned loaded
@@ -154,16 +155,24 @@ fn check_seams(file: cli.File, options: Check) -> u8 {
       and (result == 1 or seams.lists_every_jump([], loaded.set, options.tolerance.units))
   }
 
-  // A file with a steep grid never passes.
+  // The report names the steep grids, and a file that has one never passes.
+  claim before reports.describe_steep_grids(listed) {
+    last load returned loaded and steep_pairs.names_steep_grids(listed, loaded.set.grids)
+  }
+
   claim if succeeds and result != 1 {
     last load returned loaded and every grid in loaded.set.grids { has_close_nodes(grid) }
   }
 
-  found = seams.find_seams(load(file).set)
+  set = load(file).set
+  found = seams.find_seams(set)
   tolerance = options.tolerance.units
   too_large = found.filter(seam => seam.largest.exceeds(tolerance))
-  io.write_stdout(reports.describe_jumps(too_large, found.size, tolerance))
-  if too_large.is_empty() { exit_ok } else { exit_findings }
+  steep = steep_pairs.find_steep_grids(set)
+  io.write_stdout(
+    reports.describe_jumps(too_large, found.size, tolerance) + reports.describe_steep_grids(steep)
+  )
+  if too_large.is_empty() and steep.is_empty() { exit_ok } else { exit_findings }
 }
 
 fn run(command: Command) -> u8 {
@@ -171,7 +180,7 @@ fn run(command: Command) -> u8 {
     :build(source_file, options) => build(source_file, options)
     :dump(file) => io.write_stdout(source.write_set(load(file).set))
     :info(file) => io.write_stdout(reports.describe(load(file)))
-    :check(file, options) => return check_seams(file, options)
+    :check(file, options) => return check_file(file, options)
     :insert(file, source_file) => insert(file, source_file)
     :trim(file, options) => trim(file, options)
     :convert(file, list, options) => return convert(file, list, :old_to_new, options)

@@ -319,6 +319,7 @@ test "check prints a line for every seam that's over, with the jump's direction"
         local, south edge, against base: 5 m at -20 -10 (east -3, north -4)
         local, north edge, against base: 10 m at -10 20 (east 6, north -8)
         4 seams checked, 4 with a jump over 0.001 m
+        local is steep at 3 pairs of nodes, worst from -20 20 to -10 20 (east 6, north -7)
 
         """,
     }
@@ -534,5 +535,14 @@ test "check reports each grid that's over a quarter, whatever the tolerance" wit
 
         """,
     }
+  })
+}
+
+test "a count of steep pairs has no commas" with scenarios {
+  with_tool(() => {
+    write_file("x.txt", "grid x origin 0 0 spacing 1 1 nodes 2 1000\n" + "0,0 1,0\n".repeat(1000))
+    expect run_command("build x.txt -o x.grid") == CommandResult {}
+    expect run_command("check x.grid").stdout
+      .ends_with("\nx is steep at 1000 pairs of nodes, worst from 0 0 to 1 0 (east 1, north 0)\n")
   })
 }

@@ -1,7 +1,9 @@
 // What `info` and `check` print.
 import ./binary { GridFile }
+import ./geometry { Point }
 import ./meters
 import ./seams { Seam }
+import ./steep_pairs { SteepGrid }
 
 pub fn describe(file: GridFile) -> Text {
   var text = "{file.order.name}-endian, {file.set.grids.size.with_noun("grid")}\n"
@@ -23,13 +25,31 @@ pub fn describe_jumps(too_large: [Seam], seam_count: Int, tolerance: Int) -> Tex
   for seam in too_large {
     jump = seam.largest
     text.add("{seam.grid}, {seam.side.name} edge, against {seam.neighbor}: ")
-    text.add(
-      "{meters.short(jump.length())} m at {meters.short(jump.at.x)} {meters.short(jump.at.y)}"
-    )
-    text.add(" (east {meters.short(jump.x)}, north {meters.short(jump.y)})\n")
+    text.add("{meters.short(jump.length())} m at {place(jump.at)} {differences(jump.x, jump.y)}\n")
   }
 
   text.add("{seam_count.with_noun("seam")} checked, ")
   text.add("{too_large.size} with a jump over {meters.short(tolerance)} m\n")
   text
+}
+
+pub fn describe_steep_grids(grids: [SteepGrid]) -> Text {
+  var text = ""
+  for grid in grids {
+    // `with_noun` would put commas in the count, and the lines about jumps have none.
+    pairs = if grid.pair_count == 1 { "1 pair" } else { "{grid.pair_count} pairs" }
+    worst = grid.worst
+    text.add("{grid.name} is steep at {pairs} of nodes, ")
+    text.add(
+      "worst from {place(worst.from)} to {place(worst.to)} {differences(worst.x, worst.y)}\n"
+    )
+  }
+
+  text
+}
+
+fn place(point: Point) -> Text { "{meters.short(point.x)} {meters.short(point.y)}" }
+
+fn differences(east: Int, north: Int) -> Text {
+  "(east {meters.short(east)}, north {meters.short(north)})"
 }

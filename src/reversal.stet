@@ -9,7 +9,8 @@ import ./grid_set { GridSet }
 import ./slopes {
   apart, changes_by_half, close_nodes_are_gentle, has_close_nodes, is_gentle, magnitude,
 }
-import ./steep { ShiftRange, is_steep }
+import ./steep { ShiftRange }
+import ./steep_pairs { SteepGrid }
 
 // In micrometers along each axis. Shifts are rounded, so a few new points have no exact source.
 const max_miss = 1
@@ -54,7 +55,8 @@ pub type Converter { pub readonly set: read GridSet, steep_shifts: List<ShiftRan
 pub fn Converter.new(set: GridSet) -> Converter {
   claim result.set == set
 
-  steep_shifts = set.grids.map(grid => if is_steep(grid) { ShiftRange.of(grid) } else { none })
+  steep_shifts =
+    set.grids.map(grid => if SteepGrid.of(grid) is none { none } else { ShiftRange.of(grid) })
   Converter { set, steep_shifts }
 }
 

@@ -33,13 +33,18 @@ pub spec fn magnitude(number: Int) -> Int { max(number, -number) }
 // No two neighboring nodes differ by more than a quarter of the distance between them.
 pub spec fn has_close_nodes(grid: Grid) -> Bool {
   every row in 0..grid.y.count {
-    every column in 0..grid.x.count {
-      (column == 0
-          or 4 * difference(grid.rows[row][column], grid.rows[row][column - 1]) <= grid.x.step)
-        and (row == 0
-          or 4 * difference(grid.rows[row][column], grid.rows[row - 1][column]) <= grid.y.step)
-    }
+    every column in 0..grid.x.count { is_close_to_next(grid, column, row) }
   }
+}
+
+// To the next node east, and the next one north.
+pub spec fn is_close_to_next(grid: Grid, column: Int, row: Int) -> Bool {
+  require 0 <= column < grid.x.count, 0 <= row < grid.y.count
+
+  (column == grid.x.count - 1
+      or 4 * difference(grid.rows[row][column + 1], grid.rows[row][column]) <= grid.x.step)
+    and (row == grid.y.count - 1
+      or 4 * difference(grid.rows[row + 1][column], grid.rows[row][column]) <= grid.y.step)
 }
 
 pub proof fn close_nodes_are_gentle(grid: Grid) {

@@ -5,30 +5,12 @@
 import ./geometry { Point, Rect, Span }
 import ./grid { Axis, Component, Grid, Shift, is_rounded, shift_is_bilinear }
 import ./jump_bound { are_in_line, bend, way }
-import ./slopes { apart, has_close_nodes }
+import ./slopes { apart }
 
 part corner_bound
 
 // A search takes a few hundred boxes. Where a cell is squeezed to a line, it could take billions.
 const max_boxes = 20_000
-
-// Whether any two neighboring nodes differ by more than a quarter of their spacing.
-pub fn is_steep(grid: Grid) -> Bool {
-  claim result == not has_close_nodes(grid)
-
-  for j, row in grid.rows {
-    for i, node in row {
-      if i > 0 and are_far(node, row[i - 1], grid.x.step) { return true }
-      if j > 0 and are_far(node, grid.rows[j - 1][i], grid.y.step) { return true }
-    }
-  }
-
-  false
-}
-
-fn are_far(a: Shift, b: Shift, step: Int) -> Bool {
-  4 * max((Int(a.x) - b.x).abs(), (Int(a.y) - b.y).abs()) > step
-}
 
 // The least and the greatest of a grid's shifts, along each axis.
 pub data ShiftRange { low: Shift, high: Shift }

@@ -1,0 +1,81 @@
+// Finds neighboring nodes whose shifts differ so much that one of them is probably a mistake.
+import ./geometry { Point }
+import ./grid { Grid, Name, Shift, Step }
+import ./grid_set { GridSet }
+import ./seams { Difference }
+import ./slopes { has_close_nodes, is_close_to_next }
+
+// A node and its neighbor to the east or north. x and y are the second's shift less the first's.
+pub data Pair { from: Point, to: Point, distance: Step, x: Difference, y: Difference }
+
+fn Pair.new(from: Point, first: Shift, to: Point, second: Shift, distance: Step) -> Pair {
+  Pair { from, to, distance, x: Int(second.x) - first.x, y: Int(second.y) - first.y }
+}
+
+fn Pair.change(self) -> Int { max(@x.abs(), @y.abs()) }
+
+fn Pair.is_steep(self) -> Bool { 4 * @change() > @distance }
+
+fn Pair.is_worse_than(self, other: Pair) -> Bool {
+  i128(@change()) * other.distance > i128(other.change()) * @distance
+}
+
+pub data SteepGrid { name: Name, pair_count: Int, worst: Pair }
+
+pub fn find_steep_grids(set: GridSet) -> List<SteepGrid> {
+  claim names_steep_grids(result, set.grids)
+
+  set.grids.filter_map(grid => SteepGrid.of(grid))
+}
+
+// It names every steep grid, and no other, in their order.
+pub spec fn names_steep_grids(listed: [SteepGrid], grids: [Grid]) -> Bool {
+  listed.map(each => each.name)
+    == grids.filter(grid => not has_close_nodes(grid)).map(grid => grid.name)
+}
+
+pub fn SteepGrid.of(grid: Grid) -> SteepGrid? {
+  claim (result is none) == has_close_nodes(grid)
+  claim if result is some(steep) { steep.name == grid.name }
+
+  // The first of equally bad pairs is kept, so the order of these loops is the rule for ties.
+  var tally = Tally {}
+  for j, row in grid.rows {
+    invariant (tally.worst is none) == are_close_up_to(grid, 0, j)
+
+    for i, node in row {
+      invariant (tally.worst is none) == are_close_up_to(grid, i, j)
+
+      at = Point { x: grid.x.position(i), y: grid.y.position(j) }
+      if i + 1 < grid.x.count {
+        east = Point { ..at, x: at.x + grid.x.step }
+        tally.add(Pair(at, node, east, row[i + 1], grid.x.step))
+      }
+
+      if j + 1 < grid.y.count {
+        north = Point { ..at, y: at.y + grid.y.step }
+        tally.add(Pair(at, node, north, grid.rows[j + 1][i], grid.y.step))
+      }
+    }
+  }
+
+  SteepGrid { name: grid.name, pair_count: tally.count, worst: try tally.worst }
+}
+
+spec fn are_close_up_to(grid: Grid, column: Int, row: Int) -> Bool {
+  every j in 0..grid.y.count {
+    every i in 0..grid.x.count {
+      if j < row or (j == row and i < column) { is_close_to_next(grid, i, j) }
+    }
+  }
+}
+
+// The steep pairs so far.
+data Tally { count: Int = 0, worst: Pair? = none }
+
+fn Tally.add(edit self, pair: Pair) {
+  if not pair.is_steep() { return }
+  @count += 1
+  if @worst is some(worst) and not pair.is_worse_than(worst) { return }
+  @worst = pair
+}
