@@ -240,3 +240,22 @@ test "a point that converts to within a micrometer is a rival too" {
     Point { x: 130_000_001, .. },
   )
 }
+
+// Cells of 10 m from the origin, with a shift for each column and row.
+fn tabulated(nodes: Int, shift_at: fn(Int, Int) -> Shift) -> Grid {
+  axis = Axis { start: 0, step: 10 * meter, count: nodes }
+  rows = List.filled_by(nodes, j => List.filled_by(nodes, i => shift_at(i, j)))
+  Grid { name: "base", x: axis, y: axis, rows }
+}
+
+fn expanding() -> Grid {
+  tabulated(401, (i, j) => Shift { x: i32(3 * i * meter), y: i32(3 * j * meter) })
+}
+
+test "a large grid whose shifts change by under half of the distance is reversed" {
+  set = set_of([expanding()])
+  point = Point { x: 2000 * meter, y: 2000 * meter }
+  target = Point { x: 2600 * meter, y: 2600 * meter }
+  expect set.convert(point) == target
+  expect find_source(set, target) == point
+}
