@@ -7,7 +7,8 @@ import ./geometry { Point, Rect }
 import ./grid { Grid }
 import ./grid_set { GridSet }
 import ./slopes {
-  apart, changes_by_half, close_nodes_are_gentle, has_close_nodes, is_gentle, magnitude,
+  apart, changes_by_half, close_nodes_are_gentle, has_close_nodes, is_gentle, is_gentle_in,
+  magnitude,
 }
 import ./steep { ShiftRange }
 import ./steep_pairs { SteepGrid }
@@ -75,6 +76,9 @@ pub fn Converter.find_source(self, target: Point) -> Point fails NoSource {
       }
     }
   }
+
+  // If shifts change by at most half of the distance, nothing is refused as too steep.
+  claim if every grid in @set.grids { is_gentle_in(grid, grid.extent()) } { never fails :unsettled }
 
   // What a refusal says is true.
   claim if fails :ambiguous(a, b) {

@@ -1,7 +1,7 @@
 // How fast a grid's shift changes from place to place. Nothing here is compiled.
 //
 // Refinement is proved for a gentle grid. This shows how to tell from its nodes that a grid is one.
-import ./geometry { Point }
+import ./geometry { Point, Rect }
 import ./grid {
   Axis, Component, Grid, Shift, cell_gives_unrounded, is_rounded, shift_is_rounded,
   weighted_corners,
@@ -21,6 +21,28 @@ pub spec fn changes_by_half(grid: Grid, a: Point, b: Point) -> Bool {
   require grid.extent().contains(a), grid.extent().contains(b)
 
   2 * difference(grid.shift_at(a), grid.shift_at(b)) <= apart(a, b) + 1
+}
+
+// Before rounding, the shift changes by at most half of the distance between any two points.
+pub spec fn is_gentle_in(grid: Grid, area: Rect) -> Bool {
+  opaque
+
+  require grid.extent().encloses(area)
+
+  every a: Point {
+    every b: Point {
+      if area.contains(a) and area.contains(b) {
+        is_gentle_between(grid, a, b, :east) and is_gentle_between(grid, a, b, :north)
+      }
+    }
+  }
+}
+
+pub spec fn is_gentle_between(grid: Grid, a: Point, b: Point, component: Component) -> Bool {
+  require grid.extent().contains(a), grid.extent().contains(b)
+
+  2 * magnitude(grid.unrounded_at(a, component) - grid.unrounded_at(b, component))
+    <= apart(a, b) * (grid.x.step * grid.y.step)
 }
 
 // The larger of the differences along the two axes.
