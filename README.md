@@ -31,8 +31,9 @@ couldn't do the job.
 - **A point uses the finest grid that contains it,** edges included. That's the one whose cells have
   the smallest area, and among equals, the one whose name sorts first by bytes. The shift is
   interpolated bilinearly, and added.
-- **reverse** refuses a point that has no old point, or has two. Points near a steep grid take
-  longer to reverse, and may be refused as too steep.
+- **reverse** refuses a point that has no old point, or has two. If a grid's shifts change by
+  more than half the distance between two points, points near it take longer to reverse, and may be
+  refused as too steep.
 - **check** gives the largest jump on each seam, which is where one side of a grid meets one
   neighbor. The tolerance is 1 mm unless you give one. Then it lists each steep grid, whatever the
   tolerance, with its worst pair of nodes:
@@ -94,7 +95,10 @@ So grids lie within 100,000 km of 0, and shifts are up to about 2,147 m.
   1.002 mm of it along each axis, or else a refusal that names two points. Those two are always over
   1 mm apart, and both convert to within a micrometer of yours. A gap is only blamed if some grid
   would have shifted a point there, but that point uses another grid. The search can't crash.
-  - Within 2,148 m of a steep grid, your point may be refused as too steep, even if it has an
+  - That's so however large the grids are, if no grid's shift, before rounding, changes by more than
+    half the distance between two points, taking the larger of east and north for both. A file with
+    no steep grid always meets that.
+  - Within 2,148 m of a grid that doesn't, your point may be refused as too steep, even if it has an
     answer. The rest holds there too, so it never comes back as another place, and isn't said to be
     outside or in a gap if an old point converts exactly to it.
 - **Checking.** Wherever a step across an edge goes from one grid into another that reaches that
@@ -120,7 +124,7 @@ of the point that you gave. That holds for steep grids too.
 **Only tested:**
 - That `reverse` answers a point that rounding skips, so that no old point converts to it exactly,
   and which reason it gives when there's no answer.
-- That `reverse` answers a point in a steep grid, if it has just one old point.
+- That `reverse` answers a point where shifts change by over half, if it has just one old point.
 - That `check` lists no seam against a grid that isn't the one beyond the edge, against a walk over
   the whole map.
 - A steep grid's count of pairs, and which is the worst, against a sorted list of them all.
@@ -133,8 +137,8 @@ of the point that you gave. That holds for steep grids too.
   `trim` or `insert` leaves a whole file, and loses no insert.
 
 The claims are beside the code. Their longer definitions and proofs are in files of their own in
-src/: bilinear.stet for interpolating, slopes.stet and corner_bound.stet for reversing,
-crossings.stet and jump_bound.stet for checking, and layout.stet for the binary file.
+src/: bilinear.stet for interpolating, slopes.stet, unit_steps.stet and corner_bound.stet for
+reversing, crossings.stet and jump_bound.stet for checking, and layout.stet for the binary file.
 
 Time grows with the number of grids, since each point is tried against them all. A million points
 took 0.3 s each way with one grid. With 2,500 grids and 8 million nodes, they took 6 s to convert

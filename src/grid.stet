@@ -51,6 +51,27 @@ pub fn Axis.positions_in(self, part: Span) -> List<Int> {
   positions
 }
 
+// A run of cells along an axis, which stops before `end`.
+pub data CellRun { first: Size, end: Size }
+
+// Cells that cover a part of this axis, and each have a position in it.
+pub fn Axis.cells_over(self, part: Span) -> CellRun {
+  require part.low <= part.high, @span().encloses(part)
+
+  claim result.first < result.end < @count
+  claim every position: Int {
+    if part.contains(position) { result.first <= @cell_at(position) < result.end }
+  }
+
+  claim every cell in result.first..result.end {
+    @line(cell) <= part.high and part.low <= @line(cell + 1)
+  }
+
+  first = min(@bracket(part.low).before, @count - 2)
+  last = min(@bracket(part.high).before, @count - 2)
+  CellRun { first, end: last + 1 }
+}
+
 // The nodes on either side of a position, which is `offset` past the first of them. For a position
 // that's on a node, both are that node.
 data Bracket { before: Size, after: Size, offset: Size }

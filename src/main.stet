@@ -7,7 +7,7 @@ import ./binary { GridFile }
 import ./geometry { Rect }
 import ./line_ends { split_at_returns }
 import ./meters { Meters }
-import ./points { Direction }
+import ./points
 import ./reports
 import ./reversal { Converter }
 import ./seams
@@ -121,15 +121,17 @@ fn trim(file: cli.File, options: Trim) {
   save(options.out, GridFile { order: full.order, set }, made_from: file)
 }
 
+type Direction = old_to_new | new_to_old
+
 // Reads standard input if there's no list. A refused point doesn't stop the rest.
 fn convert(file: cli.File, list: cli.FileOrDash?, direction: Direction, options: Convert) -> u8 {
   set = load(file).set
-  converter = Converter.new(set)
+  reverser = if direction == :new_to_old { Converter.new(set) } else { none }
   var line_number = 0, exit_code = exit_ok
   io.with_stdout(print => io.reader_or_stdin(list?.path()).each_line(text => {
     for line in split_at_returns(text) {
       line_number += 1
-      output = points.convert_line(converter, line, direction, options.show_grid) catch refusal {
+      output = points.convert_line(set, reverser, line, options.show_grid) catch refusal {
         complain("line {line_number}: {refusal}")
         exit_code = exit_findings
         points.refused_line(line)

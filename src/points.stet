@@ -4,8 +4,6 @@ import ./grid_set { GridSet }
 import ./meters
 import ./reversal { NoSource, Converter }
 
-pub type Direction = old_to_new | new_to_old
-
 pub type Refusal = not_a_point | outside | outside_district | no_source(NoSource)
 
 pub Refusal is Shown {
@@ -19,26 +17,21 @@ pub Refusal is Shown {
   }
 }
 
-// Returns the line with its point converted. Blank lines and comments come back as they are.
-pub fn convert_line(
-  converter: Converter,
-  line: [u8],
-  direction: Direction,
-  show_grid: Bool,
-) -> List<u8> {
+// Returns the line with its point converted, from new to old if there's a reverser. Blank lines and
+// comments come back as they are.
+pub fn convert_line(set: GridSet, reverser: Converter?, line: [u8], show_grid: Bool) -> List<u8> {
   if line.trim().is_empty() or line.trim().starts_with("#") { return copy line }
 
-  set = converter.set
   words = line.words_n(3)
   point = read_point(words) else fail Refusal.not_a_point
-  answer = match direction {
-    :old_to_new => set.convert(point) else fail why_outside(set, point)
-    :new_to_old => converter.find_source(point) catch reason { fail Refusal.no_source(reason) }
+  answer = match reverser {
+    none => set.convert(point) else fail why_outside(set, point)
+    some(converter) => converter.find_source(point) catch reason { fail Refusal.no_source(reason) }
   }
 
   var output = "{answer}".into_bytes()
   if show_grid {
-    old_point = if direction == :old_to_new { point } else { answer }
+    old_point = if reverser is none { point } else { answer }
     at = set.locate(old_point) else panic("a point that converts is in a grid")
     output.extend(" {set.grids[at].name}")
   }

@@ -2,14 +2,12 @@
 //
 // Refining against the whole set would bounce across a jump, or miss a second answer behind it. So
 // each grid proposes an answer by itself, and the real conversion decides whether that one stands.
-// A steep grid can have several answers, so it's searched for them all.
+// A grid that isn't gentle can have several answers, so it's searched for them all.
+import ./gentle { close_nodes_are_gentle, has_gentle_cells }
 import ./geometry { Point, Rect }
 import ./grid { Grid }
 import ./grid_set { GridSet }
-import ./slopes {
-  apart, changes_by_half, close_nodes_are_gentle, has_close_nodes, is_gentle, is_gentle_in,
-  magnitude,
-}
+import ./slopes { apart, has_close_nodes, is_gentle, magnitude, rounded_shift_is_gentle }
 import ./steep { ShiftRange }
 import ./steep_pairs { SteepGrid }
 
@@ -19,7 +17,7 @@ const max_miss = 1
 // Answers that are this close along each axis, in micrometers, count as one place.
 const same_place = 1000
 
-// Real grids settle in three or four rounds. This many are enough for any that isn't steep.
+// Real grids settle in three or four rounds. This many are enough for any that's gentle.
 const max_rounds = 100
 
 // No shift is larger, in micrometers.
@@ -44,21 +42,38 @@ data Candidate { point: Point, miss: Int }
 // A point that the grid with this index may shift to the target.
 data Estimate { grid: Size, point: Point }
 
-// A set, with what reversing has to know about it: the range of shifts in each grid that's steep.
+// A set, with what reversing has to know about it: the range of shifts in each grid to search.
 pub type Converter { pub readonly set: read GridSet, steep_shifts: List<ShiftRange?> }
   claim @steep_shifts.size == @set.grids.size
   claim every at, grid in @set.grids {
-    (@steep_shifts[at] is none) == has_close_nodes(grid)
-      and if @steep_shifts[at] is some(shifts) { shifts.covers(grid) }
+    if @steep_shifts[at] is some(shifts) {
+      shifts.covers(grid) and is_too_steep(grid)
+    } else {
+      is_gentle(grid, @set.area_of(grid))
+    }
   }
 
 // This looks at every node, so make one for all the points of a run.
 pub fn Converter.new(set: GridSet) -> Converter {
   claim result.set == set
 
-  steep_shifts =
-    set.grids.map(grid => if SteepGrid.of(grid) is none { none } else { ShiftRange.of(grid) })
+  steep_shifts = set.grids.map(grid => if is_all_gentle(grid, set.area_of(grid)) {
+    none
+  } else {
+    ShiftRange.of(grid)
+  })
+
   Converter { set, steep_shifts }
+}
+
+// Most grids aren't steep, which is several times quicker to tell.
+fn is_all_gentle(grid: Grid, area: Rect) -> Bool {
+  proved require not area.is_empty(), grid.extent().encloses(area)
+
+  claim if result { is_gentle(grid, area) } else { is_too_steep(grid) }
+
+  proof close_nodes_are_gentle(grid, area)
+  SteepGrid.of(grid) is none or has_gentle_cells(grid, area)
 }
 
 pub fn Converter.find_source(self, target: Point) -> Point fails NoSource {
@@ -78,7 +93,7 @@ pub fn Converter.find_source(self, target: Point) -> Point fails NoSource {
   }
 
   // If shifts change by at most half of the distance, nothing is refused as too steep.
-  claim if every grid in @set.grids { is_gentle_in(grid, grid.extent()) } { never fails :unsettled }
+  claim if every grid in @set.grids { is_gentle(grid, grid.extent()) } { never fails :unsettled }
 
   // What a refusal says is true.
   claim if fails :ambiguous(a, b) {
@@ -141,7 +156,6 @@ fn Converter.estimates(self, target: Point) -> List<Estimate>? {
       places = try steep.search(grid, shifts, area, target)
       estimates += places.map(point => Estimate { grid: at, point })
     } else {
-      proof close_nodes_are_gentle(grid)
       if refine(grid, area, target) is some(point) { estimates.push(Estimate { grid: at, point }) }
     }
   }
@@ -191,7 +205,7 @@ fn why_no_source(set: GridSet, estimates: [Estimate], target: Point) -> NoSource
 // `area`, because a point near the edge can be shifted out of it, and has to be found all the same.
 fn refine(grid: Grid, area: Rect, target: Point) -> Point? {
   proved require not area.is_empty(), grid.extent().encloses(area)
-  proved require is_gentle(grid), area.is_near(target, reach)
+  proved require is_gentle(grid, area), area.is_near(target, reach)
 
   claim if result is some(point) { area.contains(point) and miss_in(grid, point, target) <= 1 }
   claim every source: Point {
@@ -216,14 +230,16 @@ fn refine(grid: Grid, area: Rect, target: Point) -> Point? {
     shift = grid.shift_at(estimate)
     wanted = Point { x: target.x - shift.x, y: target.y - shift.y }
     next = area.nearest_to(wanted)
-    prove changes_by_half(grid, estimate, next)
+    proof rounded_shift_is_gentle(grid, area, estimate, next)
     prove every source: Point {
       if is_source_in(grid, area, source, target) {
         2 * apart(wanted, source) <= apart(estimate, source) + 1
           and apart(next, source) <= apart(wanted, source)
+          and if apart(estimate, source) <= 1 { miss_in(grid, next, target) <= 1 }
       }
     } by {
-      prove changes_by_half(grid, estimate, source)
+      rounded_shift_is_gentle(grid, area, estimate, source)
+      rounded_shift_is_gentle(grid, area, next, source)
     }
 
     prove reach >> min(round + 1, 32) == (reach >> min(round, 32)) / 2
@@ -282,7 +298,7 @@ spec fn is_estimate(set: GridSet, estimate: Estimate, target: Point) -> Bool {
     and set.area_of(set.grids[estimate.grid]).contains(estimate.point)
     and set.area_of(set.grids[estimate.grid]).is_near(target, 1 << 31)
     and (miss_in(set.grids[estimate.grid], estimate.point, target) <= 1
-      or not has_close_nodes(set.grids[estimate.grid]))
+      or is_too_steep(set.grids[estimate.grid]))
 }
 
 spec fn is_candidate(set: GridSet, candidate: Candidate, target: Point) -> Bool {
@@ -330,7 +346,11 @@ spec fn is_behind_jump(set: GridSet, target: Point) -> Bool {
 
 // The grid is steep, and is close enough for some shift to take a point of it to the target.
 spec fn is_steep_near(set: GridSet, grid: Grid, target: Point) -> Bool {
-  not has_close_nodes(grid) and set.area_of(grid).is_near(target, 1 << 31)
+  is_too_steep(grid) and set.area_of(grid).is_near(target, 1 << 31)
+}
+
+spec fn is_too_steep(grid: Grid) -> Bool {
+  not has_close_nodes(grid) and not is_gentle(grid, grid.extent())
 }
 
 spec fn is_source_in(grid: Grid, area: Rect, source: Point, target: Point) -> Bool {

@@ -48,7 +48,7 @@ fn sloping(slope: Int) -> GridSet {
   set_of([Grid { name: "sloping", x: axis, y: axis, rows }])
 }
 
-// A quarter is the most that's left to refinement, and half is steep.
+// A quarter is the most that `check` passes, and half is the most that's left to refinement.
 test "shifts may change by half of the distance between two points" {
   set = sloping(each(-2, -1, 1, 2))
   positions = [-4000 * meter, -2_345_678_901, -1, 0, 2_666_666_667, 4000 * meter - 1, 4000 * meter]
@@ -258,4 +258,25 @@ test "a large grid whose shifts change by under half of the distance is reversed
   target = Point { x: 2600 * meter, y: 2600 * meter }
   expect set.convert(point) == target
   expect find_source(set, target) == point
+}
+
+test "a large grid may stretch, squeeze, shear or turn the map by exactly half" {
+  // How each shift changes from one column to the next, and from one row to the next, in meters.
+  (east_by_column, east_by_row) = each((5, 0), (-5, 0), (0, 5), (-2, -3))
+  (north_by_column, north_by_row) = each((0, 5), (0, -5), (-5, 0), (4, -1))
+  set = set_of([
+    tabulated(401, (i, j) => Shift {
+      x: i32((east_by_column * i + east_by_row * j) * meter),
+      y: i32((north_by_column * i + north_by_row * j) * meter),
+    }),
+  ])
+  converter = Converter.new(set)
+  positions = [0, 1, 1_234_567_891, 2000 * meter, 4000 * meter - 1, 4000 * meter]
+  for x in positions {
+    for y in positions {
+      target = set.convert(Point { x, y }) else panic("it's in the grid")
+      found = converter.find_source(target)
+      expect set.convert(found) == target and distance(found, Point { x, y }) <= 1
+    }
+  }
 }

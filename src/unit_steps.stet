@@ -1,0 +1,270 @@
+// Why a cell is gentle exactly when its steps of a micrometer are small. Nothing here is compiled.
+part of gentle
+
+// So only a grid that `check` calls steep can be too steep for refinement.
+pub proof fn close_nodes_are_gentle(grid: Grid, area: Rect) {
+  require not area.is_empty(), grid.extent().encloses(area)
+
+  claim if has_close_nodes(grid) { is_gentle(grid, area) }
+
+  if has_close_nodes(grid) {
+    prove every row in 0..grid.y.count - 1 {
+      every column in 0..grid.x.count - 1 { has_small_steps(grid, column, row) }
+    } by {
+      prove is_close_to_next(grid, column, row)
+      prove is_close_to_next(grid, column + 1, row)
+      prove is_close_to_next(grid, column, row + 1)
+      close_corners_have_small_steps(Blend.of(grid, column, row, :east))
+      close_corners_have_small_steps(Blend.of(grid, column, row, :north))
+    }
+
+    small_steps_are_gentle(grid, area)
+  }
+}
+
+proof fn close_corners_have_small_steps(blend: Blend) {
+  require 4 * magnitude(blend.south_east - blend.south_west) <= blend.width
+  require 4 * magnitude(blend.north_east - blend.north_west) <= blend.width
+  require 4 * magnitude(blend.north_west - blend.south_west) <= blend.height
+  require 4 * magnitude(blend.north_east - blend.south_east) <= blend.height
+
+  claim blend.has_small_steps()
+
+  south = blend.south_east - blend.south_west
+  north = blend.north_east - blend.north_west
+  west = blend.north_west - blend.south_west
+  east = blend.north_east - blend.south_east
+  mix_is_bounded(south, north, 0, blend.height, blend.width)
+  mix_is_bounded(south, north, 1, blend.height, blend.width)
+  mix_is_bounded(south, north, blend.height - 1, blend.height, blend.width)
+  mix_is_bounded(south, north, blend.height, blend.height, blend.width)
+  mix_is_bounded(west, east, 0, blend.width, blend.height)
+  mix_is_bounded(west, east, blend.width, blend.width, blend.height)
+}
+
+proof fn mix_is_bounded(first: Int, second: Int, offset: Int, length: Int, limit: Int) {
+  require 0 <= offset <= length, 4 * magnitude(first) <= limit, 4 * magnitude(second) <= limit
+
+  claim 4 * magnitude((length - offset) * first + offset * second) <= length * limit
+}
+
+spec fn is_step_in(area: Rect, a: Point, b: Point) -> Bool {
+  area.contains(a) and area.contains(b) and apart(a, b) == 1
+}
+
+proof fn small_steps_are_gentle(grid: Grid, area: Rect) {
+  require not area.is_empty(), grid.extent().encloses(area)
+
+  spec rows = grid.y.cells_over(area.y)
+  spec columns = grid.x.cells_over(area.x)
+
+  require every j in rows.first..rows.end {
+    every i in columns.first..columns.end { has_small_steps(grid, i, j) }
+  }
+
+  claim is_gentle(grid, area)
+
+  prove every a: Point {
+    every b: Point {
+      if is_step_in(area, a, b) { changes_by_half(grid, a, b) }
+    }
+  } by {
+    step_is_gentle(grid, grid.x.cell_at(min(a.x, b.x)), grid.y.cell_at(min(a.y, b.y)), a, b)
+  }
+
+  prove every a: Point {
+    every b: Point {
+      if area.contains(a) and area.contains(b) { changes_by_half(grid, a, b) }
+    }
+  } by {
+    walk(grid, area, a, b)
+  }
+}
+
+spec fn has_gentle_steps(grid: Grid, area: Rect) -> Bool {
+  require grid.extent().encloses(area)
+
+  every a: Point {
+    every b: Point {
+      if is_step_in(area, a, b) { changes_by_half(grid, a, b) }
+    }
+  }
+}
+
+// Goes diagonally as far as it can, so that each step brings it a micrometer closer.
+proof fn walk(grid: Grid, area: Rect, from: Point, to: Point) {
+  require grid.extent().encloses(area), has_gentle_steps(grid, area)
+  require area.contains(from), area.contains(to)
+
+  decreases apart(from, to)
+  claim changes_by_half(grid, from, to)
+
+  if from != to {
+    next = Point { x: toward(from.x, to.x), y: toward(from.y, to.y) }
+    prove apart(from, next) == 1 and apart(next, to) == apart(from, to) - 1
+    prove changes_by_half(grid, from, next)
+    walk(grid, area, next, to)
+  }
+}
+
+spec fn toward(from: Int, to: Int) -> Int { max(from - 1, min(from + 1, to)) }
+
+proof fn step_is_gentle(grid: Grid, column: Int, row: Int, a: Point, b: Point) {
+  require grid.x.cell_has(column, a.x), grid.y.cell_has(row, a.y)
+  require grid.x.cell_has(column, b.x), grid.y.cell_has(row, b.y)
+  require apart(a, b) == 1, has_small_steps(grid, column, row)
+
+  claim grid.extent().contains(a) and grid.extent().contains(b) and changes_by_half(grid, a, b)
+
+  (west, south) = (grid.x.line(column), grid.y.line(row))
+  step_is_small(
+    Blend.of(grid, column, row, :east),
+    a.x - west,
+    a.y - south,
+    b.x - west,
+    b.y - south,
+  )
+  step_is_small(
+    Blend.of(grid, column, row, :north),
+    a.x - west,
+    a.y - south,
+    b.x - west,
+    b.y - south,
+  )
+  blend_is_unrounded(grid, column, row, a, :east)
+  blend_is_unrounded(grid, column, row, b, :east)
+  blend_is_unrounded(grid, column, row, a, :north)
+  blend_is_unrounded(grid, column, row, b, :north)
+}
+
+proof fn blend_is_unrounded(grid: Grid, column: Int, row: Int, point: Point, component: Component) {
+  require grid.x.cell_has(column, point.x), grid.y.cell_has(row, point.y)
+
+  claim grid.extent().contains(point)
+  claim grid.unrounded_at(point, component) == Blend.of(grid, column, row, component)
+    .at(point.x - grid.x.line(column), point.y - grid.y.line(row))
+
+  cell_gives_unrounded(grid, column, row, point, component)
+}
+
+// x and y are measured from the cell's south-west corner.
+spec fn Blend.at(self, x: Int, y: Int) -> Int {
+  opaque
+  weighted_corners(@south_west, @south_east, @north_west, @north_east, x, y, @width, @height)
+}
+
+spec fn Blend.is_small_step(self, x: Int, y: Int, to_x: Int, to_y: Int) -> Bool {
+  2 * magnitude(@at(x, y) - @at(to_x, to_y)) <= @width * @height
+}
+
+spec fn Blend.has_step(self, x: Int, y: Int, to_x: Int, to_y: Int) -> Bool {
+  0 <= min(x, to_x)
+    and max(x, to_x) <= @width
+    and 0 <= min(y, to_y)
+    and max(y, to_y) <= @height
+    and max(magnitude(x - to_x), magnitude(y - to_y)) == 1
+}
+
+spec fn Blend.east(self) -> Int { (@south_east - @south_west) * @height }
+
+spec fn Blend.north(self) -> Int { (@north_west - @south_west) * @width }
+
+spec fn Blend.twist(self) -> Int { @north_east - @north_west - @south_east + @south_west }
+
+// The steps along two sides of a square micrometer, and across it both ways.
+proof fn steps_from(blend: Blend, x: Int, y: Int) {
+  claim blend.at(x + 1, y) - blend.at(x, y) == blend.east() + blend.twist() * y
+  claim blend.at(x, y + 1) - blend.at(x, y) == blend.north() + blend.twist() * x
+  claim blend.at(x + 1, y + 1) - blend.at(x, y)
+    == blend.east() + blend.north() + blend.twist() * (x + y + 1)
+  claim blend.at(x + 1, y) - blend.at(x, y + 1)
+    == blend.east() - blend.north() + blend.twist() * (y - x)
+}
+
+proof fn step_is_small(blend: Blend, x: Int, y: Int, to_x: Int, to_y: Int) {
+  require blend.has_small_steps(), blend.has_step(x, y, to_x, to_y)
+
+  claim blend.is_small_step(x, y, to_x, to_y)
+
+  (west, south) = (min(x, to_x), min(y, to_y))
+  (east, north, twist) = (blend.east(), blend.north(), blend.twist())
+  (width, height) = (blend.width, blend.height)
+  steps_from(blend, west, south)
+  if y == to_y {
+    ends_bound_line(east, twist, 0, south, height, width * height)
+  } else if x == to_x {
+    ends_bound_line(north, twist, 0, west, width, width * height)
+  } else if to_x - x == to_y - y {
+    ends_bound_line(east + north, twist, 1, west + south + 1, width + height - 1, width * height)
+  } else {
+    ends_bound_line(east - north, twist, 1 - width, south - west, height - 1, width * height)
+  }
+}
+
+proof fn ends_bound_line(start: Int, slope: Int, first: Int, middle: Int, last: Int, limit: Int) {
+  require first <= middle <= last
+  require 2 * magnitude(start + slope * first) <= limit,
+    2 * magnitude(start + slope * last) <= limit
+
+  claim 2 * magnitude(start + slope * middle) <= limit
+}
+
+proof fn gentle_cell_has_small_steps(grid: Grid, column: Int, row: Int) {
+  require 0 <= column < grid.x.count - 1, 0 <= row < grid.y.count - 1
+
+  claim if is_gentle(grid, grid.cell(column, row)) { has_small_steps(grid, column, row) }
+
+  if is_gentle(grid, grid.cell(column, row)) {
+    gentle_blend_has_small_steps(grid, column, row, :east)
+    gentle_blend_has_small_steps(grid, column, row, :north)
+  }
+}
+
+// Each change that the code tries is that of a real step, in one of the cell's corners.
+proof fn gentle_blend_has_small_steps(grid: Grid, column: Int, row: Int, component: Component) {
+  require 0 <= column < grid.x.count - 1, 0 <= row < grid.y.count - 1
+  require is_gentle(grid, grid.cell(column, row))
+
+  claim Blend.of(grid, column, row, component).has_small_steps()
+
+  blend = Blend.of(grid, column, row, component)
+  (width, height) = (blend.width, blend.height)
+  gentle_step_is_small(grid, column, row, component, 0, 0, 1, 0)
+  gentle_step_is_small(grid, column, row, component, 0, height, 1, height)
+  gentle_step_is_small(grid, column, row, component, 0, 0, 0, 1)
+  gentle_step_is_small(grid, column, row, component, width, 0, width, 1)
+  gentle_step_is_small(grid, column, row, component, 0, 0, 1, 1)
+  gentle_step_is_small(grid, column, row, component, width - 1, height - 1, width, height)
+  gentle_step_is_small(grid, column, row, component, width - 1, 1, width, 0)
+  gentle_step_is_small(grid, column, row, component, 0, height, 1, height - 1)
+  steps_from(blend, 0, 0)
+  steps_from(blend, 0, height)
+  steps_from(blend, width, 0)
+  steps_from(blend, width - 1, height - 1)
+  steps_from(blend, width - 1, 0)
+  steps_from(blend, 0, height - 1)
+}
+
+proof fn gentle_step_is_small(
+  grid: Grid,
+  column: Int,
+  row: Int,
+  component: Component,
+  x: Int,
+  y: Int,
+  to_x: Int,
+  to_y: Int,
+) {
+  require 0 <= column < grid.x.count - 1, 0 <= row < grid.y.count - 1
+  require is_gentle(grid, grid.cell(column, row))
+  require Blend.of(grid, column, row, component).has_step(x, y, to_x, to_y)
+
+  claim Blend.of(grid, column, row, component).is_small_step(x, y, to_x, to_y)
+
+  cell = grid.cell(column, row)
+  a = Point { x: cell.x.low + x, y: cell.y.low + y }
+  b = Point { x: cell.x.low + to_x, y: cell.y.low + to_y }
+  prove apart(a, b) == 1 and changes_by_half(grid, a, b)
+  blend_is_unrounded(grid, column, row, a, component)
+  blend_is_unrounded(grid, column, row, b, component)
+}
