@@ -546,3 +546,23 @@ test "a count of steep pairs has no commas" with scenarios {
       .ends_with("\nx is steep at 1000 pairs of nodes, worst from 0 0 to 1 0 (east 1, north 0)\n")
   })
 }
+
+test "reverse answers a point beside a bad cell that a good grid covers" with scenarios {
+  with_tool(() => {
+    write_file(
+      "covered.txt",
+      """
+        grid base origin 0 0 spacing 10 10 nodes 4 2
+        10,0 0,0 0,0 0,0
+        10,0 0,0 0,0 0,0
+        grid fine origin 0 0 spacing 5 5 nodes 3 3
+        0,0 0,0 0,0
+        0,0 0,0 0,0
+        0,0 0,0 0,0
+        """,
+    )
+    expect run_command("build covered.txt -o covered.grid") == CommandResult {}
+    expect run_command("reverse covered.grid", input: "10 5\n")
+      == CommandResult { stdout: "10.000000 5.000000\n" }
+  })
+}

@@ -280,3 +280,11 @@ test "a large grid may stretch, squeeze, shear or turn the map by exactly half" 
     }
   }
 }
+
+test "a covered blunder doesn't cost the rest of a large grid its answers" {
+  var base = expanding()
+  base.rows[10][10] = Shift { x: 2000 * meter, y: -2000 * meter }
+  set = set_of([base, flat("top", 90 * meter, 90 * meter, 5 * meter, 4)])
+  expect find_source(set, Point { x: 2600 * meter, y: 2600 * meter })
+    == Point { x: 2000 * meter, y: 2000 * meter }
+}
