@@ -95,6 +95,13 @@ pub fn Converter.find_source(self, target: Point) -> Point fails NoSource {
   // If shifts change by at most half of the distance, nothing is refused as too steep.
   claim if every grid in @set.grids { is_gentle(grid, grid.extent()) } { never fails :unsettled }
 
+  // Nor is a converted point, if each cell that isn't gentle is inside a finer grid.
+  claim every source: Point {
+    if @set.convert(source) == target and fails :unsettled {
+      any grid in @set.grids { has_uncovered_bad_cell(@set, grid) }
+    }
+  }
+
   // What a refusal says is true.
   claim if fails :ambiguous(a, b) {
     converts_to(@set, a, target) and converts_to(@set, b, target) and apart(a, b) > 1000
@@ -351,6 +358,22 @@ spec fn is_steep_near(set: GridSet, grid: Grid, target: Point) -> Bool {
 
 spec fn is_too_steep(grid: Grid) -> Bool {
   not has_close_nodes(grid) and not is_gentle(grid, grid.extent())
+}
+
+// A cell that isn't gentle, and whose part of the district isn't wholly inside one finer grid.
+spec fn has_uncovered_bad_cell(set: GridSet, grid: Grid) -> Bool {
+  any row in 0..grid.y.count - 1 {
+    any column in 0..grid.x.count - 1 {
+      not is_gentle(grid, grid.cell(column, row))
+        and not is_covered(set, grid, grid.cell(column, row).intersection(set.district))
+    }
+  }
+}
+
+spec fn is_covered(set: GridSet, grid: Grid, area: Rect) -> Bool {
+  any finer in set.grids {
+    finer.cell_area() < grid.cell_area() and finer.extent().encloses(area)
+  }
 }
 
 spec fn is_source_in(grid: Grid, area: Rect, source: Point, target: Point) -> Bool {

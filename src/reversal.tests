@@ -288,3 +288,33 @@ test "a covered blunder doesn't cost the rest of a large grid its answers" {
   expect find_source(set, Point { x: 2600 * meter, y: 2600 * meter })
     == Point { x: 2000 * meter, y: 2000 * meter }
 }
+
+type Node = Int where 0 <= it <= 4
+type Decimeters = Int where -200 <= it <= 200
+
+// The finer grid covers the four cells around one node, so that no point uses that node. The other
+// blunder may be out in the open, where it can cost points their answers.
+test "what's stored under a finer grid changes no converted point's answer" (
+  hidden: (Node, Node),
+  hidden_shift: Shift,
+  other: (Node, Node),
+  other_shift: Decimeters,
+) {
+  var base = flat("base", 0, 0, 10 * meter, 6)
+  base.rows[other.1][other.0].x = i32(other_shift * meter / 10)
+  top = flat("top", hidden.0 * 10 * meter, hidden.1 * 10 * meter, 5 * meter, 4)
+  good = set_of([base, top])
+
+  // The node either lands on its neighbor to the east, or is anything at all.
+  edit row = base.rows[hidden.1 + 1]
+  row[hidden.0 + 1] = each(Shift { x: row[hidden.0 + 2].x + 10 * meter, y: 0 }, hidden_shift)
+  bad = set_of([base, top])
+
+  (before, after) = (Converter.new(good), Converter.new(bad))
+  for i in 0..7 * 13 {
+    point = Point { x: i % 7 * 10 * meter, y: i / 7 * 5 * meter }
+    target = good.convert(point) else panic("it's in the base")
+    expected = before.find_source(target) catch _ { continue }
+    expect after.find_source(target) == expected
+  }
+}
