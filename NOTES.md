@@ -39,16 +39,18 @@
 - A grid's worst pair of nodes is the one whose larger difference is the greatest share of its
   distance. Among equals, it's the one whose first node is furthest south, then furthest west, and
   then the pair in a row before the pair in a column.
-- A cell that lies wholly inside one finer grid never costs a point its answer in `reverse`.
+- A cell that lies wholly inside one finer grid never costs a point its answer in `reverse`. Such a
+  cell can only change the reason that's given for a point that has no answer.
 - Points and shifts with more than six decimal places are rounded as they're read. An origin, a
   spacing or a district with more is refused, since rounding would move an edge.
 - A grid has at least two columns and two rows. Its name is one word, and is unique in its file.
 - Blank lines and lines that begin with `#` are skipped in grid text, and copied in lists of points.
 - A line of text may end in LF, CR LF, CR CR LF or CR alone. What's printed always has LF.
 - `reverse` goes by the old point. The new one may be just outside the grids or the district.
-- `reverse` refuses a point as too steep if a steep grid stretches the map so far that its old point
-  falls between two micrometers, or if 20,000 steps of searching that grid aren't enough, as where a
-  cell is squeezed to a line. It does so even if another grid has an answer.
+- Where shifts change by over half the distance, `reverse` refuses a point as too steep if they
+  stretch the map so far that its old point falls between two micrometers, or if 20,000 steps of
+  searching one part of the grid aren't enough, as where a cell is squeezed to a line. It does so
+  even if another grid has an answer.
 - `check` doesn't count the base's border or a trim's cuts as seams. Shifts are rounded, so between
   nodes a jump can be up to 3 micrometers more than it says.
 - `check` rounds a jump's length up to a micrometer, so one that's over the tolerance prints as over.

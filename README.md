@@ -33,7 +33,7 @@ couldn't do the job.
   interpolated bilinearly, and added.
 - **reverse** refuses a point that has no old point, or has two. If a grid's shifts change by
   more than half the distance between two points, points near it take longer to reverse, and may be
-  refused as too steep.
+  refused as too steep. A cell that's wholly inside one finer grid never costs a point its answer.
 - **check** gives the largest jump on each seam, which is where one side of a grid meets one
   neighbor. The tolerance is 1 mm unless you give one. Then it lists each steep grid, whatever the
   tolerance, with its worst pair of nodes:
@@ -97,10 +97,11 @@ So grids lie within 100,000 km of 0, and shifts are up to about 2,147 m.
   would have shifted a point there, but that point uses another grid. The search can't crash.
   - That's so however large the grids are, if no grid's shift, before rounding, changes by more than
     half the distance between two points, taking the larger of east and north for both. A file with
-    no steep grid always meets that.
-  - Within 2,148 m of a grid that doesn't, your point may be refused as too steep, even if it has an
-    answer. The rest holds there too, so it never comes back as another place, and isn't said to be
-    outside or in a gap if an old point converts exactly to it.
+    no steep grid always meets that. It's also so if each cell that changes by more lies wholly
+    inside one finer grid.
+  - Otherwise your point may be refused as too steep, even if it has an answer, but only within
+    2,148 m of a steep grid. The rest holds there too, so it never comes back as another place, and
+    isn't said to be outside or in a gap if an old point converts exactly to it.
 - **Checking.** Wherever a step across an edge goes from one grid into another that reaches that
   edge, and the shift jumps by over the tolerance plus 3 micrometers, `check` lists that seam and
   exits with 1, unless it can't print. Each jump that it lists is the true difference between the
@@ -125,6 +126,7 @@ of the point that you gave. That holds for steep grids too.
 - That `reverse` answers a point that rounding skips, so that no old point converts to it exactly,
   and which reason it gives when there's no answer.
 - That `reverse` answers a point where shifts change by over half, if it has just one old point.
+- That a covered cell costs no answer in a file that also has a bad cell in the open.
 - That `check` lists no seam against a grid that isn't the one beyond the edge, against a walk over
   the whole map.
 - A steep grid's count of pairs, and which is the worst, against a sorted list of them all.

@@ -9,7 +9,11 @@ part unit_steps
 pub fn has_gentle_cells(grid: Grid, area: Rect) -> Bool {
   proved require not area.is_empty(), grid.extent().encloses(area)
 
-  claim if result { is_gentle(grid, area) } else { not is_gentle(grid, grid.extent()) }
+  claim if result {
+    is_gentle(grid, area)
+  } else {
+    has_bad_cell(grid, area) and not is_gentle(grid, grid.extent())
+  }
 
   rows = grid.y.cells_over(area.y)
   columns = grid.x.cells_over(area.x)
@@ -30,6 +34,16 @@ pub fn has_gentle_cells(grid: Grid, area: Rect) -> Bool {
 
   proof small_steps_are_gentle(grid, area)
   true
+}
+
+// A cell that has a point of `area` isn't gentle.
+pub spec fn has_bad_cell(grid: Grid, area: Rect) -> Bool {
+  any row in 0..grid.y.count - 1 {
+    any column in 0..grid.x.count - 1 {
+      not grid.cell(column, row).intersection(area).is_empty()
+        and not is_gentle(grid, grid.cell(column, row))
+    }
+  }
 }
 
 // Whether no step of a micrometer within a cell changes the unrounded shift by over half of that.

@@ -109,3 +109,36 @@ pub fn Rect.cut_at_x(self, x: Coordinate) -> [Rect; 2] {
 pub fn Rect.cut_at_y(self, y: Coordinate) -> [Rect; 2] {
   [Rect { ..self, y: Span { ..@y, high: y } }, Rect { ..self, y: Span { ..@y, low: y } }]
 }
+
+// Up to four rectangles that have all of this one's points but the hole's. Those that meet share a
+// line, so that no square micrometer falls between them.
+pub fn Rect.around(self, hole: Rect) -> List<Rect> {
+  require not @intersection(hole).is_empty()
+
+  claim every part in result {
+    not part.is_empty() and @encloses(part) and part.intersection(hole).is_empty()
+  }
+
+  claim every point: Point {
+    if @contains(point) and not hole.contains(point) {
+      any part in result { part.contains(point) }
+    }
+  }
+
+  var parts = List<Rect>(), middle = self
+  if @x.low < hole.x.low {
+    [west, rest] = middle.cut_at_x(hole.x.low - 1)
+    parts.push(west)
+    middle = rest
+  }
+
+  if hole.x.high < @x.high {
+    [rest, east] = middle.cut_at_x(hole.x.high + 1)
+    parts.push(east)
+    middle = rest
+  }
+
+  if @y.low < hole.y.low { parts.push(middle.cut_at_y(hole.y.low - 1)[0]) }
+  if hole.y.high < @y.high { parts.push(middle.cut_at_y(hole.y.high + 1)[1]) }
+  parts
+}

@@ -2,14 +2,13 @@
 //
 // Refining against the whole set would bounce across a jump, or miss a second answer behind it. So
 // each grid proposes an answer by itself, and the real conversion decides whether that one stands.
-// A grid that isn't gentle can have several answers, so it's searched for them all.
-import ./gentle { close_nodes_are_gentle, has_gentle_cells }
+// Where a grid isn't gentle it can have several answers, so it's searched for them all.
 import ./geometry { Point, Rect }
 import ./grid { Grid }
 import ./grid_set { GridSet }
-import ./slopes { apart, has_close_nodes, is_gentle, magnitude, rounded_shift_is_gentle }
-import ./steep { ShiftRange }
-import ./steep_pairs { SteepGrid }
+import ./patches { Patch, Patches, has_point, has_uncovered_bad_cell, is_patch, is_too_steep }
+import ./slopes { apart, is_gentle, magnitude, rounded_shift_is_gentle }
+import ./steep
 
 // In micrometers along each axis. Shifts are rounded, so a few new points have no exact source.
 const max_miss = 1
@@ -42,38 +41,18 @@ data Candidate { point: Point, miss: Int }
 // A point that the grid with this index may shift to the target.
 data Estimate { grid: Size, point: Point }
 
-// A set, with what reversing has to know about it: the range of shifts in each grid to search.
-pub type Converter { pub readonly set: read GridSet, steep_shifts: List<ShiftRange?> }
-  claim @steep_shifts.size == @set.grids.size
-  claim every at, grid in @set.grids {
-    if @steep_shifts[at] is some(shifts) {
-      shifts.covers(grid) and is_too_steep(grid)
-    } else {
-      is_gentle(grid, @set.area_of(grid))
-    }
+// A set, with what reversing has to know about it.
+pub type Converter { pub readonly set: read GridSet, patches: Patches }
+  claim @patches.fit(@set)
+  claim every point: Point {
+    if @set.locate(point) is some(at) { has_point(@patches.used, at, point) }
   }
 
 // This looks at every node, so make one for all the points of a run.
 pub fn Converter.new(set: GridSet) -> Converter {
   claim result.set == set
 
-  steep_shifts = set.grids.map(grid => if is_all_gentle(grid, set.area_of(grid)) {
-    none
-  } else {
-    ShiftRange.of(grid)
-  })
-
-  Converter { set, steep_shifts }
-}
-
-// Most grids aren't steep, which is several times quicker to tell.
-fn is_all_gentle(grid: Grid, area: Rect) -> Bool {
-  proved require not area.is_empty(), grid.extent().encloses(area)
-
-  claim if result { is_gentle(grid, area) } else { is_too_steep(grid) }
-
-  proof close_nodes_are_gentle(grid, area)
-  SteepGrid.of(grid) is none or has_gentle_cells(grid, area)
+  Converter { set, patches: Patches.of(set) }
 }
 
 pub fn Converter.find_source(self, target: Point) -> Point fails NoSource {
@@ -112,12 +91,12 @@ pub fn Converter.find_source(self, target: Point) -> Point fails NoSource {
     any grid in @set.grids { is_steep_near(@set, grid, target) }
   }
 
-  estimates = @estimates(target) else fail :unsettled
+  estimates = estimates_in(@set, @patches.used, target) else fail :unsettled
   candidates = candidates_near(@set, estimates, target)
 
   // The position breaks ties, so that the order of the grids doesn't.
   best = candidates.min_by(each => (each.miss, each.point.x, each.point.y))
-    else fail why_no_source(@set, estimates, target)
+    else fail @why_no_source(estimates, target)
   if candidates.first_where(each => distance(each.point, best.point) > same_place) is some(rival) {
     fail :ambiguous(best.point, rival.point)
   }
@@ -133,37 +112,47 @@ pub fn Converter.find_source(self, target: Point) -> Point fails NoSource {
   best.point
 }
 
-// Returns none if the search of a steep grid gives up.
-fn Converter.estimates(self, target: Point) -> List<Estimate>? {
+// Returns none if the search of a steep patch gives up.
+fn estimates_in(set: GridSet, patches: [Patch], target: Point) -> List<Estimate>? {
+  proved require every patch in patches { is_patch(set, patch) }
+
   claim if result is none {
-    any grid in @set.grids { is_steep_near(@set, grid, target) }
+    any patch in patches {
+      patch.steep_shifts is not none and patch.area.is_near(target, reach)
+    }
   }
 
   claim if result is some(found) {
-    every each in found { is_estimate(@set, each, target) }
+    every each in found {
+      any patch in patches { is_estimate_in(set, patch, each, target) }
+    }
   }
 
   claim every source: Point {
-    if result is some(found) and @set.convert(source) == target {
+    if result is some(found) and has_source(set, patches, source, target) {
       any each in found { apart(each.point, source) <= 1 }
     }
   }
 
   var estimates = List<Estimate>()
-  for at, grid in @set.grids {
+  for i, patch in patches {
+    invariant every each in estimates {
+      any done in patches { is_estimate_in(set, done, each, target) }
+    }
+
     invariant every source: Point {
-      if @set.convert(source) == target and @set.locate(source) is some(used) and used < at {
+      if has_source(set, patches[..i], source, target) {
         any each in estimates { apart(each.point, source) <= 1 }
       }
     }
 
-    area = @set.area_of(grid)
-    if not area.is_near(target, reach) { continue }
-    if @steep_shifts[at] is some(shifts) {
-      places = try steep.search(grid, shifts, area, target)
-      estimates += places.map(point => Estimate { grid: at, point })
-    } else {
-      if refine(grid, area, target) is some(point) { estimates.push(Estimate { grid: at, point }) }
+    if not patch.area.is_near(target, reach) { continue }
+    grid = set.grids[patch.grid]
+    if patch.steep_shifts is some(shifts) {
+      places = try steep.search(grid, shifts, patch.area, target)
+      estimates += places.map(point => Estimate { grid: patch.grid, point })
+    } else if refine(grid, patch.area, target) is some(point) {
+      estimates.push(Estimate { grid: patch.grid, point })
     }
   }
 
@@ -190,21 +179,26 @@ fn candidates_near(set: GridSet, estimates: [Estimate], target: Point) -> List<C
 // Whether the point uses the grid that proposed it.
 fn Estimate.applies(self, set: GridSet) -> Bool { set.locate(@point) == @grid }
 
-fn why_no_source(set: GridSet, estimates: [Estimate], target: Point) -> NoSource {
-  proved require every each in estimates {
-    is_estimate(set, each, target) and not converts_to(set, each.point, target)
+fn Converter.why_no_source(self, failed: [Estimate], target: Point) -> NoSource {
+  proved require every each in failed {
+    is_estimate(@set, each, target) and not converts_to(@set, each.point, target)
   }
 
   claim result is not :ambiguous(_, _)
-  claim if result == :in_gap { is_behind_jump(set, target) }
+  claim if result == :in_gap { is_behind_jump(@set, target) }
   claim if result == :unsettled {
-    any grid in set.grids { is_steep_near(set, grid, target) }
+    any grid in @set.grids { is_steep_near(@set, grid, target) }
   }
 
+  if failed.any(each => each.applies(@set)) { return :unsettled }
+
+  // No point uses a hidden patch, but only those can tell a gap from the outside.
+  hidden = estimates_in(@set, @patches.hidden, target) else return :unsettled
+  estimates = failed + hidden
+  prove every each in estimates { is_estimate(@set, each, target) and not each.applies(@set) }
   if estimates.is_empty() { return :outside }
-  if estimates.any(each => each.applies(set)) { return :unsettled }
   is_hidden =
-    estimates.any(each => distance(set.grids[each.grid].moved(each.point), target) <= max_miss)
+    estimates.any(each => distance(@set.grids[each.grid].moved(each.point), target) <= max_miss)
   if is_hidden { :in_gap } else { :unsettled }
 }
 
@@ -308,6 +302,21 @@ spec fn is_estimate(set: GridSet, estimate: Estimate, target: Point) -> Bool {
       or is_too_steep(set.grids[estimate.grid]))
 }
 
+spec fn is_estimate_in(set: GridSet, patch: Patch, estimate: Estimate, target: Point) -> Bool {
+  is_estimate(set, estimate, target)
+    and estimate.grid == patch.grid
+    and patch.area.contains(estimate.point)
+    and if patch.steep_shifts is none {
+      miss_in(set.grids[estimate.grid], estimate.point, target) <= 1
+    }
+}
+
+spec fn has_source(set: GridSet, patches: [Patch], source: Point, target: Point) -> Bool {
+  set.convert(source) == target
+    and set.locate(source) is some(at)
+    and has_point(patches, at, source)
+}
+
 spec fn is_candidate(set: GridSet, candidate: Candidate, target: Point) -> Bool {
   set.convert(candidate.point) is some(back)
     and candidate.miss == apart(back, target)
@@ -354,26 +363,6 @@ spec fn is_behind_jump(set: GridSet, target: Point) -> Bool {
 // The grid is steep, and is close enough for some shift to take a point of it to the target.
 spec fn is_steep_near(set: GridSet, grid: Grid, target: Point) -> Bool {
   is_too_steep(grid) and set.area_of(grid).is_near(target, 1 << 31)
-}
-
-spec fn is_too_steep(grid: Grid) -> Bool {
-  not has_close_nodes(grid) and not is_gentle(grid, grid.extent())
-}
-
-// A cell that isn't gentle, and whose part of the district isn't wholly inside one finer grid.
-spec fn has_uncovered_bad_cell(set: GridSet, grid: Grid) -> Bool {
-  any row in 0..grid.y.count - 1 {
-    any column in 0..grid.x.count - 1 {
-      not is_gentle(grid, grid.cell(column, row))
-        and not is_covered(set, grid, grid.cell(column, row).intersection(set.district))
-    }
-  }
-}
-
-spec fn is_covered(set: GridSet, grid: Grid, area: Rect) -> Bool {
-  any finer in set.grids {
-    finer.cell_area() < grid.cell_area() and finer.extent().encloses(area)
-  }
 }
 
 spec fn is_source_in(grid: Grid, area: Rect, source: Point, target: Point) -> Bool {

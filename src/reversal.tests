@@ -318,3 +318,29 @@ test "what's stored under a finer grid changes no converted point's answer" (
     expect after.find_source(target) == expected
   }
 }
+
+test "a gap over a covered cell is still a gap" {
+  set = set_of([
+    site([-100, 0, 0]),
+    flat("top", 100 * meter, 45 * meter, 5 * meter, 2, shift: meter),
+  ])
+  expect find_source(set, at(100 * meter)) fails :in_gap
+  expect find_source(set, at(89 * meter)) fails :outside
+}
+
+test "a cell still counts as covered if a trim cuts the finer grid short" {
+  full = set_of([site([100, 0, 0]), flat("top", 100 * meter, 45 * meter, 5 * meter, 2)])
+  set = full.trimmed(rect(106 * meter, 46 * meter, 120 * meter, 54 * meter))
+  expect find_source(set, at(110 * meter)) == at(110 * meter)
+}
+
+test "a point that rounding skips has an answer where two patches meet" {
+  var base = expanding()
+  base.rows[10][10] = Shift { x: 0, y: 0 }
+  set = set_of([base, flat("top", 90 * meter, 90 * meter, 5 * meter, 4)])
+  converter = Converter.new(set)
+  for i in 0..2 * 81 {
+    target = Point { x: [117, 143][i / 81] * meter + i % 9 - 4, y: 1000 * meter + i / 9 % 9 }
+    expect set.convert(converter.find_source(target)) is some(back) and distance(back, target) <= 1
+  }
+}

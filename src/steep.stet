@@ -1,9 +1,9 @@
-// Finds sources in a grid that's too steep for refinement, as a slipped decimal point can make one.
+// Finds sources where a grid is too steep for refinement, as a slipped decimal point can make it.
 //
 // Such a grid can fold the map over, so that it has several sources for one target. This cuts its
 // area into smaller and smaller boxes, and drops each box that can't have one.
 import ./geometry { Point, Rect, Span }
-import ./grid { Axis, Component, Grid, Shift, is_rounded, shift_is_bilinear }
+import ./grid { Axis, Component, Grid, Shift, crop_keeps_shift, is_rounded, shift_is_bilinear }
 import ./jump_bound { are_in_line, bend, way }
 import ./slopes { apart }
 
@@ -12,36 +12,52 @@ part corner_bound
 // A search takes a few hundred boxes. Where a cell is squeezed to a line, it could take billions.
 const max_boxes = 20_000
 
-// The least and the greatest of a grid's shifts, along each axis.
+// The least and the greatest of the shifts in part of a grid, along each axis.
 pub data ShiftRange { low: Shift, high: Shift }
 
-pub fn ShiftRange.of(grid: Grid) -> ShiftRange {
-  claim result.covers(grid)
+pub fn ShiftRange.of(grid: Grid, area: Rect) -> ShiftRange {
+  proved require not area.is_empty(), grid.extent().encloses(area)
 
-  var low = grid.rows[0][0], high = low
-  for row in grid.rows {
+  claim result.covers(grid, area)
+
+  part = grid.cropped(area)
+  var low = part.rows[0][0], high = low
+  for row in part.rows {
     for node in row {
       low = Shift { x: min(low.x, node.x), y: min(low.y, node.y) }
       high = Shift { x: max(high.x, node.x), y: max(high.y, node.y) }
     }
   }
 
-  ShiftRange { low, high }
+  range = ShiftRange { low, high }
+  prove every row in part.rows {
+    every node in row { range.has(node) }
+  }
+
+  prove every point: Point {
+    if area.contains(point) { range.has(grid.shift_at(point)) }
+  } by {
+    crop_keeps_shift(part, grid, area, point)
+  }
+
+  range
 }
 
-pub spec fn ShiftRange.has(self, shift: Shift) -> Bool {
+spec fn ShiftRange.has(self, shift: Shift) -> Bool {
   @low.x <= shift.x <= @high.x and @low.y <= shift.y <= @high.y
 }
 
-pub spec fn ShiftRange.covers(self, grid: Grid) -> Bool {
-  every row in grid.rows {
-    every node in row { @has(node) }
+pub spec fn ShiftRange.covers(self, grid: Grid, area: Rect) -> Bool {
+  require grid.extent().encloses(area)
+
+  every point: Point {
+    if area.contains(point) { @has(grid.shift_at(point)) }
   }
 }
 
 // Returns the places in `area` that the grid may shift to the target, or none if it gives up.
 pub fn search(grid: Grid, shifts: ShiftRange, area: Rect, target: Point) -> List<Point>? {
-  proved require grid.extent().encloses(area), shifts.covers(grid)
+  proved require grid.extent().encloses(area), shifts.covers(grid, area)
 
   claim if result is some(places) {
     every place in places { area.contains(place) }
@@ -51,10 +67,6 @@ pub fn search(grid: Grid, shifts: ShiftRange, area: Rect, target: Point) -> List
     if result is some(places) and area.contains(source) and grid.moved(source) == target {
       any place in places { apart(place, source) <= 1 }
     }
-  }
-
-  prove every source: Point {
-    if area.contains(source) { shifts.has(grid.shift_at(source)) }
   }
 
   x = within_reach(area.x, shifts.low.x, shifts.high.x, target.x) else return []

@@ -1,0 +1,233 @@
+// Cuts a set into the rectangles that reversing looks in.
+//
+// A gentle grid is one patch. Any other is cut around the grids that outrank it, so that what's
+// stored under those can't slow a search down, or make it give up.
+import ./gentle { close_nodes_are_gentle, has_bad_cell, has_gentle_cells }
+import ./geometry { Point, Rect }
+import ./grid { Grid }
+import ./grid_set { GridSet, outranks }
+import ./slopes { has_close_nodes, is_gentle }
+import ./steep { ShiftRange }
+import ./steep_pairs { SteepGrid }
+
+// A part of the grid with this index. It has a range of shifts if it's too steep for refinement.
+pub data Patch { grid: Size, area: Rect, steep_shifts: ShiftRange? }
+
+// Every point is in a used patch of the grid that it uses. The hidden patches are what was cut out.
+pub data Patches { used: List<Patch>, hidden: List<Patch> }
+
+// This looks at every node.
+pub fn Patches.of(set: GridSet) -> Patches {
+  claim result.fit(set)
+  claim every point: Point {
+    if set.locate(point) is some(at) { has_point(result.used, at, point) }
+  }
+
+  var patches = Patches { used: [], hidden: [] }
+  for at in 0..set.grids.size {
+    invariant patches.fit(set)
+    invariant every point: Point {
+      if set.locate(point) is some(used) and used < at { has_point(patches.used, used, point) }
+    }
+
+    own = Patches.of_grid(set, at)
+    patches.used += own.used
+    patches.hidden += own.hidden
+  }
+
+  patches
+}
+
+fn Patches.of_grid(set: GridSet, at: Size) -> Patches {
+  proved require at < set.grids.size
+
+  claim result.fit(set)
+  claim every point: Point {
+    if set.locate(point) == at { has_point(result.used, at, point) }
+  }
+
+  grid = set.grids[at]
+  area = set.area_of(grid)
+
+  // Most grids aren't steep, which is several times quicker to tell.
+  proof close_nodes_are_gentle(grid, area)
+  if SteepGrid.of(grid) is none or has_gentle_cells(grid, area) {
+    return Patches { used: [Patch { grid: at, area, steep_shifts: none }], hidden: [] }
+  }
+
+  holes = holes_in(set, grid)
+  var pieces: List<Rect> = [area]
+  for i, hole in holes {
+    invariant every piece in pieces { not piece.is_empty() and area.encloses(piece) }
+    invariant every point: Point {
+      if set.locate(point) == at {
+        any piece in pieces { piece.contains(point) }
+      }
+    }
+
+    invariant every piece in pieces {
+      every done in holes[..i] { piece.intersection(done).is_empty() }
+    }
+
+    pieces = without(pieces, hole)
+  }
+
+  prove every piece in pieces {
+    if has_bad_cell(grid, piece) { has_uncovered_bad_cell(set, grid) }
+  } by {
+    bad_cell_is_uncovered(set, grid, piece)
+  }
+
+  Patches {
+    used: pieces.map(piece => Patch.new(set, at, piece)),
+    hidden: holes.map(hole => Patch.new(set, at, hole)),
+  }
+}
+
+// Where other grids outrank this one. Long holes come first, since they'd cut up every small piece.
+fn holes_in(set: GridSet, grid: Grid) -> List<Rect> {
+  spec area = set.area_of(grid)
+
+  claim every hole in result {
+    not hole.is_empty() and any other in set.grids {
+      outranks(other, grid) and hole == area.intersection(other.extent())
+    }
+  }
+
+  claim every other in set.grids {
+    if outranks(other, grid) and not area.intersection(other.extent()).is_empty() {
+      result.has(area.intersection(other.extent()))
+    }
+  }
+
+  var holes = List<Rect>()
+  for other in set.grids {
+    hole = set.area_of(grid).intersection(other.extent())
+    if not hole.is_empty() and outranks(other, grid) { holes.push(hole) }
+  }
+
+  holes.sorted_by(hole => -max(hole.x.length(), hole.y.length()))
+}
+
+fn Patch.new(set: GridSet, at: Size, area: Rect) -> Patch {
+  proved require at < set.grids.size, is_too_steep(set.grids[at])
+  proved require not area.is_empty(), set.area_of(set.grids[at]).encloses(area)
+
+  claim result.grid == at and result.area == area and is_patch(set, result)
+  claim if result.steep_shifts is not none { has_bad_cell(set.grids[at], area) }
+
+  grid = set.grids[at]
+  steep_shifts = if has_gentle_cells(grid, area) { none } else { ShiftRange.of(grid, area) }
+  Patch { grid: at, area, steep_shifts }
+}
+
+fn without(pieces: [Rect], hole: Rect) -> List<Rect> {
+  proved require every piece in pieces { not piece.is_empty() }
+
+  claim every part in result {
+    not part.is_empty()
+      and part.intersection(hole).is_empty()
+      and any piece in pieces { piece.encloses(part) }
+  }
+
+  claim every point: Point {
+    every piece in pieces {
+      if piece.contains(point) and not hole.contains(point) {
+        any part in result { part.contains(point) }
+      }
+    }
+  }
+
+  var rest = List<Rect>()
+  for i, piece in pieces {
+    invariant every part in rest {
+      not part.is_empty()
+        and part.intersection(hole).is_empty()
+        and any whole in pieces { whole.encloses(part) }
+    }
+
+    invariant every point: Point {
+      every done in pieces[..i] {
+        if done.contains(point) and not hole.contains(point) {
+          any part in rest { part.contains(point) }
+        }
+      }
+    }
+
+    if piece.intersection(hole).is_empty() { rest.push(piece) } else { rest += piece.around(hole) }
+  }
+
+  rest
+}
+
+// ## The terms that the claims use
+
+pub spec fn Patches.fit(self, set: GridSet) -> Bool {
+  (every patch in @used { is_used(set, patch) })
+    and every patch in @hidden { is_hidden(set, patch) }
+}
+
+pub spec fn has_point(patches: [Patch], grid: Size, point: Point) -> Bool {
+  any patch in patches { patch.grid == grid and patch.area.contains(point) }
+}
+
+pub spec fn is_patch(set: GridSet, patch: Patch) -> Bool {
+  patch.grid < set.grids.size
+    and not patch.area.is_empty()
+    and set.area_of(set.grids[patch.grid]).encloses(patch.area)
+    and if patch.steep_shifts is some(shifts) {
+      shifts.covers(set.grids[patch.grid], patch.area) and is_too_steep(set.grids[patch.grid])
+    } else {
+      is_gentle(set.grids[patch.grid], patch.area)
+    }
+}
+
+spec fn is_used(set: GridSet, patch: Patch) -> Bool {
+  is_patch(set, patch)
+    and if patch.steep_shifts is not none { has_uncovered_bad_cell(set, set.grids[patch.grid]) }
+}
+
+spec fn is_hidden(set: GridSet, patch: Patch) -> Bool {
+  is_patch(set, patch) and any other in set.grids {
+    outranks(other, set.grids[patch.grid]) and other.extent().encloses(patch.area)
+  }
+}
+
+// `check` calls it steep, and it isn't gentle either.
+pub spec fn is_too_steep(grid: Grid) -> Bool {
+  not has_close_nodes(grid) and not is_gentle(grid, grid.extent())
+}
+
+// A cell that isn't gentle, and whose part of the district isn't wholly inside one finer grid.
+pub spec fn has_uncovered_bad_cell(set: GridSet, grid: Grid) -> Bool {
+  any row in 0..grid.y.count - 1 {
+    any column in 0..grid.x.count - 1 {
+      not is_gentle(grid, grid.cell(column, row))
+        and not is_covered(set, grid, grid.cell(column, row).intersection(set.district))
+    }
+  }
+}
+
+spec fn is_covered(set: GridSet, grid: Grid, area: Rect) -> Bool {
+  any finer in set.grids {
+    finer.cell_area() < grid.cell_area() and finer.extent().encloses(area)
+  }
+}
+
+// A finer grid that covered the cell would have a point of the piece.
+proof fn bad_cell_is_uncovered(set: GridSet, grid: Grid, piece: Rect) {
+  require has_bad_cell(grid, piece), set.district.encloses(piece)
+  require every other in set.grids {
+    if outranks(other, grid) { piece.intersection(other.extent()).is_empty() }
+  }
+
+  claim has_uncovered_bad_cell(set, grid)
+
+  prove every row in 0..grid.y.count - 1 {
+    every column in 0..grid.x.count - 1 {
+      if not grid.cell(column, row).intersection(piece).is_empty() {
+        not is_covered(set, grid, grid.cell(column, row).intersection(set.district))
+      }
+    }
+  }
+}
