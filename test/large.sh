@@ -45,3 +45,26 @@ code=0
 "$PROGRAM" check national.grid > jumps.txt || code=$?
 [ "$code" = 1 ]
 grep -qx '804 seams checked, 4 with a jump over 0.001 m' jumps.txt
+
+# Four million nodes that slope by 0.3, with a blunder that a finer grid covers.
+awk 'BEGIN {
+  print "grid base origin 0 0 spacing 1 1 nodes 2001 2001"
+  for (j = 0; j <= 2000; j++) {
+    for (i = 0; i <= 2000; i++) printf "%.1f,%.1f ", (i + j == 0 ? 2000 : 0.3 * i), 0.3 * j
+    print ""
+  }
+  print "grid cover origin 0 0 spacing 0.5 1 nodes 3 2\n0,0 0.15,0 0.3,0\n0,0.3 0.15,0.3 0.3,0.3"
+}' > sloping.txt
+awk 'BEGIN {
+  for (i = 0; i < 100000; i++) printf "%.6f %.6f\n", i * 0.02, i * 7919 % 200000 / 100
+}' > old.txt
+
+"$PROGRAM" build sloping.txt -o sloping.grid
+"$PROGRAM" convert sloping.grid old.txt > new.txt
+"$PROGRAM" reverse sloping.grid new.txt > back.txt
+cmp old.txt back.txt
+code=0
+"$PROGRAM" check sloping.grid > steep.txt || code=$?
+[ "$code" = 1 ]
+grep -qxF 'base is steep at 8004000 pairs of nodes, worst from 0 0 to 0 1 (east -2000, north 0.3)' \
+  steep.txt
