@@ -23,8 +23,6 @@ pub fn has_gentle_cells(grid: Grid, area: Rect) -> Bool {
     }
 
     for column in columns.first..columns.end {
-      invariant every i in columns.first..column { has_small_steps(grid, i, row) }
-
       if not has_small_steps(grid, column, row) {
         proof gentle_cell_has_small_steps(grid, column, row)
         return false

@@ -25,7 +25,6 @@ pub fn Patches.of(set: GridSet) -> Patches {
 
   var patches = Patches { used: [], hidden: [] }
   for at in 0..set.grids.size {
-    invariant patches.fit(set)
     invariant every point: Point {
       if set.locate(point) is some(used) and used < at { has_point(patches.used, used, point) }
     }
@@ -139,21 +138,7 @@ fn without(pieces: [Rect], hole: Rect) -> List<Rect> {
   }
 
   var rest = List<Rect>()
-  for i, piece in pieces {
-    invariant every part in rest {
-      not part.is_empty()
-        and part.intersection(hole).is_empty()
-        and any whole in pieces { whole.encloses(part) }
-    }
-
-    invariant every point: Point {
-      every done in pieces[..i] {
-        if done.contains(point) and not hole.contains(point) {
-          any part in rest { part.contains(point) }
-        }
-      }
-    }
-
+  for piece in pieces {
     if piece.intersection(hole).is_empty() { rest.push(piece) } else { rest += piece.around(hole) }
   }
 

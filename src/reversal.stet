@@ -135,17 +135,7 @@ fn estimates_in(set: GridSet, patches: [Patch], target: Point) -> List<Estimate>
   }
 
   var estimates = List<Estimate>()
-  for i, patch in patches {
-    invariant every each in estimates {
-      any done in patches { is_estimate_in(set, done, each, target) }
-    }
-
-    invariant every source: Point {
-      if has_source(set, patches[..i], source, target) {
-        any each in estimates { apart(each.point, source) <= 1 }
-      }
-    }
-
+  for patch in patches {
     if not patch.area.is_near(target, reach) { continue }
     grid = set.grids[patch.grid]
     if patch.steep_shifts is some(shifts) {

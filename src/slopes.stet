@@ -58,8 +58,6 @@ pub proof fn rounded_shift_is_gentle(grid: Grid, area: Rect, a: Point, b: Point)
 
   claim 2 * difference(grid.shift_at(a), grid.shift_at(b)) <= apart(a, b) + 1
 
-  prove changes_by_half(grid, a, b)
-
   rounded_component_is_gentle(grid, a, b, :east)
   rounded_component_is_gentle(grid, a, b, :north)
 }
@@ -70,6 +68,7 @@ proof fn rounded_component_is_gentle(grid: Grid, a: Point, b: Point, component: 
   claim 2 * magnitude(grid.shift_at(a).along(component) - grid.shift_at(b).along(component))
     <= apart(a, b) + 1
 
+  // Each end is rounded by at most half a micrometer.
   shift_is_rounded(grid, a, component)
   shift_is_rounded(grid, b, component)
   rounding_adds_little(

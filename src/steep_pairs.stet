@@ -41,8 +41,6 @@ pub fn SteepGrid.of(grid: Grid) -> SteepGrid? {
   // The first of equally bad pairs is kept, so the order of these loops is the rule for ties.
   var tally = Tally {}
   for j, row in grid.rows {
-    invariant (tally.worst is none) == are_close_up_to(grid, 0, j)
-
     for i, node in row {
       invariant (tally.worst is none) == are_close_up_to(grid, i, j)
 

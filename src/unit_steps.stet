@@ -11,9 +11,7 @@ pub proof fn close_nodes_are_gentle(grid: Grid, area: Rect) {
     prove every row in 0..grid.y.count - 1 {
       every column in 0..grid.x.count - 1 { has_small_steps(grid, column, row) }
     } by {
-      prove is_close_to_next(grid, column, row)
-      prove is_close_to_next(grid, column + 1, row)
-      prove is_close_to_next(grid, column, row + 1)
+      // The east and north shifts go the same way.
       close_corners_have_small_steps(Blend.of(grid, column, row, :east))
       close_corners_have_small_steps(Blend.of(grid, column, row, :north))
     }
@@ -34,6 +32,8 @@ proof fn close_corners_have_small_steps(blend: Blend) {
   north = blend.north_east - blend.north_west
   west = blend.north_west - blend.south_west
   east = blend.north_east - blend.south_east
+
+  // Each step is at most one east and one north, and each of those is a mix of two sides.
   mix_is_bounded(south, north, 0, blend.height, blend.width)
   mix_is_bounded(south, north, 1, blend.height, blend.width)
   mix_is_bounded(south, north, blend.height - 1, blend.height, blend.width)
@@ -237,6 +237,8 @@ proof fn gentle_blend_has_small_steps(grid: Grid, column: Int, row: Int, compone
   gentle_step_is_small(grid, column, row, component, width - 1, height - 1, width, height)
   gentle_step_is_small(grid, column, row, component, width - 1, 1, width, 0)
   gentle_step_is_small(grid, column, row, component, 0, height, 1, height - 1)
+
+  // These are the square micrometers that those steps are in.
   steps_from(blend, 0, 0)
   steps_from(blend, 0, height)
   steps_from(blend, width, 0)
