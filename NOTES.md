@@ -40,7 +40,9 @@
   distance. Among equals, it's the one whose first node is furthest south, then furthest west, and
   then the pair in a row before the pair in a column.
 - A cell that lies wholly inside one finer grid never costs a point its answer in `reverse`. Such a
-  cell can only change the reason that's given for a point that has no answer.
+  cell can change the reason that's given for a point that has no answer. Rounding can also go the
+  other way: for which of two neighboring micrometers is given, and for whether an old point at an
+  edge, which misses by a micrometer, is noticed.
 - Points and shifts with more than six decimal places are rounded as they're read. An origin, a
   spacing or a district with more is refused, since rounding would move an edge.
 - A grid has at least two columns and two rows. Its name is one word, and is unique in its file.

@@ -126,7 +126,8 @@ of the point that you gave. That holds for steep grids too.
 - That `reverse` answers a point that rounding skips, so that no old point converts to it exactly,
   and which reason it gives when there's no answer.
 - That `reverse` answers a point where shifts change by over half, if it has just one old point.
-- That a covered cell costs no answer in a file that also has a bad cell in the open.
+- That a covered cell costs a converted point no answer in a file that also has a bad cell in the
+  open.
 - That `check` lists no seam against a grid that isn't the one beyond the edge, against a walk over
   the whole map.
 - A steep grid's count of pairs, and which is the worst, against a sorted list of them all.
@@ -146,3 +147,5 @@ Time grows with the number of grids, since each point is tried against them all.
 took 0.3 s each way with one grid. With 2,500 grids and 8 million nodes, they took 6 s to convert
 and 26 s to reverse, in 140 MB. In steep grids, 10,000 points took from 0.2 s to 2 s to reverse.
 Reading a file compares every two grids, which took 0.2 s for 10,000 of them and 5 s for 40,000.
+If the base's shifts change by over half somewhere, `reverse` first cuts it around the finer grids,
+which took 0.7 s for 2,500 of them and 15 s for 40,000.
