@@ -1,8 +1,7 @@
 # Notes
 
 ## Open questions about the spec
-- **Should a count of steep pairs have commas?** Its numbers are written "as in the lines about
-  jumps", which have none, so it's `1200 pairs`. The line that counts the seams says `1,200 seams`.
+None.
 
 ## Rules that must always hold
 1. My point is shifted by the finest grid that contains it, and a shared edge always goes the same way.
@@ -19,6 +18,10 @@
 9. A converted point never comes back as another place.
 10. If my shifts change by at most half the distance, `reverse` gives my converted point back, or
     names two old points.
+11. A blend changes no point outside the blended grids, and no untied node that's the width or more
+    from every tied one.
+12. If `blend` exits with 0, its output passes `check` at that tolerance.
+13. Blending the same grids of a blend's output again changes nothing.
 
 ## Other rules
 - Coordinates are eastings and northings in meters, on a plane. Nothing wraps around at 180 degrees.
@@ -61,5 +64,23 @@
   can't be inserted.
 - A trim's district has to share an area with the file. Trimming again keeps what the two districts
   have in common.
-- `insert` and `trim` keep the byte order, and `build` writes little-endian unless it's told otherwise.
-- `build` and `trim` replace an existing output, but never their own input.
+- `insert`, `trim` and `blend` keep the byte order, and `build` writes little-endian unless it's told
+  otherwise.
+- `build`, `trim` and `blend` replace an existing output, but never their own input.
+- Counts of steep pairs and of changed nodes have no commas. The count of seams has them.
+- A grid *outranks* another if it would win a point that both contain. `blend` takes the
+  lowest-ranked grid first, and each sees the results of those before it. A repeated name counts once.
+- Each square micrometer that's outside a grid, and has one of its nodes as a corner, belongs to the
+  highest-ranked grid that covers it, if any. The node is *tied* to the lowest-ranked of those
+  owners, if its own grid outranks that one. It gets that grid's shift, rounded as in `convert`.
+- An untied node that's under the width from the nearest tied node of its grid adds that node's
+  correction times (1 − distance / width), even under a finer grid. Distance is east plus north.
+  Equally near nodes give the mean of their corrections, counting zero ones. The result is rounded
+  once, to a micrometer, with halves going up, so −1.5 becomes −1.
+- `blend` reports each blended grid in the file's order, and names the node with the largest east or
+  north change. Among equals, it's the furthest south, and then the furthest west.
+- `blend` refuses a correction that's over the limit. It names the lowest-ranked grid that has one,
+  and that grid's largest, with equals settled as in the report. A correction is measured against the
+  grid beyond as it is after its own blend.
+- `blend` also refuses a trimmed file, an unknown name, the base's name, a shift that would be too
+  large to store, and a width, limit or tolerance that's negative or has over six decimal places.
