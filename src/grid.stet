@@ -102,6 +102,12 @@ pub data Grid { name: Name, x: Axis, y: Axis, rows: List<List<Shift>> }
 
 pub fn Grid.extent(self) -> Rect { Rect { x: @x.span(), y: @y.span() } }
 
+pub fn Grid.place_of(self, column: Int, row: Int) -> Point {
+  require 0 <= column < @x.count, 0 <= row < @y.count
+
+  Point { x: @x.position(column), y: @y.position(row) }
+}
+
 pub fn Grid.cell_area(self) -> i128 {
   // The claims about which grid is finest call this, so they can't see a slip in it.
   claim result == @x.step * @y.step
