@@ -15,6 +15,9 @@ pub Point is Shown {
   fn text(self) -> Text { "{meters.fixed(@x)} {meters.fixed(@y)}" }
 }
 
+// As reports and refusals give a place, with no trailing zeros.
+pub fn Point.short(self) -> Text { "{meters.short(@x)} {meters.short(@y)}" }
+
 // Includes both ends, and is empty if low is above high.
 pub data Span { low: Coordinate, high: Coordinate }
 

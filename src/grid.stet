@@ -102,6 +102,11 @@ pub data Grid { name: Name, x: Axis, y: Axis, rows: List<List<Shift>> }
 
 pub fn Grid.extent(self) -> Rect { Rect { x: @x.span(), y: @y.span() } }
 
+// Whether the two differ in nothing but their shifts.
+pub fn Grid.has_layout_of(self, other: Grid) -> Bool {
+  @name == other.name and @x == other.x and @y == other.y
+}
+
 pub fn Grid.place_of(self, column: Int, row: Int) -> Point {
   require 0 <= column < @x.count, 0 <= row < @y.count
 

@@ -110,6 +110,13 @@ pub fn GridSet.insert(edit self, take grid: Grid) {
   @grids.push(grid)
 }
 
+// Gives one of the grids the shifts of another version of it.
+pub fn GridSet.replace_shifts(edit self, at: Size, take grid: Grid) {
+  require at < @grids.size, grid.has_layout_of(@grids[at])
+
+  @grids[at] = grid
+}
+
 // The finest grid that this one is nested in. Only the base has none.
 pub fn GridSet.parent_of(self, grid: Grid) -> read Grid? {
   var parent: Size? = none

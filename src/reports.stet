@@ -1,6 +1,5 @@
 // What `info` and `check` print.
 import ./binary { GridFile }
-import ./geometry { Point }
 import ./meters
 import ./seams { Seam }
 import ./steep_pairs { SteepGrid }
@@ -25,7 +24,7 @@ pub fn describe_jumps(too_large: [Seam], seam_count: Int, tolerance: Int) -> Tex
   for seam in too_large {
     jump = seam.largest
     text.add("{seam.grid}, {seam.side.name} edge, against {seam.neighbor}: ")
-    text.add("{meters.short(jump.length())} m at {place(jump.at)} {differences(jump.x, jump.y)}\n")
+    text.add("{meters.short(jump.length())} m at {jump.at.short()} {differences(jump.x, jump.y)}\n")
   }
 
   text.add("{seam_count.with_noun("seam")} checked, ")
@@ -41,14 +40,12 @@ pub fn describe_steep_grids(grids: [SteepGrid]) -> Text {
     worst = grid.worst
     text.add("{grid.name} is steep at {pairs} of nodes, ")
     text.add(
-      "worst from {place(worst.from)} to {place(worst.to)} {differences(worst.x, worst.y)}\n"
+      "worst from {worst.from.short()} to {worst.to.short()} {differences(worst.x, worst.y)}\n"
     )
   }
 
   text
 }
-
-fn place(point: Point) -> Text { "{meters.short(point.x)} {meters.short(point.y)}" }
 
 fn differences(east: Int, north: Int) -> Text {
   "(east {meters.short(east)}, north {meters.short(north)})"

@@ -1,10 +1,11 @@
 // Finds the nodes on a grid's edge that a blend ties to a grid beyond them.
+import ./changes { Change }
 import ./geometry { Point, Rect }
 import ./grid { Grid, Shift }
 import ./grid_set { GridSet, outranks }
 
-// A tied node, and the shift that it gets.
-pub data Tie { column: Size, row: Size, shift: Shift }
+// A tied node, the shift that it gets, and how that differs from the one that it had.
+pub data Tie { column: Size, row: Size, shift: Shift, correction: Change }
 
 // They're in rows from the south, and each row is from the west.
 pub fn find_ties(set: GridSet, grid: Grid) -> List<Tie> {
@@ -16,7 +17,8 @@ pub fn find_ties(set: GridSet, grid: Grid) -> List<Tie> {
 
       node = grid.place_of(column, row)
       beyond = tied_to(set, around, grid, node) else continue
-      ties.push(Tie { column, row, shift: set.grids[beyond].shift_at(node) })
+      shift = set.grids[beyond].shift_at(node)
+      ties.push(Tie { column, row, shift, correction: Change(node, grid.rows[row][column], shift) })
     }
   }
 

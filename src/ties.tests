@@ -58,6 +58,10 @@ test "a tied node gets the shift that convert gives, with halves going up" {
   var base = flat("base", 0, 0, 100, 1)
   for edit row in base.rows { row[1] = Shift { x: -3, y: 3 } }
   local = flat("local", 50, 0, 10, 1)
-  expect find_ties(set_of([base, local]), local)[0]
-    == Tie { column: 0, row: 0, shift: Shift { x: -1, y: 2 } }
+  expect find_ties(set_of([base, local]), local)[0] == Tie {
+    column: 0,
+    row: 0,
+    shift: Shift { x: -1, y: 2 },
+    correction: Change { at: Point { x: 50, y: 0 }, x: -1, y: 2 },
+  }
 }
