@@ -1,6 +1,6 @@
 // How far a blend moves the shifts of nodes.
 import ./geometry { Point }
-import ./grid { Shift }
+import ./grid { Grid, Name, Shift }
 import ./seams { Difference }
 
 // A node's new shift, less its old one.
@@ -11,3 +11,26 @@ pub fn Change.new(at: Point, before: Shift, after: Shift) -> Change {
 }
 
 pub fn Change.size(self) -> Int { max(@x.abs(), @y.abs()) }
+
+// What changed in one grid. `largest` is none if nothing did.
+pub data Summary { name: Name, node_count: Int, largest: Change? }
+
+pub fn summarize(before: Grid, after: Grid) -> Summary {
+  require after.has_layout_of(before)
+
+  // The first of equally large changes is kept, so the order of these loops is the rule for ties.
+  var summary = Summary { name: before.name, node_count: 0, largest: none }
+  for row in 0..before.y.count {
+    for column in 0..before.x.count {
+      place = before.place_of(column, row)
+      change = Change(place, before.rows[row][column], after.rows[row][column])
+      if change.size() == 0 { continue }
+
+      summary.node_count += 1
+      if summary.largest is some(largest) and change.size() <= largest.size() { continue }
+      summary.largest = change
+    }
+  }
+
+  summary
+}

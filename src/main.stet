@@ -4,7 +4,10 @@ import cursor { ByteOrder }
 import io
 import system
 import ./binary { GridFile }
+import ./blending
+import ./changes
 import ./geometry { Rect }
+import ./grid_set { GridSet }
 import ./line_ends { split_at_returns }
 import ./meters { Meters }
 import ./points
@@ -18,7 +21,8 @@ import ./steep_pairs
 // A file is only ever replaced whole, by a call that waits for other runs to finish with it.
 claim never uses files except [files.read, io.update]
 
-// Builds, trims and checks nested grids of coordinate shifts, and converts points with them.
+// Builds, trims, checks and blends nested grids of coordinate shifts, and converts points with
+// them.
 type Command =
   | build(source: cli.File, Build)  // make a grid file from text
   | dump(file: cli.File)  // print a grid file as text that build reads
@@ -26,6 +30,7 @@ type Command =
   | convert(file: cli.File, points: cli.FileOrDash?, Convert)  // convert old points to new ones
   | reverse(file: cli.File, points: cli.FileOrDash?, Convert)  // convert new points to old ones
   | check(file: cli.File, Check)  // find steep grids, and jumps along the edges of grids
+  | blend(file: cli.File, grid: List<Text>, Blend)  // mend the jumps along the edges of grids
   | insert(file: cli.File, source: cli.File)  // add local grids from text to a grid file
   | trim(file: cli.File, Trim)  // cut out a smaller file for one district
 
@@ -39,10 +44,18 @@ data Convert {
 }
 
 data Check {
-  tolerance: Tolerance = 0.001,  // the largest jump to accept, in meters
+  tolerance: Length = default_tolerance,  // the largest jump to accept, in meters
 }
 
-type Tolerance = Meters where it >= 0, "can't be negative"
+data Blend {
+  out: cli.File,                          // the grid file to write
+  limit: Length = 1,                      // the largest correction to make, in meters
+  tolerance: Length = default_tolerance,  // the largest jump to accept, in meters
+}
+
+const default_tolerance: Length = 0.001
+
+type Length = Meters where it >= 0, "can't be negative"
 
 data Trim {
   district: (Meters, Meters, Meters, Meters),  // its edges, in old coordinates
@@ -53,6 +66,10 @@ Command is cli.Cli
 Build is cli.Cli { out as "-o --out FILE", byte_order as "--byte-order" }
 
 Check is cli.Cli { tolerance as "--tolerance METERS" }
+
+Blend is cli.Cli {
+  out as "-o --out FILE", limit as "--limit METERS", tolerance as "--tolerance METERS"
+}
 
 Trim is cli.Cli {
   district as "--district WEST SOUTH EAST NORTH", out as "-o --out FILE"
@@ -166,9 +183,11 @@ fn check_file(file: cli.File, options: Check) -> u8 {
     last load returned loaded and every grid in loaded.set.grids { has_close_nodes(grid) }
   }
 
-  set = load(file).set
+  check_set(load(file).set, options.tolerance.units)
+}
+
+fn check_set(set: GridSet, tolerance: Int) -> u8 {
   found = seams.find_seams(set)
-  tolerance = options.tolerance.units
   too_large = found.filter(seam => seam.largest.exceeds(tolerance))
   steep = steep_pairs.find_steep_grids(set)
   io.write_stdout(
@@ -177,12 +196,31 @@ fn check_file(file: cli.File, options: Check) -> u8 {
   if too_large.is_empty() and steep.is_empty() { exit_ok } else { exit_findings }
 }
 
+fn blend(file: cli.File, names: [Text], options: Blend) -> u8 {
+  surveyed = load(file)
+  request = blending.Request { names, limit: options.limit.units }
+  blended = GridFile {
+    order: surveyed.order,
+    set: blending.blend(surveyed.set, request) catch reason { fail failure_in(file, "{reason}") },
+  }
+
+  save(options.out, blended, made_from: file)
+
+  summaries = blending.chosen_grids(surveyed.set, names)
+    .map(at => changes.summarize(surveyed.set.grids[at], blended.set.grids[at]))
+  io.write_stdout(reports.describe_changes(summaries))
+
+  // The output isn't read back, since another run may have replaced it by now.
+  check_set(blended.set, options.tolerance.units)
+}
+
 fn run(command: Command) -> u8 {
   match command {
     :build(source_file, options) => build(source_file, options)
     :dump(file) => io.write_stdout(source.write_set(load(file).set))
     :info(file) => io.write_stdout(reports.describe(load(file)))
     :check(file, options) => return check_file(file, options)
+    :blend(file, names, options) => return blend(file, names, options)
     :insert(file, source_file) => insert(file, source_file)
     :trim(file, options) => trim(file, options)
     :convert(file, list, options) => return convert(file, list, :old_to_new, options)

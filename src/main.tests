@@ -6,6 +6,7 @@ import server/scenarios {
 
 const national: [u8] = embed "../examples/national.txt"
 const harbor: [u8] = embed "../examples/harbor.txt"
+const survey: [u8] = embed "../examples/survey.txt"
 
 // Runs a test's commands on a machine where the example has been built as n.grid.
 fn with_tool(scene: fn()) {
@@ -424,6 +425,7 @@ table Concurrent | arguments: Str {
   insert_farm    | "insert n.grid farm.txt"
   rebuild        | "build national.txt -o n.grid --byte-order big"
   trim           | "trim n.grid --district 400000 100000 411000 101000 -o d.grid"
+  blend          | "blend n.grid -o d.grid"
 }
 
 test "two commands at once act as if one ran after the other" (
@@ -463,7 +465,13 @@ test "no command uses a damaged file" with scenarios {
   with_tool(() => {
     bytes = read_file_bytes("n.grid") else panic("it was built")
     write_file("n.grid", bytes[..bytes.size - 8])
-    command = each("convert n.grid", "reverse n.grid", "check n.grid", "insert n.grid harbor.txt")
+    command = each(
+      "convert n.grid",
+      "reverse n.grid",
+      "check n.grid",
+      "insert n.grid harbor.txt",
+      "blend n.grid -o x.grid",
+    )
     expect run_command(command)
       == failed("n.grid: it's damaged or incomplete: its checksum doesn't match")
   })
@@ -565,4 +573,118 @@ test "reverse answers a point beside a bad cell that a good grid covers" with sc
     expect run_command("reverse covered.grid", input: "10 5\n")
       == CommandResult { stdout: "10.000000 5.000000\n" }
   })
+}
+
+// Runs a test's commands on a machine where the surveys have been built as survey.grid.
+fn with_survey(scene: fn()) {
+  with_tool(() => {
+    write_file("survey.txt", survey)
+    expect run_command("build survey.txt -o survey.grid --byte-order big") == CommandResult {}
+    scene()
+  })
+}
+
+test "blend writes its output even if jumps remain, and reports them as check does" with scenarios {
+  with_survey(() => {
+    jumps = """
+      dock, west edge, against town: 0.03 m at 800 200 (east 0.03, north 0)
+      dock, east edge, against national: 0.03 m at 900 0 (east 0.03, north 0)
+      dock, north edge, against national: 0.03 m at 800 200 (east 0.03, north 0)
+      6 seams checked, 3 with a jump over 0.02 m
+
+      """
+    expect run_command("blend survey.grid town -o half.grid --tolerance 0.02") == CommandResult {
+      exit_code: 1,
+      stdout: "town: 10 nodes changed, most at 400 300 (east -0.08, north 0.02)\n" + jumps,
+    }
+
+    expect run_command("check half.grid --tolerance 0.02")
+      == CommandResult { exit_code: 1, stdout: jumps }
+  })
+}
+
+test "a blend keeps the byte order, and replaces an output that has the other" with scenarios {
+  with_survey(() => {
+    (order, other) = each(("big", "little"), ("little", "big"))
+    expect run_command("build survey.txt -o survey.grid --byte-order {order}") == CommandResult {}
+    expect run_command("build national.txt -o x.grid --byte-order {other}") == CommandResult {}
+    surveyed = read_file_bytes("survey.grid")
+
+    expect run_command("blend survey.grid -o x.grid").exit_code == 0
+    expect run_command("info x.grid") == run_command("info survey.grid")
+    expect read_file_bytes("survey.grid") == surveyed
+  })
+}
+
+test "a refused blend says why, and leaves its output as it was" with scenarios {
+  with_survey(() => {
+    expect run_command("trim survey.grid --district 0 0 600 800 -o west.grid") == CommandResult {}
+    (arguments, reason) = each(
+      (
+        "survey.grid --limit 0.079999",
+        "survey.grid: grid town needs a correction of 0.08 m at 400 300, which is over the limit",
+      ),
+      ("survey.grid town farm", "survey.grid: there's no grid named farm"),
+      ("survey.grid national", "survey.grid: grid national is the base, which can't be blended"),
+      ("west.grid", "west.grid: it's trimmed, so the real edges of its grids may be gone"),
+      ("./n.grid", "n.grid: the output would overwrite the input"),
+    )
+    before = read_file_bytes("n.grid")
+    expect run_command("blend {arguments} -o n.grid") == failed(reason)
+    expect read_file_bytes("n.grid") == before
+  })
+}
+
+test "blend refuses a length that's negative or too exact" with scenarios {
+  with_survey(() => {
+    option = each("--limit", "--tolerance")
+    outcome = run_command("blend survey.grid -o x.grid {option} {each("-0.000001", "1.0000001")}")
+    expect outcome.exit_code == 2 and outcome.stdout == "" and outcome.stderr.contains(option)
+    expect read_file_bytes("x.grid") is none
+  })
+}
+
+// A file whose local grid has two columns, and these rows.
+fn build_strip(rows: Str) {
+  write_file(
+    "x.txt",
+    "grid base origin -1 -1 spacing 9000 9000 nodes 2 2\n0,0 0,0\n0,0 0,0\n"
+      + "grid local origin 0 0 spacing 1 1 nodes 2 {rows.count("\n")}\n{rows}",
+  )
+  expect run_command("build x.txt -o x.grid") == CommandResult {}
+}
+
+test "blend counts the changed nodes, and names the largest change" with scenarios {
+  with_tool(() => {
+    (rows, line) = each(
+      ("0,0 0,0\n0,0 0,-1\n", "1 node changed, most at 1 1 (east 0, north 1)"),
+      ("0.4,0.4 0,0.5\n-0.5,0 0,0\n", "3 nodes changed, most at 1 0 (east 0, north -0.5)"),
+      ("1,0 1,1\n".repeat(600), "1200 nodes changed, most at 0 0 (east -1, north 0)"),
+    )
+    build_strip(rows)
+    expect run_command("blend x.grid -o y.grid")
+      == CommandResult { stdout: "local: {line}\n4 seams checked, 0 with a jump over 0.001 m\n" }
+  })
+}
+
+test "the limit is a meter unless it's given" with scenarios {
+  with_tool(() => {
+    build_strip("0,0 0,0\n0,0 0,-1.000001\n")
+    expect run_command("blend x.grid -o y.grid").exit_code == 2
+    expect run_command("blend x.grid -o y.grid --limit 1.000001").exit_code == 0
+  })
+}
+
+test "a file with only a base is copied, and checked" with scenarios {
+  with_tool(() => {
+    write_file("x.txt", "grid base origin 0 0 spacing 1 1 nodes 2 2\n0,0 0,0\n0,0 0,1\n")
+    expect run_command("build x.txt -o x.grid") == CommandResult {}
+    outcome = run_command("blend x.grid -o y.grid")
+    expect outcome.exit_code == 1 and outcome == run_command("check x.grid")
+    expect read_file_bytes("y.grid") == read_file_bytes("x.grid")
+  })
+}
+
+test "whatever fails, a blend leaves the old output or the new one" with scenarios {
+  with_survey(() => check_all_or_nothing("blend survey.grid -o n.grid"))
 }

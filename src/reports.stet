@@ -1,5 +1,6 @@
-// What `info` and `check` print.
+// What `info`, `check` and `blend` print.
 import ./binary { GridFile }
+import ./changes { Summary }
 import ./meters
 import ./seams { Seam }
 import ./steep_pairs { SteepGrid }
@@ -35,16 +36,33 @@ pub fn describe_jumps(too_large: [Seam], seam_count: Int, tolerance: Int) -> Tex
 pub fn describe_steep_grids(grids: [SteepGrid]) -> Text {
   var text = ""
   for grid in grids {
-    // `with_noun` would put commas in the count, and the lines about jumps have none.
-    pairs = if grid.pair_count == 1 { "1 pair" } else { "{grid.pair_count} pairs" }
     worst = grid.worst
-    text.add("{grid.name} is steep at {pairs} of nodes, ")
+    text.add("{grid.name} is steep at {counted(grid.pair_count, "pair")} of nodes, ")
     text.add(
       "worst from {worst.from.short()} to {worst.to.short()} {differences(worst.x, worst.y)}\n"
     )
   }
 
   text
+}
+
+pub fn describe_changes(grids: [Summary]) -> Text {
+  var text = ""
+  for grid in grids {
+    text.add("{grid.name}: {counted(grid.node_count, "node")} changed")
+    if grid.largest is some(most) {
+      text.add(", most at {most.at.short()} {differences(most.x, most.y)}")
+    }
+
+    text.push('\n')
+  }
+
+  text
+}
+
+// `with_noun` would put commas in the count, and the lines about jumps have none.
+fn counted(count: Int, noun: Str) -> Text {
+  if count == 1 { "1 {noun}" } else { "{count} {noun}s" }
 }
 
 fn differences(east: Int, north: Int) -> Text {
