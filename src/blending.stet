@@ -1,19 +1,21 @@
 // Mends the jumps along the edges of grids, by giving them the shifts of the grids beyond.
 import ./changes { Change }
-import ./geometry { Distance }
+import ./fading
+import ./geometry { Distance, Point }
 import ./grid { Grid, Name }
 import ./grid_set { GridSet, outranks }
 import ./meters
 import ./ties { find_ties }
 
 // If there are no names, every grid but the base is blended.
-pub data Request { names: List<Text>, limit: Distance }
+pub data Request { names: List<Text>, limit: Distance, width: Distance = 0 }
 
 pub type Refusal =
   | trimmed
   | unknown_grid(name: Text)
   | base_grid(name: Text)
   | over_limit(grid: Name, correction: Change)
+  | shift_too_large(grid: Name, at: Point)
 
 pub Refusal is Shown {
   fn text(self) -> Text {
@@ -24,6 +26,8 @@ pub Refusal is Shown {
       :over_limit(grid, correction) =>
         "grid {grid} needs a correction of {meters.short(correction.size())} m "
           + "at {correction.at.short()}, which is over the limit"
+      :shift_too_large(grid, at) =>
+        "grid {grid} would have a shift at {at.short()} that's too large to store"
     }
   }
 }
@@ -64,7 +68,7 @@ fn blend_grid(set: GridSet, grid: Grid, request: Request) -> Grid {
     fail Refusal.over_limit(grid.name, largest.correction)
   }
 
-  var blended = copy grid
-  for tie in ties { blended.rows[tie.row][tie.column] = tie.shift }
-  blended
+  fading.corrected(grid, ties, request.width) catch too_large {
+    fail Refusal.shift_too_large(grid.name, too_large.at)
+  }
 }

@@ -15,6 +15,11 @@ pub Point is Shown {
   fn text(self) -> Text { "{meters.fixed(@x)} {meters.fixed(@y)}" }
 }
 
+// The east distance plus the north distance.
+pub fn Point.distance_to(self, other: Point) -> Distance {
+  (@x - other.x).abs() + (@y - other.y).abs()
+}
+
 // As reports and refusals give a place, with no trailing zeros.
 pub fn Point.short(self) -> Text { "{meters.short(@x)} {meters.short(@y)}" }
 

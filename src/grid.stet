@@ -192,7 +192,7 @@ fn PlaceInCell.blend(
 }
 
 // To the nearest whole number, with halves going up.
-fn rounded_quotient(dividend: i128, divisor: i128) -> i128 {
+pub fn rounded_quotient(dividend: i128, divisor: i128) -> i128 {
   require 0 < divisor <= max_area, dividend <= max_area * (1 << 31)
 
   claim -divisor < 2 * (result * divisor - dividend) <= divisor

@@ -49,6 +49,7 @@ data Check {
 
 data Blend {
   out: cli.File,                          // the grid file to write
+  width: Length = 0,                      // how far to spread each correction, in meters
   limit: Length = 1,                      // the largest correction to make, in meters
   tolerance: Length = default_tolerance,  // the largest jump to accept, in meters
 }
@@ -68,7 +69,10 @@ Build is cli.Cli { out as "-o --out FILE", byte_order as "--byte-order" }
 Check is cli.Cli { tolerance as "--tolerance METERS" }
 
 Blend is cli.Cli {
-  out as "-o --out FILE", limit as "--limit METERS", tolerance as "--tolerance METERS"
+  out as "-o --out FILE",
+  width as "--width METERS",
+  limit as "--limit METERS",
+  tolerance as "--tolerance METERS"
 }
 
 Trim is cli.Cli {
@@ -198,7 +202,7 @@ fn check_set(set: GridSet, tolerance: Int) -> u8 {
 
 fn blend(file: cli.File, names: [Text], options: Blend) -> u8 {
   surveyed = load(file)
-  request = blending.Request { names, limit: options.limit.units }
+  request = blending.Request { names, limit: options.limit.units, width: options.width.units }
   blended = GridFile {
     order: surveyed.order,
     set: blending.blend(surveyed.set, request) catch reason { fail failure_in(file, "{reason}") },

@@ -584,6 +584,56 @@ fn with_survey(scene: fn()) {
   })
 }
 
+test "blend mends every jump, and a second blend changes nothing" with scenarios {
+  with_survey(() => {
+    expect run_command("blend survey.grid -o smooth.grid --width 200 --limit 0.08")
+      == CommandResult {
+        stdout: """
+          dock: 9 nodes changed, most at 900 0 (east -0.03, north 0)
+          town: 18 nodes changed, most at 400 300 (east -0.08, north 0.02)
+          6 seams checked, 0 with a jump over 0.001 m
+
+          """,
+      }
+
+    smooth = CommandResult {
+      stdout: """
+        grid national origin 0 0 spacing 400 400 nodes 4 3
+        1,-2 1.4,-2 1.8,-2 2.2,-2
+        1,-2.4 1.4,-2.4 1.8,-2.4 2.2,-2.4
+        1,-2.8 1.4,-2.8 1.8,-2.8 2.2,-2.8
+        grid dock origin 800 0 spacing 50 100 nodes 3 3
+        1.84,-2 1.8725,-2 1.9,-2
+        1.82,-2.1 1.865,-2.1 1.9,-2.1
+        1.8,-2.2 1.85,-2.2 1.9,-2.2
+        grid town origin 400 0 spacing 100 100 nodes 5 5
+        1.4,-2 1.52,-2 1.64,-2 1.74,-2 1.84,-2
+        1.4,-2.1 1.519999,-2.1 1.65,-2.13 1.74,-2.1 1.82,-2.1
+        1.4,-2.2 1.52,-2.2 1.64,-2.2 1.72,-2.2 1.8,-2.2
+        1.4,-2.3 1.52,-2.295 1.62,-2.3 1.72,-2.3 1.8,-2.3
+        1.4,-2.4 1.5,-2.4 1.6,-2.4 1.7,-2.4 1.8,-2.4
+
+        """,
+    }
+
+    expect run_command("dump smooth.grid") == smooth
+    expect run_command("blend survey.grid -o smooth.grid --limit 0.079999").exit_code == 2
+    expect run_command("dump smooth.grid") == smooth
+
+    expect run_command("blend smooth.grid town dock town -o again.grid --width 1000")
+      == CommandResult {
+        stdout: """
+          dock: 0 nodes changed
+          town: 0 nodes changed
+          6 seams checked, 0 with a jump over 0.001 m
+
+          """,
+      }
+
+    expect read_file_bytes("again.grid") == read_file_bytes("smooth.grid")
+  })
+}
+
 test "blend writes its output even if jumps remain, and reports them as check does" with scenarios {
   with_survey(() => {
     jumps = """
@@ -637,7 +687,7 @@ test "a refused blend says why, and leaves its output as it was" with scenarios 
 
 test "blend refuses a length that's negative or too exact" with scenarios {
   with_survey(() => {
-    option = each("--limit", "--tolerance")
+    option = each("--width", "--limit", "--tolerance")
     outcome = run_command("blend survey.grid -o x.grid {option} {each("-0.000001", "1.0000001")}")
     expect outcome.exit_code == 2 and outcome.stdout == "" and outcome.stderr.contains(option)
     expect read_file_bytes("x.grid") is none
@@ -672,6 +722,26 @@ test "the limit is a meter unless it's given" with scenarios {
     build_strip("0,0 0,0\n0,0 0,-1.000001\n")
     expect run_command("blend x.grid -o y.grid").exit_code == 2
     expect run_command("blend x.grid -o y.grid --limit 1.000001").exit_code == 0
+  })
+}
+
+test "blend refuses a shift that would be too large to store" with scenarios {
+  with_tool(() => {
+    write_file(
+      "x.txt",
+      """
+        grid base origin 0 0 spacing 100 100 nodes 2 2
+        0,-2147.4 0,-2147.4
+        0,-2147.4 0,-2147.4
+        grid local origin 0 0 spacing 10 100 nodes 2 2
+        0,-2147.4 0,-2147
+        0,-2147.4 0,-2147
+        """,
+    )
+    expect run_command("build x.txt -o x.grid") == CommandResult {}
+    expect run_command("blend x.grid -o y.grid --width 20")
+      == failed("x.grid: grid local would have a shift at 0 0 that's too large to store")
+    expect read_file_bytes("y.grid") is none
   })
 }
 
