@@ -46,6 +46,15 @@ code=0
 [ "$code" = 1 ]
 grep -qx '804 seams checked, 4 with a jump over 0.001 m' jumps.txt
 
+# The blunder is refused. Once it's allowed, all 401 local grids are blended, and no jump is left.
+code=0
+"$PROGRAM" blend national.grid -o smooth.grid --width 2000 2> refusal.txt || code=$?
+[ "$code" = 2 ]
+grep -q 'grid blunder needs a correction' refusal.txt
+"$PROGRAM" blend national.grid -o smooth.grid --width 2000 --limit 100 > report.txt
+[ "$(grep -c ' changed' report.txt)" = 401 ]
+grep -qx '804 seams checked, 0 with a jump over 0.001 m' report.txt
+
 # Four million nodes that slope by 0.3, with a blunder that a finer grid covers.
 awk 'BEGIN {
   print "grid base origin 0 0 spacing 1 1 nodes 2001 2001"
@@ -68,3 +77,24 @@ code=0
 [ "$code" = 1 ]
 grep -qxF 'base is steep at 8004000 pairs of nodes, worst from 0 0 to 0 1 (east -2000, north 0.3)' \
   steep.txt
+
+# Four million nodes that are all 5 cm out, blended at a width that reaches every one of them.
+awk 'BEGIN {
+  print "grid base origin -1000 -1000 spacing 5000 5000 nodes 2 2\n1,2 1,2\n1,2 1,2"
+  print "grid town origin 0 0 spacing 1 1 nodes 2000 2000"
+  for (j = 0; j < 2000; j++) {
+    for (i = 0; i < 2000; i++) printf "1.05,2 "
+    print ""
+  }
+}' > town.txt
+
+"$PROGRAM" build town.txt -o town.grid
+"$PROGRAM" blend town.grid -o smooth.grid --width 2000 > report.txt
+diff - report.txt <<END
+town: 4000000 nodes changed, most at 0 0 (east -0.05, north 0)
+4 seams checked, 0 with a jump over 0.001 m
+END
+echo '500 1000' | "$PROGRAM" convert smooth.grid | grep -qx '501.012500 1002.000000'
+"$PROGRAM" blend smooth.grid -o again.grid --width 1000000 > report.txt
+grep -qx 'town: 0 nodes changed' report.txt
+cmp smooth.grid again.grid
