@@ -99,7 +99,7 @@ spec fn are_areas(areas: [Rect], set: GridSet) -> Bool {
 }
 
 // Indexes of grids, with the one that a point would use first.
-spec fn is_ranked(indexes: [Size], set: GridSet) -> Bool {
+pub spec fn is_ranked(indexes: [Size], set: GridSet) -> Bool {
   (every i in indexes { i < set.grids.size }) and every later in 0..indexes.size {
     every earlier in 0..later {
       not outranks(set.grids[indexes[later]], set.grids[indexes[earlier]])
