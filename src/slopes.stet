@@ -32,7 +32,9 @@ spec fn unrounded_change(grid: Grid, a: Point, b: Point, component: Component) -
 // The larger of the differences along the two axes.
 pub spec fn apart(a: Point, b: Point) -> Int { max(magnitude(a.x - b.x), magnitude(a.y - b.y)) }
 
-spec fn difference(a: Shift, b: Shift) -> Int { max(magnitude(a.x - b.x), magnitude(a.y - b.y)) }
+pub spec fn difference(a: Shift, b: Shift) -> Int {
+  max(magnitude(a.x - b.x), magnitude(a.y - b.y))
+}
 
 pub spec fn magnitude(number: Int) -> Int { max(number, -number) }
 
