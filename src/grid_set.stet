@@ -110,6 +110,13 @@ pub fn GridSet.insert(edit self, take grid: Grid) {
   @grids.push(grid)
 }
 
+// They differ in nothing but their shifts.
+pub spec fn have_same_layout(a: GridSet, b: GridSet) -> Bool {
+  a.district == b.district
+    and a.grids.size == b.grids.size
+    and every at in 0..a.grids.size { a.grids[at].has_layout_of(b.grids[at]) }
+}
+
 // Gives one of the grids the shifts of another version of it.
 pub fn GridSet.replace_shifts(edit self, at: Size, take grid: Grid) {
   require at < @grids.size, grid.has_layout_of(@grids[at])

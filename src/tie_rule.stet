@@ -16,6 +16,12 @@ pub spec fn is_tied_to(set: GridSet, grid: Grid, node: Point, to: Int) -> Bool {
   }
 }
 
+pub spec fn is_tied(set: GridSet, grid: Grid, column: Int, row: Int) -> Bool {
+  require 0 <= column < grid.x.count, 0 <= row < grid.y.count
+
+  any to in 0..set.grids.size { is_tied_to(set, grid, grid.place_of(column, row), to) }
+}
+
 // The grid at `at` owns a square that has the node as a corner, and is outside the node's grid.
 spec fn is_beyond(set: GridSet, grid: Grid, node: Point, at: Int) -> Bool {
   0 <= at < set.grids.size
@@ -44,10 +50,13 @@ spec fn has_square(grid: Grid, west: Int, south: Int) -> Bool {
 
 // The tie is at a tied node, and has the shift that the grid beyond gives there.
 pub spec fn is_real(tie: Tie, set: GridSet, grid: Grid) -> Bool {
-  tie.belongs_to(grid) and any to in 0..set.grids.size {
-    is_tied_to(set, grid, tie.correction.at, to)
-      and tie.shift == set.grids[to].shift_at(tie.correction.at)
-  }
+  tie.belongs_to(grid)
+    and is_tied(set, grid, tie.column, tie.row)
+    and every to in 0..set.grids.size {
+      if is_tied_to(set, grid, tie.correction.at, to) {
+        tie.shift == set.grids[to].shift_at(tie.correction.at)
+      }
+    }
 }
 
 // It's at one of the grid's nodes, and its correction is its shift less that node's.
@@ -72,4 +81,18 @@ spec fn is_around(around: [Size], set: GridSet, grid: Grid) -> Bool {
 spec fn touches(grid: Grid, west: Int, south: Int) -> Bool {
   grid.extent().x.low - 1 <= west <= grid.extent().x.high
     and grid.extent().y.low - 1 <= south <= grid.extent().y.high
+}
+
+pub proof fn ties_ignore_shifts(a: GridSet, b: GridSet, in_a: Grid, in_b: Grid) {
+  require have_same_layout(a, b), in_a.has_layout_of(in_b)
+
+  claim every node: Point {
+    every to in 0..a.grids.size {
+      is_tied_to(a, in_a, node, to) == is_tied_to(b, in_b, node, to)
+    }
+  } by {
+    prove every at in 0..a.grids.size {
+      is_beyond(a, in_a, node, at) == is_beyond(b, in_b, node, at)
+    }
+  }
 }

@@ -2,7 +2,7 @@
 import ./changes { Change }
 import ./geometry { Point, Rect }
 import ./grid { Grid, Shift }
-import ./grid_set { GridSet, outranks }
+import ./grid_set { GridSet, have_same_layout, outranks }
 import ./seams { is_ranked }
 
 part tie_rule
@@ -15,9 +15,7 @@ pub fn find_ties(set: GridSet, grid: Grid) -> List<Tie> {
   claim every tie in result { is_real(tie, set, grid) }
   claim every row in 0..grid.y.count {
     every column in 0..grid.x.count {
-      every to in 0..set.grids.size {
-        if is_tied_to(set, grid, grid.place_of(column, row), to) { has_tie_at(result, column, row) }
-      }
+      if is_tied(set, grid, column, row) { has_tie_at(result, column, row) }
     }
   }
 
@@ -25,6 +23,14 @@ pub fn find_ties(set: GridSet, grid: Grid) -> List<Tie> {
   var ties = List<Tie>()
   for row in 0..grid.y.count {
     for column in 0..grid.x.count {
+      invariant every j in 0..grid.y.count {
+        every i in 0..grid.x.count {
+          if (j < row or (j == row and i < column)) and is_tied(set, grid, i, j) {
+            has_tie_at(ties, i, j)
+          }
+        }
+      }
+
       if 0 < column < grid.x.count - 1 and 0 < row < grid.y.count - 1 { continue }
 
       node = grid.place_of(column, row)
