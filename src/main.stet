@@ -6,7 +6,7 @@ import system
 import ./binary { GridFile }
 import ./blending
 import ./changes
-import ./geometry { Rect }
+import ./geometry { Distance, Rect }
 import ./grid_set { GridSet }
 import ./line_ends { split_at_returns }
 import ./meters { Meters }
@@ -190,7 +190,11 @@ fn check_file(file: cli.File, options: Check) -> u8 {
   check_set(load(file).set, options.tolerance.units)
 }
 
-fn check_set(set: GridSet, tolerance: Int) -> u8 {
+fn check_set(set: GridSet, tolerance: Distance) -> u8 {
+  claim if succeeds and result != 1 {
+    seams.lists_every_jump([], set, tolerance) and every grid in set.grids { has_close_nodes(grid) }
+  }
+
   found = seams.find_seams(set)
   too_large = found.filter(seam => seam.largest.exceeds(tolerance))
   steep = steep_pairs.find_steep_grids(set)
@@ -201,6 +205,36 @@ fn check_set(set: GridSet, tolerance: Int) -> u8 {
 }
 
 fn blend(file: cli.File, names: [Text], options: Blend) -> u8 {
+  // What's saved is the blend that was asked for, in the byte order that was read.
+  claim before binary.encode(contents) {
+    last load returned loaded
+      and contents.order == loaded.order
+      and blending.is_blend(contents.set, loaded.set, blending.Request {
+        names,
+        limit: options.limit.units,
+        width: options.width.units,
+      })
+  }
+
+  // A refusal prints nothing.
+  claim before io.write_stdout(_) { save returned _ }
+
+  // The exit code is the one that `check` gives for what was saved.
+  claim if succeeds {
+    last save(_, contents, _) returned _
+      and last check_set(checked, tolerance) returned code
+      and checked == contents.set
+      and tolerance == options.tolerance.units
+      and result == code
+  }
+
+  // So a file with a jump or a steep grid never passes.
+  claim if succeeds and result != 1 {
+    last save(_, contents, _) returned _
+      and seams.lists_every_jump([], contents.set, options.tolerance.units)
+      and every grid in contents.set.grids { has_close_nodes(grid) }
+  }
+
   surveyed = load(file)
   request = blending.Request { names, limit: options.limit.units, width: options.width.units }
   blended = GridFile {
