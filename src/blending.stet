@@ -126,6 +126,7 @@ fn blend_grid(set: GridSet, grid: Grid, request: Request) -> Grid {
     fail Refusal.shift_too_large(grid.name, too_large.at)
   }
 
+  // The same nodes are tied after the blend as before, and each is in `ties`.
   proof ties_ignore_shifts(set, set, grid, blended)
   prove every row in 0..grid.y.count {
     every column in 0..grid.x.count {
@@ -140,10 +141,11 @@ fn blend_grid(set: GridSet, grid: Grid, request: Request) -> Grid {
 
   prove fits_surroundings(set, blended)
   prove keeps_far_nodes(set, blended, grid, request.width)
+
+  // If the grid already fits, every correction is zero, and no node changes by more.
   prove if fits_surroundings(set, grid) { blended == grid } by {
     prove every tie in ties { is_within(tie.correction, 0) }
     prove changes_by_at_most(blended, grid, 0)
-    prove every row in 0..grid.y.count { blended.rows[row] == grid.rows[row] }
   }
 
   blended
