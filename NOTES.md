@@ -82,5 +82,5 @@ None.
 - `blend` refuses a correction that's over the limit. It names the lowest-ranked grid that has one,
   and that grid's largest, with equals settled as in the report. A correction is measured against the
   grid beyond as it is after its own blend.
-- `blend` also refuses a trimmed file, an unknown name, the base's name, a shift that would be too
-  large to store, and a width, limit or tolerance that's negative or has over six decimal places.
+- `blend` refuses a shift that would be too large to store, and a width, limit or tolerance that's
+  negative or has over six decimal places.

@@ -1,8 +1,8 @@
 # shiftgrid
 
 Builds and trims files of nested shift grids, converts points with them between an old survey and a
-new one, and finds steep grids and jumps where the grids meet. Coordinates are eastings and
-northings in meters, and are kept exactly, to the micrometer.
+new one, finds steep grids and jumps where the grids meet, and mends the jumps. Coordinates are
+eastings and northings in meters, and are kept exactly, to the micrometer.
 
     stet build -o shiftgrid
 
@@ -18,6 +18,10 @@ northings in meters, and are kept exactly, to the micrometer.
     ./shiftgrid check national.grid --tolerance 0.01
     # harbor, north edge, against valley: 0.05 m at 412500 102500 (east 0.03, north 0.04)
     # 6 seams checked, 1 with a jump over 0.01 m
+
+    ./shiftgrid blend national.grid harbor -o smooth.grid --width 2000
+    # harbor: 1 node changed, most at 412500 102500 (east -0.03, north -0.04)
+    # 6 seams checked, 0 with a jump over 0.001 m
 
     ./shiftgrid trim national.grid --district 416000 101000 424000 104000 -o district.grid
     ./shiftgrid dump district.grid
@@ -43,6 +47,19 @@ couldn't do the job.
   A grid is *steep* if the east or north shifts of two neighbors in a row or a column differ by more
   than a quarter of the distance between them, which usually means a mistake in it. **A slip within
   a quarter of the spacing isn't found,** such as 15 for 1.5 in a 100 m grid.
+- **blend** mends the jumps around the grids that you name, or around all but the base, and writes a
+  new file in which only shifts differ. A node on a grid's edge is *tied* if what's beyond it is
+  coarser, or as fine with a later name. It gets that grid's shift, and the difference is its
+  *correction*. Other nodes get a share of the nearest correction, which fades to nothing at
+  `--width`. That's 0 unless you give one. NOTES.md has the exact rules.
+
+  It prints what changed in each grid, and then what `check` would for the new file, and exits as
+  `check` would. The file is written even if that's 1. It refuses a trimmed file, and a correction
+  of over `--limit`, or 1 m, to the east or north, since that's a blunder which blending would hide.
+
+  **A jump can remain where nodes don't line up, or beside a grid that wasn't blended.** Nodes don't
+  line up where the grid beyond has a node between two of this grid's, or a third grid's corner is
+  between two nodes. A blend can also make a grid steep, if a correction is large for its spacing.
 - **insert** changes the file in place. A new grid has to be finer than the base grid and inside it.
   Two grids may touch, but may overlap only if one is a finer grid inside the other. Their nodes
   needn't line up.
@@ -89,8 +106,8 @@ So grids lie within 100,000 km of 0, and shifts are up to about 2,147 m.
 - **Trimming.** A trim keeps every grid's part of the district, and each node that it keeps has its
   old place and value. Every point in the district converts exactly as before, and every other is
   refused. The file is saved in the byte order that was read.
-- **Inserting.** Grids always nest, after a read, an insert or a trim. An insert keeps the other
-  grids as they were, and changes no point outside the new one.
+- **Inserting.** Grids always nest, after a read, an insert, a trim or a blend. An insert keeps the
+  other grids as they were, and changes no point outside the new one.
 - **Reversing.** If an old point converts exactly to yours, you get one that does too, within
   1.002 mm of it along each axis, or else a refusal that names two points. Those two are always over
   1 mm apart, and both convert to within a micrometer of yours. A gap is only blamed if some grid
@@ -110,6 +127,14 @@ So grids lie within 100,000 km of 0, and shifts are up to about 2,147 m.
     those can jump by twice the tolerance. The 3 micrometers are for rounding.
 - **Steep grids.** `check` lists every steep grid, and no other, in the file's order. If there is
   one, it exits with 1, unless it can't print.
+- **Blending.** Only the shifts of the grids that you chose change, so a point that uses any other
+  grid converts as before. Each tied node has the shift of the grid that it's tied to, as that is
+  in the new file. An untied node that's the width or more from every tied one is unchanged, and no
+  shift changes by more than the limit, east or north. The file is saved in the byte order that was
+  read.
+  - Blending the same grids again changes nothing, at any width or limit.
+  - `blend` exits as `check` would for what it saved, unless it can't print. It prints nothing until
+    it has saved, and refuses a trimmed file, an unknown name and the base's.
 - **The binary file.** What's written has the layout above, and reads back the same in either byte
   order. Nothing else is accepted. A good file is refused if any one byte is changed, if it's cut
   short, or if anything is added to its end. No bytes can crash the reader, short of running out of
@@ -133,15 +158,21 @@ of the point that you gave. That holds for steep grids too.
 - A steep grid's count of pairs, and which is the worst, against a sorted list of them all.
 - That `insert` accepts every grid that fits, such as one that only touches another. Its claim says
   so, but by the code's own test of what fits.
+- How much an untied node within the width changes, against a slow model. That no jump is left where
+  nodes line up and every grid is blended.
+- That `blend` can't crash, and refuses no correction that's within the limit. That it refuses a
+  shift that's too large to store, and an output that's its input. Its count of changed nodes, and
+  which nodes it names.
 - That a trim keeps no more cells than it needs.
 - Reading and writing grid text and lists of points, the text of reports, and that each command
   passes on your grids, points and options, and its own exit code.
-- That a refused insert leaves the file as it was. That a crash or a second run during `build`,
-  `trim` or `insert` leaves a whole file, and loses no insert.
+- That a refused insert or blend leaves the file as it was. That a crash or a second run during
+  `build`, `trim`, `blend` or `insert` leaves a whole file, and loses no insert.
 
 The claims are beside the code. Their longer definitions and proofs are in files of their own in
 src/: bilinear.stet for interpolating, slopes.stet, unit_steps.stet and corner_bound.stet for
-reversing, crossings.stet and jump_bound.stet for checking, and layout.stet for the binary file.
+reversing, crossings.stet and jump_bound.stet for checking, tie_rule.stet and blend_rules.stet for
+blending, and layout.stet for the binary file.
 
 Time grows with the number of grids, since each point is tried against them all. A million points
 took 0.3 s each way with one grid. With 2,500 grids and 8 million nodes, they took 6 s to convert
@@ -149,3 +180,5 @@ and 26 s to reverse, in 140 MB. In steep grids, 10,000 points took from 0.2 s to
 Reading a file compares every two grids, which took 0.2 s for 10,000 of them and 5 s for 40,000.
 If the base's shifts change by over half somewhere, `reverse` first cuts it around the finer grids,
 which took 0.7 s for 2,500 of them and 15 s for 40,000.
+Blending a grid of 2,000 by 2,000 nodes took under a second at any width, in 160 MB, and one of
+6,000 by 6,000 took 7 s, in 1.4 GB. Blending 40,000 small grids took 10 s.

@@ -178,3 +178,11 @@ test "no jump is left where nodes line up" (seed: u32, width: Width) {
   blended = blend(set, Request { names: [], limit: no_limit, width })
   expect not find_seams(blended).any(seam => seam.largest.exceeds(0))
 }
+
+test "a jump can remain where nodes don't line up" {
+  // The base bends at 50, which is between two of the local grid's nodes.
+  var base = flat("base", 0, 0, 50, 2)
+  for edit row in base.rows { row[1].x = 50 }
+  blended = blend(set_of([base, flat("local", 40, 40, 20, 1)]), Request { names: [], limit: 40 })
+  expect find_seams(blended).map(seam => seam.largest.length()) == [0, 0, 10, 10]
+}
