@@ -1,7 +1,10 @@
 # Notes
 
 ## Open questions about the spec
-None.
+- **May a resurvey give up ground?** The ticket for `--replace` lets it have its own origin and size.
+  But if it's smaller or has moved, the points that it leaves out would silently go to another grid.
+  That breaks rule 6, which the ticket doesn't name, so such a replace is refused. If you want it
+  allowed, rule 6 has to become "no point outside the new grid and the one that it replaces".
 
 ## Rules that must always hold
 1. My point is shifted by the finest grid that contains it, and a shared edge always goes the same way.
@@ -22,6 +25,9 @@ None.
     from every tied one.
 12. If `blend` exits with 0, its output passes `check` at that tolerance.
 13. Blending the same grids of a blend's output again changes nothing.
+14. After a replace, my file has each of the text's grids exactly as I gave it, and every other grid
+    as it was.
+15. Running the same replace a second time changes nothing.
 
 ## Other rules
 - Coordinates are eastings and northings in meters, on a plane. Nothing wraps around at 180 degrees.
@@ -59,7 +65,15 @@ None.
 - `check` doesn't count the base's border or a trim's cuts as seams. Shifts are rounded, so between
   nodes a jump can be up to 3 micrometers more than it says.
 - `check` rounds a jump's length up to a micrometer, so one that's over the tolerance prints as over.
-- If one grid in an insert's text doesn't fit, none is inserted. An insert never replaces a grid.
+- If one grid in an insert's text doesn't fit, none is inserted.
+- With `--replace`, a grid takes the place of the local grid that has its name. Grids that were nested
+  in that one stay. The base's name is refused, and so is a name that's twice in the text.
+- Grids go in one after another, so each has to fit beside an old grid that's only replaced later in
+  the text. In a trimmed file, a replacement is stored whole.
+- A replace is refused if a point that uses a replaced grid is outside all of the text's grids, even
+  if the grid that it would go to has the same shift there. The refusal names the old grid and one
+  such point, and comes only if all the grids fit. So a resurvey may leave out what's beyond the
+  district, under a grid that outranks the old one, or in another of the text's grids.
 - In a trimmed file, a grid only has to nest within the district, and one that's wholly outside it
   can't be inserted.
 - A trim's district has to share an area with the file. Trimming again keeps what the two districts
