@@ -21,6 +21,7 @@ pub type GridSet { pub readonly district: Rect, pub readonly grids: List<Grid> }
 // Why a grid can't join a set.
 pub type Misfit =
   | name_taken(grid: Text)
+  | replaces_base(grid: Text)
   | outside_district(grid: Text)
   | not_inside_base(grid: Text, base: Text)
   | not_finer_than_base(grid: Text, base: Text)
@@ -30,6 +31,7 @@ pub Misfit is Shown {
   fn text(self) -> Text {
     match self {
       :name_taken(grid) => "there's already a grid named {grid}"
+      :replaces_base(grid) => "grid {grid} is the base, which can't be replaced"
       :outside_district(grid) => "grid {grid} is outside the district"
       :not_inside_base(grid, base) => "grid {grid} isn't inside the base grid, {base}"
       :not_finer_than_base(grid, base) => "grid {grid} isn't finer than the base grid, {base}"
@@ -99,15 +101,29 @@ pub fn GridSet.insert(edit self, take grid: Grid) {
       ))
 
   if @grids.any(other => other.name == grid.name) { fail Misfit.name_taken(grid.name) }
+  @check_fit(grid)
+  @grids.push(grid)
+}
+
+// Puts a grid in the place of the one with its name, or at the end if its name is new.
+pub fn GridSet.insert_or_replace(edit self, take grid: Grid) {
+  at = @grids.find_where(other => other.name == grid.name) else return @insert(grid)
+  if at == 0 { fail Misfit.replaces_base(grid.name) }
+  @check_fit(grid)
+  @grids[at] = grid
+}
+
+// A grid with the same name isn't in the way, since that's the one to be replaced.
+fn GridSet.check_fit(self, grid: Grid) {
   if @area_of(grid).is_empty() { fail Misfit.outside_district(grid.name) }
   base = @grids[0]
   if grid.cell_area() >= base.cell_area() { fail Misfit.not_finer_than_base(grid.name, base.name) }
   if not nests_in(@district, grid, base) { fail Misfit.not_inside_base(grid.name, base.name) }
-  if @grids.first_where(other => not can_coexist(@district, grid, other)) is some(other) {
-    fail Misfit.overlaps(grid.name, other.name)
+  for other in @grids {
+    if not can_coexist(@district, grid, other) and other.name != grid.name {
+      fail Misfit.overlaps(grid.name, other.name)
+    }
   }
-
-  @grids.push(grid)
 }
 
 // They differ in nothing but their shifts.

@@ -90,6 +90,34 @@ test "a grid has to nest" {
   expect set.grids.map(grid => set.parent_of(grid)?.name else "") == ["", "d", "base", "a", "b"]
 }
 
+test "a replacement has to fit among the other grids, and takes the old one's place" {
+  grids = [
+    flat("base", 0, 0, 50, 2),
+    flat("town", 20, 20, 10, 2),
+    flat("dock", 30, 30, 5, 2),
+    flat("farm", 50, 20, 10, 2),
+  ]
+
+  var set = set_of(grids)
+  expect set.insert_or_replace(grids[0]) fails :replaces_base("base")
+  expect set.insert_or_replace(flat("base", 0, 0, 5, 2)) fails :replaces_base("base")
+  expect set.insert_or_replace(flat("town", -1, 0, 10, 5)) fails :not_inside_base("town", "base")
+  expect set.insert_or_replace(flat("town", 0, 0, 50, 1)) fails :not_finer_than_base("town", "base")
+  expect set.insert_or_replace(flat("town", 11, 10, 10, 4)) fails :overlaps("town", "farm")
+
+  // These cut through the grid that's nested in the old one, and are as fine as it.
+  expect set.insert_or_replace(flat("town", 19, 20, 10, 2)) fails :overlaps("town", "dock")
+  expect set.insert_or_replace(flat("town", 20, 20, 5, 4)) fails :overlaps("town", "dock")
+  expect set.insert_or_replace(flat("mill", 10, 10, 10, 2)) fails :overlaps("mill", "town")
+  expect set.grids == grids
+
+  town = flat("town", 10, 10, 10, 4, shift: 1)
+  mill = flat("mill", 0, 60, 10, 2)
+  set.insert_or_replace(mill)
+  set.insert_or_replace(town)
+  expect set.grids == [grids[0], town, grids[2], grids[3], mill]
+}
+
 test "grids end where the district does" {
   var set = set_of([flat("base", 0, 0, 50, 2)], rect(10, 10, 100, 60))
   expect name_at(set, 10, 60) == "base"
