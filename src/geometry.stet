@@ -76,6 +76,8 @@ pub fn Rect.is_empty(self) -> Bool { @x.low > @x.high or @y.low > @y.high }
 // False for a line or a single point, such as two rectangles share when they only touch.
 pub fn Rect.has_area(self) -> Bool { @x.low < @x.high and @y.low < @y.high }
 
+pub fn Rect.longer_side(self) -> Int { max(@x.length(), @y.length()) }
+
 pub fn Rect.encloses(self, other: Rect) -> Bool {
   claim every point: Point {
     if result and other.contains(point) { @contains(point) }

@@ -84,7 +84,7 @@ fn Patches.of_grid(set: GridSet, at: Size) -> Patches {
 }
 
 // Where other grids outrank this one. Long holes come first, since they'd cut up every small piece.
-fn holes_in(set: GridSet, grid: Grid) -> List<Rect> {
+pub fn holes_in(set: GridSet, grid: Grid) -> List<Rect> {
   spec area = set.area_of(grid)
 
   claim every hole in result {
@@ -105,7 +105,7 @@ fn holes_in(set: GridSet, grid: Grid) -> List<Rect> {
     if not hole.is_empty() and outranks(other, grid) { holes.push(hole) }
   }
 
-  holes.sorted_by(hole => -max(hole.x.length(), hole.y.length()))
+  holes.sorted_by(hole => -hole.longer_side())
 }
 
 fn Patch.new(set: GridSet, at: Size, area: Rect) -> Patch {
@@ -120,7 +120,7 @@ fn Patch.new(set: GridSet, at: Size, area: Rect) -> Patch {
   Patch { grid: at, area, steep_shifts }
 }
 
-fn without(pieces: [Rect], hole: Rect) -> List<Rect> {
+pub fn without(pieces: [Rect], hole: Rect) -> List<Rect> {
   proved require every piece in pieces { not piece.is_empty() }
 
   claim every part in result {

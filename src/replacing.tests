@@ -27,3 +27,28 @@ test "in a trimmed set, a replacement is stored whole, and only has to fit in th
   expect replaced.grids == [set.grids[0], resurvey] and replaced.district == set.district
   expect replace_grids(set, [flat("town", 31, 20, 5, 2)]) fails :outside_district("town")
 }
+
+test "a resurvey can't leave out a point that uses the old grid" {
+  (resurvey, x, y) = each(
+    (flat("town", 21, 20, 19, 1), 20, 20),
+    (flat("town", 19, 20, 10, 2), 40, 20),
+    (flat("town", 20, 19, 10, 2), 20, 40),
+    (flat("town", 60, 60, 10, 2), 20, 20),
+  )
+  set = set_of([national(), town()])
+  expect replace_grids(set, [resurvey]) fails :leaves_out("town", Point { x, y })
+}
+
+test "a resurvey may leave out what no point uses, or what another given grid has" {
+  corner = flat("town", 20, 20, 10, 1)
+  rest = [flat("a", 30, 20, 5, 2), flat("b", 20, 30, 5, 2), flat("c", 30, 30, 5, 2)]
+  set = set_of([national(), town()])
+  expect replace_grids(set, [corner] + rest) succeeds
+  expect replace_grids(set, [corner] + rest[1..]) fails :leaves_out("town", _)
+
+  expect replace_grids(set_of(set.grids + rest), [corner]) succeeds
+  expect replace_grids(set_of(set.grids + rest[1..]), [corner]) fails :leaves_out("town", _)
+
+  expect replace_grids(set.trimmed(rect(0, 0, 30, 30)), [corner]) succeeds
+  expect replace_grids(set.trimmed(rect(0, 0, 31, 30)), [corner]) fails :leaves_out("town", _)
+}
