@@ -11,6 +11,7 @@ import ./grid_set { GridSet }
 import ./line_ends { split_at_returns }
 import ./meters { Meters }
 import ./points
+import ./replacing
 import ./reports
 import ./reversal { Converter }
 import ./seams
@@ -31,7 +32,7 @@ type Command =
   | reverse(file: cli.File, points: cli.FileOrDash?, Convert)  // convert new points to old ones
   | check(file: cli.File, Check)  // find steep grids, and jumps along the edges of grids
   | blend(file: cli.File, grid: List<Text>, Blend)  // mend the jumps along the edges of grids
-  | insert(file: cli.File, source: cli.File)  // add local grids from text to a grid file
+  | insert(file: cli.File, source: cli.File, Insert)  // add local grids from text to a grid file
   | trim(file: cli.File, Trim)  // cut out a smaller file for one district
 
 data Build {
@@ -57,6 +58,10 @@ data Blend {
 const default_tolerance: Length = 0.001
 
 type Length = Meters where it >= 0, "can't be negative"
+
+data Insert {
+  replace: Bool,  // let a grid replace the local grid that has its name
+}
 
 data Trim {
   district: (Meters, Meters, Meters, Meters),  // its edges, in old coordinates
@@ -112,13 +117,19 @@ fn build(source_file: cli.File, options: Build) {
 }
 
 // Inserts all of the source's grids or none. Runs on the same file take turns, so none is lost.
-fn insert(file: cli.File, source_file: cli.File) {
+fn insert(file: cli.File, source_file: cli.File, options: Insert) {
   text = io.read(source_file.path())
   grids = source.read_grids(text) catch reason { fail failure_in(source_file, "{reason}") }
   io.update(file.path(), saved => {
     var contents = decode(file, saved else fail io.error(file.path(), :missing))
-    for grid in grids {
-      contents.set.insert(grid) catch reason { fail failure_in(source_file, "{reason}") }
+    {
+      if options.replace {
+        contents.set = replacing.replace_grids(contents.set, grids)
+      } else {
+        for grid in grids { contents.set.insert(grid) }
+      }
+    } catch reason {
+      fail failure_in(source_file, "{reason}")
     }
 
     binary.encode(contents)
@@ -259,7 +270,7 @@ fn run(command: Command) -> u8 {
     :info(file) => io.write_stdout(reports.describe(load(file)))
     :check(file, options) => return check_file(file, options)
     :blend(file, names, options) => return blend(file, names, options)
-    :insert(file, source_file) => insert(file, source_file)
+    :insert(file, source_file, options) => insert(file, source_file, options)
     :trim(file, options) => trim(file, options)
     :convert(file, list, options) => return convert(file, list, :old_to_new, options)
     :reverse(file, list, options) => return convert(file, list, :new_to_old, options)

@@ -423,6 +423,7 @@ test "whatever fails, an insert leaves the old file or the new one" with scenari
 table Concurrent | arguments: Str {
   insert_harbor  | "insert n.grid harbor.txt"
   insert_farm    | "insert n.grid farm.txt"
+  replace_farm   | "insert n.grid farm.txt --replace"
   rebuild        | "build national.txt -o n.grid --byte-order big"
   trim           | "trim n.grid --district 400000 100000 411000 101000 -o d.grid"
   blend          | "blend n.grid -o d.grid"
@@ -470,6 +471,7 @@ test "no command uses a damaged file" with scenarios {
       "reverse n.grid",
       "check n.grid",
       "insert n.grid harbor.txt",
+      "insert n.grid harbor.txt --replace",
       "blend n.grid -o x.grid",
     )
     expect run_command(command)
@@ -757,4 +759,160 @@ test "a file with only a base is copied, and checked" with scenarios {
 
 test "whatever fails, a blend leaves the old output or the new one" with scenarios {
   with_survey(() => check_all_or_nothing("blend survey.grid -o n.grid"))
+}
+
+const first_survey = """
+  grid national origin 0 0 spacing 400 400 nodes 4 3
+  1,-2 1,-2 1,-2 1,-2
+  1,-2 1,-2 1,-2 1,-2
+  1,-2 1,-2 1,-2 1,-2
+  grid town origin 400 200 spacing 200 200 nodes 3 2
+  1.1,-2 1.1,-2 1.1,-2
+  1.1,-2 1.1,-2 1.1,-2
+  grid dock origin 500 200 spacing 50 50 nodes 2 2
+  1.2,-2.1 1.2,-2.1
+  1.2,-2.1 1.2,-2.1
+  grid farm origin 900 200 spacing 100 100 nodes 2 2
+  0.9,-2 0.9,-2
+  0.9,-2 0.9,-2
+
+  """
+
+const resurvey = """
+  grid mill origin 0 600 spacing 100 100 nodes 2 2
+  1,-1.9 1,-1.9
+  1,-1.9 1,-1.9
+  grid town origin 300 200 spacing 100 100 nodes 6 3
+  1,-2 1.02,-2 1.04,-2 1.04,-2 1.02,-2 1,-2
+  1,-2 1.03,-2.01 1.06,-2.02 1.08,-2.04 1.03,-2.01 1,-2
+  1,-2 1.02,-2 1.04,-2 1.04,-2 1.02,-2 1,-2
+
+  """
+
+const new_dock = """
+  grid dock origin 500 200 spacing 50 50 nodes 2 2
+  1.3,-2.2 1.3,-2.2
+  1.3,-2.2 1.3,-2.2
+
+  """
+
+// Runs a test's commands on a machine where the first survey has been built as map.grid.
+fn with_map(scene: fn()) {
+  with_tool(() => {
+    write_file("first.txt", first_survey)
+    write_file("resurvey.txt", resurvey)
+    expect run_command("build first.txt -o map.grid --byte-order big") == CommandResult {}
+    scene()
+  })
+}
+
+test "a resurvey takes its grid's place, and a second replace changes nothing" with scenarios {
+  with_map(() => {
+    expect run_command("insert map.grid resurvey.txt")
+      == failed("resurvey.txt: there's already a grid named town")
+    expect run_command("insert map.grid resurvey.txt --replace") == CommandResult {}
+    expect run_command(
+      "convert map.grid --show-grid",
+      input: "350 300\n650 250\n525 225\n950 250\n50 650\n1100 700\n",
+    )
+      == CommandResult {
+        stdout: """
+          351.015000 297.995000 town
+          651.042500 247.987500 town
+          526.200000 222.900000 dock
+          950.900000 248.000000 farm
+          51.000000 648.100000 mill
+          1101.000000 698.000000 national
+
+          """,
+      }
+
+    expect run_command("dump map.grid").stdout == """
+      grid national origin 0 0 spacing 400 400 nodes 4 3
+      1,-2 1,-2 1,-2 1,-2
+      1,-2 1,-2 1,-2 1,-2
+      1,-2 1,-2 1,-2 1,-2
+      grid town origin 300 200 spacing 100 100 nodes 6 3
+      1,-2 1.02,-2 1.04,-2 1.04,-2 1.02,-2 1,-2
+      1,-2 1.03,-2.01 1.06,-2.02 1.08,-2.04 1.03,-2.01 1,-2
+      1,-2 1.02,-2 1.04,-2 1.04,-2 1.02,-2 1,-2
+      grid dock origin 500 200 spacing 50 50 nodes 2 2
+      1.2,-2.1 1.2,-2.1
+      1.2,-2.1 1.2,-2.1
+      grid farm origin 900 200 spacing 100 100 nodes 2 2
+      0.9,-2 0.9,-2
+      0.9,-2 0.9,-2
+      grid mill origin 0 600 spacing 100 100 nodes 2 2
+      1,-1.9 1,-1.9
+      1,-1.9 1,-1.9
+
+      """
+
+    replaced = read_file_bytes("map.grid")
+    expect run_command("insert map.grid resurvey.txt --replace") == CommandResult {}
+    expect read_file_bytes("map.grid") == replaced
+  })
+}
+
+// The text of a grid with three rows, whose nodes all have one shift.
+fn flat_text(name: Str, layout: Str, columns: Int, shift: Str) -> Text {
+  row = List.filled(columns, "{shift}").join(" ")
+  "grid {name} {layout} nodes {columns} 3\n" + "{row}\n".repeat(3)
+}
+
+test "a refused replace says why, and leaves the file as it was" with scenarios {
+  with_map(() => {
+    if each(false, true) {
+      expect run_command("insert map.grid resurvey.txt --replace") == CommandResult {}
+    }
+
+    (text, reason) = each(
+      (
+        new_dock + flat_text("town", "origin 300 200 spacing 130 100", 6, "1,-2"),
+        "grid town overlaps grid farm, but neither is a finer grid inside the other",
+      ),
+      (
+        flat_text("national", "origin 0 0 spacing 200 400", 7, "2,-2"),
+        "grid national is the base, which can't be replaced",
+      ),
+      (new_dock + new_dock, "there's more than one grid named dock"),
+      (
+        flat_text("farm", "origin 900 200 spacing 25 50", 3, "1,-2"),
+        "the new grid farm leaves out 950.000001 200, which uses the old one. "
+          + "An insert can't change a point outside its grids",
+      ),
+    )
+    write_file("x.txt", text)
+    before = read_file_bytes("map.grid")
+    expect run_command("insert map.grid x.txt --replace") == failed("x.txt: {reason}")
+    expect read_file_bytes("map.grid") == before
+  })
+}
+
+test "a replace keeps the byte order, and a trimmed file's district" with scenarios {
+  with_map(() => {
+    order = each("big", "little")
+    expect run_command("build first.txt -o map.grid --byte-order {order}") == CommandResult {}
+    expect run_command("trim map.grid --district 0 0 450 700 -o west.grid") == CommandResult {}
+    expect run_command("insert west.grid resurvey.txt --replace") == CommandResult {}
+    expect run_command("info west.grid").stdout == """
+      {order}-endian, 3 grids
+      trimmed to east 0 to 450, north 0 to 700
+      national: east 0 to 800, north 0 to 800, spacing 400 x 400, 3 x 3 nodes
+      town: east 300 to 800, north 200 to 400, spacing 100 x 100, 6 x 3 nodes, inside national
+      mill: east 0 to 100, north 600 to 700, spacing 100 x 100, 2 x 2 nodes, inside national
+
+      """
+  })
+}
+
+test "whatever fails, a replace leaves the old file or the new one" with scenarios {
+  with_map(() => check_all_or_nothing("insert map.grid resurvey.txt --replace"))
+}
+
+test "a replace loses nothing to another that runs at the same time" with scenarios {
+  with_map(() => {
+    write_file("dock.txt", new_dock)
+    check_concurrent("insert map.grid resurvey.txt --replace", "insert map.grid dock.txt --replace")
+  })
 }
