@@ -1,4 +1,6 @@
-import ./samples { flat, rect, set_of }
+import random
+import ./grid { Axis }
+import ./samples { District, Sketch, flat, random_grid, rect, set_of, small_world }
 
 fn national() -> Grid { flat("base", 0, 0, 50, 2) }
 
@@ -51,4 +53,64 @@ test "a resurvey may leave out what no point uses, or what another given grid ha
 
   expect replace_grids(set.trimmed(rect(0, 0, 30, 30)), [corner]) succeeds
   expect replace_grids(set.trimmed(rect(0, 0, 31, 30)), [corner]) fails :leaves_out("town", _)
+}
+
+// Edits the list of grids as one would edit a dump, and builds it again after each. Then it tries
+// every point. Returns none for a refusal.
+fn slow_replace(set: GridSet, given: [Grid]) -> GridSet? {
+  if Set.of(given.map(grid => grid.name)).size < given.size { return none }
+
+  var rebuilt = copy set
+  for grid in given {
+    if grid.name == set.grids[0].name { return none }
+    var grids = rebuilt.grids.map(other => if other.name == grid.name { grid } else { other })
+    grids.push_unique(grid)
+    rebuilt = set_of(grids, set.district) catch _ { return none }
+  }
+
+  for x in 0..=24 {
+    for y in 0..=24 {
+      point = Point { x, y }
+      if given.any(grid => grid.extent().contains(point)) { continue }
+      if grid_used(rebuilt, point) != grid_used(set, point) { return none }
+    }
+  }
+
+  rebuilt
+}
+
+fn grid_used(set: GridSet, point: Point) -> Grid? { set.grids[try set.locate(point)] }
+
+// Often the same axis, and otherwise one that's a little different.
+fn nudged(axis: Axis, edit rng: random.Rng) -> Axis {
+  if rng.below(2) == 0 { return axis }
+  Axis {
+    start: axis.start - rng.below(2),
+    step: max(axis.step - rng.below(2), 1),
+    count: max(axis.count + rng.below(4) - 1, 2),
+  }
+}
+
+test "a replace gives what editing a dump would, unless a point outside would change" (
+  sketches: [Sketch; 30],
+  seed: u32,
+  district: District?,
+) {
+  full = small_world(sketches, seed)
+  set = if district is some(wanted) { full.trimmed(wanted.rect()) } else { full }
+  var rng = random.new(seed)
+  for attempt in 0..30 {
+    given = List.filled_by(1 + attempt % 3, _ => {
+      near = full.grids[rng.below(full.grids.size)]
+      name = if rng.below(5) == 0 { "new{rng.below(2)}" } else { "{near.name}" }
+      random_grid(name, nudged(near.x, edit rng), nudged(near.y, edit rng), edit rng)
+    })
+
+    if slow_replace(set, given) is some(expected) {
+      expect replace_grids(set, given) == expected
+      expect replace_grids(expected, given) == expected
+    } else {
+      expect replace_grids(set, given) fails _
+    }
+  }
 }

@@ -52,7 +52,7 @@ pub fn small_world(sketches: [Sketch], seed: u32, scale: Int = 1) -> GridSet {
   set
 }
 
-fn random_grid(name: Str, x: Axis, y: Axis, edit rng: random.Rng) -> Grid {
+pub fn random_grid(name: Str, x: Axis, y: Axis, edit rng: random.Rng) -> Grid {
   rows = List.filled_by(y.count, _ => List.filled_by(x.count, _ => Shift {
     x: i32(rng.below(2_000_000) - 1_000_000),
     y: i32(rng.below(2_000_000) - 1_000_000),
