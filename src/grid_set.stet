@@ -107,6 +107,23 @@ pub fn GridSet.insert(edit self, take grid: Grid) {
 
 // Puts a grid in the place of the one with its name, or at the end if its name is new.
 pub fn GridSet.insert_or_replace(edit self, take grid: Grid) {
+  claim @district == old @district
+  claim if fails { @grids == old @grids }
+  claim if succeeds and (old @grids).all(other => other.name != (old grid).name) {
+    @grids == old @grids + [old grid]
+  }
+
+  claim every at, other in old @grids {
+    if succeeds and other.name == (old grid).name {
+      at > 0 and @grids.size == (old @grids).size and every i, now in @grids {
+        now == if i == at { old grid } else { (old @grids)[i] }
+      }
+    }
+  }
+
+  // A local grid can always replace itself.
+  claim if (old @grids)[1..].has(old grid) { succeeds and @grids == old @grids }
+
   at = @grids.find_where(other => other.name == grid.name) else return @insert(grid)
   if at == 0 { fail Misfit.replaces_base(grid.name) }
   @check_fit(grid)

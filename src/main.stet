@@ -118,6 +118,14 @@ fn build(source_file: cli.File, options: Build) {
 
 // Inserts all of the source's grids or none. Runs on the same file take turns, so none is lost.
 fn insert(file: cli.File, source_file: cli.File, options: Insert) {
+  // What's saved is the replace that was asked for, in the byte order that was read.
+  claim before binary.encode(contents) {
+    last decode returned loaded
+      and last source.read_grids returned given
+      and contents.order == loaded.order
+      and if options.replace { replacing.is_replaced(contents.set, loaded.set, given) }
+  }
+
   text = io.read(source_file.path())
   grids = source.read_grids(text) catch reason { fail failure_in(source_file, "{reason}") }
   io.update(file.path(), saved => {

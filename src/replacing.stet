@@ -19,8 +19,26 @@ pub Refusal is Shown {
 
 // The grids go in one after another. One with a new name is added at the end.
 pub fn replace_grids(set: GridSet, given: [Grid]) -> GridSet {
+  claim if succeeds { is_replaced(result, set, given) }
+  claim if not are_allowed(set, given) { fails }
+
+  // This is the harm that an insert mustn't do.
+  claim if succeeds {
+    every point: Point {
+      if is_outside(point, given) { result.convert(point) == set.convert(point) }
+    }
+  }
+
+  // Grids that are already there are never refused, and change nothing.
+  claim if are_allowed(set, given) and every grid in given { set.grids.has(grid) } {
+    succeeds and result == set
+  }
+
   var replaced = copy set
   for done, grid in given {
+    invariant is_replaced(replaced, set, given[..done]) and are_allowed(set, given[..done])
+    invariant if every each in given { set.grids.has(each) } { replaced == set }
+
     if has_name(given[..done], grid.name) { fail Refusal.named_twice(grid.name) }
     replaced.insert_or_replace(grid)
   }
@@ -32,29 +50,121 @@ pub fn replace_grids(set: GridSet, given: [Grid]) -> GridSet {
     }
   }
 
+  prove every point: Point {
+    if is_outside(point, given) { replaced.convert(point) == set.convert(point) }
+  } by {
+    keeps_conversion(replaced, set, given, point)
+  }
+
   replaced
 }
 
 // Finds a point that uses the grid with this index, and is in none of the given grids.
 fn point_left_out(set: GridSet, at: Size, given: [Grid]) -> Point? {
+  proved require at < set.grids.size
+
+  claim if result is some(point) { set.locate(point) == at and is_outside(point, given) }
+  claim every point: Point {
+    if set.locate(point) == at and is_outside(point, given) { result is not none }
+  }
+
   area = set.area_of(set.grids[at])
 
   // Most resurveys cover the old grid, and need no cutting.
   if given.any(grid => grid.extent().encloses(area)) { return none }
 
-  var holes = holes_in(set, set.grids[at])
-  for grid in given {
-    hole = area.intersection(grid.extent())
-    if not hole.is_empty() { holes.push(hole) }
+  holes = holes_in(set, set.grids[at])
+    + given.map(grid => area.intersection(grid.extent())).filter(hole => not hole.is_empty())
+  prove every point: Point {
+    if area.contains(point) {
+      is_clear_of(point, holes) == (set.locate(point) == at and is_outside(point, given))
+    }
   }
 
-  // Long holes come first, as in `holes_in`.
-  holes.sort_by(hole => -hole.longer_side())
+  clear_point(area, holes)
+}
+
+// Finds a point of the area that's in none of the holes.
+fn clear_point(area: Rect, holes: [Rect]) -> Point? {
+  proved require not area.is_empty()
+
+  claim if result is some(point) { area.contains(point) and is_clear_of(point, holes) }
+  claim every point: Point {
+    if area.contains(point) and is_clear_of(point, holes) { result is not none }
+  }
+
+  // Long holes come first, since they'd cut up every small piece.
+  ordered = holes.sorted_by(hole => -hole.longer_side())
   var pieces: List<Rect> = [area]
-  for hole in holes { pieces = without(pieces, hole) }
+  for done, hole in ordered {
+    invariant every piece in pieces { not piece.is_empty() and area.encloses(piece) }
+    invariant every piece in pieces {
+      every cut in ordered[..done] { piece.intersection(cut).is_empty() }
+    }
+
+    invariant every point: Point {
+      if area.contains(point) and is_clear_of(point, holes) {
+        any piece in pieces { piece.contains(point) }
+      }
+    }
+
+    pieces = without(pieces, hole)
+  }
 
   piece = try pieces.first()
   Point { x: piece.x.low, y: piece.y.low }
 }
 
 fn has_name(grids: [Grid], name: Str) -> Bool { grids.any(grid => grid.name == name) }
+
+// ## The terms that the claims use
+
+// Each given grid is there, the others are unchanged, and the new names follow in their order.
+pub spec fn is_replaced(after: GridSet, before: GridSet, given: [Grid]) -> Bool {
+  after.district == before.district
+    and after.grids.size >= before.grids.size
+    and (every grid in given { after.grids.has(grid) })
+    and (every at, grid in before.grids {
+      after.grids[at].name == grid.name and (is_named(grid, given) or after.grids[at] == grid)
+    })
+    and after.grids[before.grids.size..] == given.filter(grid => not is_named(grid, before.grids))
+}
+
+spec fn is_named(grid: Grid, others: [Grid]) -> Bool {
+  any other in others { other.name == grid.name }
+}
+
+// None has the base's name, and no two have the same.
+spec fn are_allowed(set: GridSet, given: [Grid]) -> Bool {
+  every at, grid in given {
+    grid.name != set.grids[0].name and every earlier in 0..at { given[earlier].name != grid.name }
+  }
+}
+
+spec fn is_outside(point: Point, grids: [Grid]) -> Bool {
+  every grid in grids { not grid.extent().contains(point) }
+}
+
+spec fn is_clear_of(point: Point, holes: [Rect]) -> Bool {
+  every hole in holes { not hole.contains(point) }
+}
+
+pub fn second_replace_changes_nothing(set: GridSet, given: [Grid]) -> Bool {
+  claim succeeds and result
+
+  once = replace_grids(set, given) catch _ { return true }
+  replace_grids(once, given) == once
+}
+
+proof fn keeps_conversion(after: GridSet, before: GridSet, given: [Grid], point: Point) {
+  require is_replaced(after, before, given), is_outside(point, given)
+  require if before.locate(point) is some(at) { not is_named(before.grids[at], given) }
+
+  claim after.convert(point) == before.convert(point)
+
+  prove every at, grid in after.grids {
+    given.has(grid) or (at < before.grids.size and grid == before.grids[at])
+  }
+
+  prove after.locate(point) == before.locate(point)
+}
