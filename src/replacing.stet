@@ -45,6 +45,12 @@ pub fn replace_grids(set: GridSet, given: [Grid]) -> GridSet {
 
   // Like any insert, this mustn't change a point outside the grids that were given.
   for at, grid in set.grids {
+    invariant every point: Point {
+      if set.locate(point) is some(used) and used < at and is_outside(point, given) {
+        not is_named(set.grids[used], given)
+      }
+    }
+
     if has_name(given, grid.name) and point_left_out(set, at, given) is some(point) {
       fail Refusal.leaves_out(grid.name, point)
     }
@@ -75,6 +81,8 @@ fn point_left_out(set: GridSet, at: Size, given: [Grid]) -> Point? {
 
   holes = holes_in(set, set.grids[at])
     + given.map(grid => area.intersection(grid.extent())).filter(hole => not hole.is_empty())
+
+  // What the holes leave is exactly what's been left out.
   prove every point: Point {
     if area.contains(point) {
       is_clear_of(point, holes) == (set.locate(point) == at and is_outside(point, given))
@@ -162,6 +170,7 @@ proof fn keeps_conversion(after: GridSet, before: GridSet, given: [Grid], point:
 
   claim after.convert(point) == before.convert(point)
 
+  // The point's grid is still there, and only the given grids are new, so none can win it.
   prove every at, grid in after.grids {
     given.has(grid) or (at < before.grids.size and grid == before.grids[at])
   }
