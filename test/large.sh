@@ -55,6 +55,13 @@ grep -q 'grid blunder needs a correction' refusal.txt
 [ "$(grep -c ' changed' report.txt)" = 401 ]
 grep -qx '804 seams checked, 0 with a jump over 0.001 m' report.txt
 
+# Replacing all 401 with their blended versions gives the blended file, and so does a second run.
+"$PROGRAM" dump smooth.grid | sed -n '/^grid local0 /,$p' > resurvey.txt
+for run in first second; do
+  "$PROGRAM" insert national.grid resurvey.txt --replace
+  cmp national.grid smooth.grid
+done
+
 # Four million nodes that slope by 0.3, with a blunder that a finer grid covers.
 awk 'BEGIN {
   print "grid base origin 0 0 spacing 1 1 nodes 2001 2001"
