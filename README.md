@@ -8,6 +8,7 @@ eastings and northings in meters, and are kept exactly, to the micrometer.
 
     ./shiftgrid build examples/national.txt -o national.grid --byte-order big
     ./shiftgrid insert national.grid examples/harbor.txt
+    ./shiftgrid insert national.grid examples/harbor.txt --replace  # as after a resurvey
     ./shiftgrid info national.grid
 
     echo '415000 105000 Mill Hill' | ./shiftgrid convert national.grid
@@ -63,6 +64,14 @@ couldn't do the job.
 - **insert** changes the file in place. A new grid has to be finer than the base grid and inside it.
   Two grids may touch, but may overlap only if one is a finer grid inside the other. Their nodes
   needn't line up.
+
+  With `--replace`, a grid that has the name of a local grid replaces it, and takes its place in the
+  file's order. It may have its own origin, spacing and number of nodes, but has to fit among the
+  other grids, including those that were nested in the old one. The base can't be replaced.
+
+  **An insert never changes a point outside the grids that you give it.** So a resurvey that's smaller
+  or has moved is refused if it leaves out a point that uses the old grid, unless another grid in the
+  same text has that point. To give up ground, dump the file, edit it and build it again.
 - **trim** takes the district's west, south, east and north edges, in old coordinates. The new file
   remembers them, and refuses points beyond them.
 
@@ -108,6 +117,11 @@ So grids lie within 100,000 km of 0, and shifts are up to about 2,147 m.
   refused. The file is saved in the byte order that was read.
 - **Inserting.** Grids always nest, after a read, an insert, a trim or a blend. An insert keeps the
   other grids as they were, and changes no point outside the new one.
+- **Replacing.** The file that's saved has each of your grids exactly as you gave it, in the place of
+  the one with its name, or else at the end, in your order. The other grids, the district and the
+  byte order are as they were. Every point outside your grids converts as before. The base's name is
+  refused, and so is a name that comes twice.
+  - The same replace again isn't refused, and changes nothing.
 - **Reversing.** If an old point converts exactly to yours, you get one that does too, within
   1.002 mm of it along each axis, or else a refusal that names two points. Those two are always over
   1 mm apart, and both convert to within a micrometer of yours. A gap is only blamed if some grid
@@ -158,6 +172,8 @@ of the point that you gave. That holds for steep grids too.
 - A steep grid's count of pairs, and which is the worst, against a sorted list of them all.
 - That `insert` accepts every grid that fits, such as one that only touches another. Its claim says
   so, but by the code's own test of what fits.
+- That `--replace` refuses only the base, a repeated name, a grid that doesn't fit and a point that's
+  left out, against a slow model that rebuilds the file and tries every point. That it can't crash.
 - How much an untied node within the width changes, against a slow model. That no jump is left where
   nodes line up and every grid is blended.
 - That `blend` can't crash, and refuses no correction that's within the limit. That it refuses a
@@ -166,8 +182,8 @@ of the point that you gave. That holds for steep grids too.
 - That a trim keeps no more cells than it needs.
 - Reading and writing grid text and lists of points, the text of reports, and that each command
   passes on your grids, points and options, and its own exit code.
-- That a refused insert or blend leaves the file as it was. That a crash or a second run during
-  `build`, `trim`, `blend` or `insert` leaves a whole file, and loses no insert.
+- That a refused insert, replace or blend leaves the file as it was. That a crash or a second run
+  during `build`, `trim`, `blend` or `insert` leaves a whole file, and loses no insert.
 
 The claims are beside the code. Their longer definitions and proofs are in files of their own in
 src/: bilinear.stet for interpolating, slopes.stet, unit_steps.stet and corner_bound.stet for
@@ -182,3 +198,4 @@ If the base's shifts change by over half somewhere, `reverse` first cuts it arou
 which took 0.7 s for 2,500 of them and 15 s for 40,000.
 Blending a grid of 2,000 by 2,000 nodes took under a second at any width, in 160 MB, and one of
 6,000 by 6,000 took 7 s, in 1.4 GB. Blending 40,000 small grids took 10 s.
+Replacing a grid of 6,000 by 6,000 nodes took 2 s, in 1.4 GB, and replacing 40,000 small ones 9 s.
