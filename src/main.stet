@@ -123,7 +123,10 @@ fn insert(file: cli.File, source_file: cli.File, options: Insert) {
     last decode returned loaded
       and last source.read_grids returned given
       and contents.order == loaded.order
-      and if options.replace { replacing.is_replaced(contents.set, loaded.set, given) }
+      and if options.replace {
+        replacing.is_replaced(contents.set, loaded.set, given)
+          and replacing.keeps_points_outside(contents.set, loaded.set, given)
+      }
   }
 
   text = io.read(source_file.path())

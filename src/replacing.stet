@@ -23,11 +23,7 @@ pub fn replace_grids(set: GridSet, given: [Grid]) -> GridSet {
   claim if not are_allowed(set, given) { fails }
 
   // This is the harm that an insert mustn't do.
-  claim if succeeds {
-    every point: Point {
-      if is_outside(point, given) { result.convert(point) == set.convert(point) }
-    }
-  }
+  claim if succeeds { keeps_points_outside(result, set, given) }
 
   // Grids that are already there are never refused, and change nothing.
   claim if are_allowed(set, given) and every grid in given { set.grids.has(grid) } {
@@ -136,6 +132,12 @@ pub spec fn is_replaced(after: GridSet, before: GridSet, given: [Grid]) -> Bool 
       after.grids[at].name == grid.name and (is_named(grid, given) or after.grids[at] == grid)
     })
     and after.grids[before.grids.size..] == given.filter(grid => not is_named(grid, before.grids))
+}
+
+pub spec fn keeps_points_outside(after: GridSet, before: GridSet, given: [Grid]) -> Bool {
+  every point: Point {
+    if is_outside(point, given) { after.convert(point) == before.convert(point) }
+  }
 }
 
 spec fn is_named(grid: Grid, others: [Grid]) -> Bool {
