@@ -67,7 +67,8 @@ couldn't do the job.
 
   With `--replace`, a grid that has the name of a local grid replaces it, and takes its place in the
   file's order. It may have its own origin, spacing and number of nodes, but has to fit among the
-  other grids, including those that were nested in the old one. The base can't be replaced.
+  other grids, including those that were nested in the old one. The base can't be replaced. Names
+  have to match exactly: a grid with a mistyped name is added if it fits, and the old one stays.
 
   **An insert never changes a point outside the grids that you give it.** So a resurvey that's smaller
   or has moved is refused if it leaves out a point that uses the old grid, unless another grid in the
@@ -117,22 +118,23 @@ So grids lie within 100,000 km of 0, and shifts are up to about 2,147 m.
   refused. The file is saved in the byte order that was read.
 - **Inserting.** Grids always nest, after a read, an insert, a trim or a blend. An insert keeps the
   other grids as they were, and changes no point outside the new one.
-- **Replacing.** The file that's saved has each of your grids exactly as you gave it, in the place of
-  the one with its name, or else at the end, in your order. The other grids, the district and the
-  byte order are as they were. Every point outside your grids converts as before. The base's name is
-  refused, and so is a name that comes twice.
+- **Replacing.** The new file has each of your grids exactly as you gave it, in the place of the one
+  with its name, or else at the end, in your order. The other grids, the district and the byte order
+  are as they were. Every point outside your grids converts as before. The base's name is refused,
+  and so is a name that comes twice.
   - The same replace again isn't refused, and changes nothing.
-- **Reversing.** If an old point converts exactly to yours, you get one that does too, within
-  1.002 mm of it along each axis, or else a refusal that names two points. Those two are always over
-  1 mm apart, and both convert to within a micrometer of yours. A gap is only blamed if some grid
-  would have shifted a point there, but that point uses another grid. The search can't crash.
-  - That's so however large the grids are, if no grid's shift, before rounding, changes by more than
-    half the distance between two points, taking the larger of east and north for both. A file with
-    no steep grid always meets that. It's also so if each cell that changes by more lies wholly
-    inside one finer grid.
-  - Otherwise your point may be refused as too steep, even if it has an answer, but only within
-    2,148 m of a steep grid. The rest holds there too, so it never comes back as another place, and
-    isn't said to be outside or in a gap if an old point converts exactly to it.
+- **Reversing.** If an old point converts exactly to yours, then yours never comes back as another
+  place, and is never said to be outside or in a gap. One of three things happens:
+  - You get a point that converts exactly to yours, within 1.002 mm of that old one along each axis.
+  - It's refused as having two old points. The two that are named are over 1 mm apart, and both
+    convert to within a micrometer of yours.
+  - It's refused as too steep. That can happen anywhere in a steep grid or within 2,148 m of it, even
+    far from the bad node. It takes a cell that isn't wholly inside one finer grid, and whose
+    shift changes by more than half the distance between two of its points. Both are measured before
+    rounding, by the larger of east and north.
+
+  For any point, a gap is only blamed if some grid would have shifted an old point there, but that
+  old point uses another grid. The search for a point can't crash.
 - **Checking.** Wherever a step across an edge goes from one grid into another that reaches that
   edge, and the shift jumps by over the tolerance plus 3 micrometers, `check` lists that seam and
   exits with 1, unless it can't print. Each jump that it lists is the true difference between the
@@ -164,24 +166,29 @@ of the point that you gave. That holds for steep grids too.
 **Only tested:**
 - That `reverse` answers a point that rounding skips, so that no old point converts to it exactly,
   and which reason it gives when there's no answer.
-- That `reverse` answers a point where shifts change by over half, if it has just one old point.
+- That `reverse` answers a point that has just one old point, in a small grid whose shifts change by
+  over half. In a large, fine grid it often doesn't: one slipped node can cost most points their
+  answers.
 - That a covered cell costs a converted point no answer in a file that also has a bad cell in the
   open.
-- That `check` lists no seam against a grid that isn't the one beyond the edge, against a walk over
-  the whole map.
+- That `check` lists no seam that's within the tolerance, and exits with 0 for a good file. That it
+  lists no seam against a grid that isn't the one beyond the edge, against a walk over the whole map.
 - A steep grid's count of pairs, and which is the worst, against a sorted list of them all.
 - That `insert` accepts every grid that fits, such as one that only touches another. Its claim says
   so, but by the code's own test of what fits.
 - That `--replace` refuses only the base, a repeated name, a grid that doesn't fit and a point that's
-  left out, against a slow model that rebuilds the file and tries every point. That it can't crash.
+  left out, against a slow model that rebuilds the file and tries every point.
 - How much an untied node within the width changes, against a slow model. That no jump is left where
   nodes line up and every grid is blended.
-- That `blend` can't crash, and refuses no correction that's within the limit. That it refuses a
-  shift that's too large to store, and an output that's its input. Its count of changed nodes, and
-  which nodes it names.
+- That `blend` refuses no correction that's within the limit. That it refuses a shift that's too
+  large to store, and an output that's its input. Its count of changed nodes, and which nodes it
+  names.
 - That a trim keeps no more cells than it needs.
-- Reading and writing grid text and lists of points, the text of reports, and that each command
-  passes on your grids, points and options, and its own exit code.
+- That nothing else can crash, such as an insert, a replace, a trim, a blend, or the setup that
+  `reverse` does before its first point.
+- Reading and writing grid text and lists of points, and the text of reports. That each command hands
+  your grids, points and options to the proved code, saves or prints its answer, and passes on its
+  exit code.
 - That a refused insert, replace or blend leaves the file as it was. That a crash or a second run
   during `build`, `trim`, `blend` or `insert` leaves a whole file, and loses no insert.
 
