@@ -63,3 +63,87 @@ I tried each of these. They follow the ticket, README.md or NOTES.md, but could 
 - Odd numbers, labels and bytes in lists of points, 200,000 refusals, and full or closed outputs.
 - Forty replaces and inserts on one file at once, and killing a replace of four million nodes.
 - Replaces among 40,000 grids. Blends that leave a jump, which were reported, with exit code 1.
+
+## 2027-01-09, second review, of 40dfe66
+Three bugs: one is slowness, and two are small faults in reports on a trimmed file. I found no wrongly
+converted point, lost data or panic. The code is as it was in the review above, so its bug is still open.
+
+### Bug 1: one slipped node in a 10 m grid makes `reverse` take minutes, all over that grid
+Unlike the bug above, this needs just one local grid. It's 10 km square, with `900,-700` for `90,-70`
+at 30 30. Every point is over 7 km from that node.
+
+    awk -v slip=900,-700 'BEGIN {
+      print "grid base origin 0 0 spacing 50000 50000 nodes 2 2\n90,-70 90,-70\n90,-70 90,-70"
+      print "grid town origin 0 0 spacing 10 10 nodes 1001 1001"
+      for (j = 0; j < 1001; j++) {
+        for (i = 0; i < 1001; i++) printf "%s ", (i == 3 && j == 3 ? slip : "90,-70")
+        print ""
+      }
+    }' > town.txt
+    awk 'BEGIN { for (i = 0; i < 200000; i++) print 5000 + i % 4000, 5000 + i / 50 }' > points.txt
+    shiftgrid build town.txt -o town.grid
+    time shiftgrid reverse town.grid points.txt > /dev/null
+
+- **Right:** seconds. No shift carries a point of the bad cells that far, and with `slip=90,-70` it
+  takes 0.08 s. README.md warns that a steep grid is slower, but gives at most 2 s for 10,000 points.
+- **Seen:** 144 s, or 7 s for each 10,000, with the same answers and exit code 0. One node left as
+  `0,0` in a 1 m grid cost 8 s for 10,000.
+
+### Bug 2: a file passes `check`, but a district that's cut from it fails
+`town` and `farm` meet only at a corner, and the district's west edge runs through it.
+
+    grid base origin 0 0 spacing 1000 1000 nodes 2 2
+    1,1 1,1
+    1,1 1,1
+    grid town origin 200 200 spacing 200 200 nodes 2 2
+    1.0008,1 1.0008,1
+    1.0008,1 1.0008,1
+    grid farm origin 400 400 spacing 300 300 nodes 2 2
+    0.9992,1 0.9992,1
+    0.9992,1 0.9992,1
+
+Build that as full.grid, and run `trim full.grid --district 400 0 1000 1000 -o part.grid`.
+
+- **Right:** `check part.grid` exits with 0, as `check full.grid` does. NOTES.md says that `check`
+  doesn't compare grids that meet only at a corner, and that a trim's cuts aren't seams.
+- **Seen:** it exits with 1, and prints `town, north edge, against farm: 0.0016 m at 400 400`. That
+  step is real, so the owner may rather have both fail (item 7 above). It passes if the west edge is a
+  micrometer to either side. `blend` refuses a trimmed file, so whoever gets the district can't mend it.
+
+### Bug 3: `info` on a trimmed file says that a grid is inside the one beside it
+Take the same text with `farm` at `origin 400 200`, so that the two share an edge, and trim it the same
+way. It takes a district whose edge runs along a grid's edge, as a town's boundary may.
+
+- **Right:** `town` is `inside base`, as `info full.grid` says. It has no area in common with `farm`.
+- **Seen:** `town: east 200 to 400, ... inside farm`, and then `farm: east 400 to 700, ...`.
+
+### For the owner to decide
+I tried each of these. They follow README.md or NOTES.md, but could hurt a user.
+1. **A slip in a fine grid costs points in a good grid their `reverse` answers.** With bug 1's `town` at
+   5 m and 801 by 801 nodes, 839 of 1,000 converted points just east of it were refused as too steep.
+   One is 4091 1930, whose only old point, 4001 2000, uses the base and is 4 km from the bad node.
+2. **`-o` replaces any file but the input, and says nothing.** Running `build` again on the first text
+   undoes every insert and replace since. `trim full.grid ... -o survey.txt` overwrote the grid text.
+3. **A list with point numbers first is converted wrongly, with exit code 0,** if the grids reach that
+   near 0. `7 300 250` gave `8.000000 301.000000 250`. So it goes for `1 000 300`, with a space in its
+   thousands, and for a list that's cut inside its last number.
+4. **A rounded spacing leaves a sliver of the base between two grids.** Three cells of 33.333333 m end a
+   micrometer short of the next grid. A 1.8 mm step there passed `check`. Where both grids agreed on
+   a shift 0.3 m from the base's, `blend` replaced it with the base's. With no sliver, it was kept.
+5. **`reverse` can blame a jump in a file that passes `check`.** A 0.5 mm jump leaves a gap, and a point
+   in it is refused, though an overlap of that size is answered.
+6. **`reverse` is slower among close tiles than README.md's 26 s for a million points suggests.** With
+   no bad node, 100,000 points took 1.6 s among 2,500 scattered grids, 10 s among 2,500 adjoining
+   tiles of 100 m, and 32 s among 10,000 of 50 m. `convert` took 0.6 s, 0.6 s and 2.3 s.
+7. **A replace that's refused for a mistake in a grid's text names the line, but not the grid,** as
+   with a spacing of 0 or a short row. The ticket asks for the name "if any grid can't go in".
+
+### What I tried
+- One command against another, on 2,000 random files and 5,600 trims along grids' edges: `info` and
+  `check` before and after a trim, trimming twice, and replacing before or after a trim. Also `check`,
+  `blend` and `reverse` with the grids shuffled and the byte order changed.
+- A 2.3 GB file through `build`, `convert`, `insert`, `dump` and `trim`. Also 40,000 tiles, 2,000 levels
+  of nesting, 10,000 grids along one edge, two million rows, and 3 million points with CR line ends.
+- Points typed at a terminal, slow and non-blocking pipes, closed streams, signals, and a limit on file
+  size. Outputs that are pipes or folders. Sixty inserts at once through three paths to one file.
+- Byte-order marks in lists, repeated options, negative districts, and the largest numbers that parse.
