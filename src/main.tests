@@ -916,3 +916,58 @@ test "a replace loses nothing to another that runs at the same time" with scenar
     check_concurrent("insert map.grid resurvey.txt --replace", "insert map.grid dock.txt --replace")
   })
 }
+
+// The town and the farm meet only at 400 400, and the dock is beside the farm.
+const neighbors = """
+  grid base origin 0 0 spacing 1000 1000 nodes 2 2
+  1,1 1,1
+  1,1 1,1
+  grid town origin 200 200 spacing 100 100 nodes 3 3
+  1.0008,1 1.0008,1 1.0008,1
+  1.0008,1 1.0008,1 1.0008,1
+  1.0008,1 1.0008,1 1.0008,1
+  grid farm origin 400 400 spacing 300 300 nodes 2 2
+  0.9992,1 0.9992,1
+  0.9992,1 0.9992,1
+  grid dock origin 300 500 spacing 100 100 nodes 2 2
+  1,1 1,1
+  1,1 1,1
+  grid barn origin 500 500 spacing 50 50 nodes 2 2
+  0.9992,1 0.9992,1
+  0.9992,1 0.9992,1
+
+  """
+
+// Runs a test's commands on a machine where the neighbors have been built as map.grid.
+fn with_neighbors(scene: fn()) {
+  with_tool(() => {
+    write_file("first.txt", neighbors)
+    expect run_command("build first.txt -o map.grid") == CommandResult {}
+    scene()
+  })
+}
+
+test "a replace refuses a mistyped name that no point would use" with scenarios {
+  with_neighbors(() => {
+    write_file(
+      "typo.txt",
+      """
+        grid mill origin 0 800 spacing 100 100 nodes 2 2
+        1.5,1 1.5,1
+        1.5,1 1.5,1
+        grid Town origin 200 200 spacing 200 200 nodes 2 2
+        1.5,1 1.5,1
+        1.5,1 1.5,1
+        """,
+    )
+    before = read_file_bytes("map.grid")
+    expect run_command("insert map.grid typo.txt --replace")
+      == failed("typo.txt: there's no grid Town to replace, and no point would use it as a new one")
+    expect read_file_bytes("map.grid") == before
+
+    // Only a replace asks that.
+    expect run_command("insert map.grid typo.txt") == CommandResult {}
+    write_file("both.txt", run_command("dump map.grid").stdout)
+    expect run_command("build both.txt -o both.grid") == CommandResult {}
+  })
+}
