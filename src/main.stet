@@ -126,6 +126,7 @@ fn insert(file: cli.File, source_file: cli.File, options: Insert) {
       and if options.replace {
         replacing.is_replaced(contents.set, loaded.set, given)
           and replacing.keeps_points_outside(contents.set, loaded.set, given)
+          and replacing.uses_added_grids(contents.set, loaded.set)
       }
   }
 

@@ -25,6 +25,9 @@ pub fn replace_grids(set: GridSet, given: [Grid]) -> GridSet {
   // This is the harm that an insert mustn't do.
   claim if succeeds { keeps_points_outside(result, set, given) }
 
+  // No grid is added in vain.
+  claim if succeeds { uses_added_grids(result, set) }
+
   // Grids that are already there are never refused, and change nothing.
   claim if are_allowed(set, given) and every grid in given { set.grids.has(grid) } {
     succeeds and result == set
@@ -137,6 +140,13 @@ pub spec fn is_replaced(after: GridSet, before: GridSet, given: [Grid]) -> Bool 
 pub spec fn keeps_points_outside(after: GridSet, before: GridSet, given: [Grid]) -> Bool {
   every point: Point {
     if is_outside(point, given) { after.convert(point) == before.convert(point) }
+  }
+}
+
+// Some point uses each grid that has a new name.
+pub spec fn uses_added_grids(after: GridSet, before: GridSet) -> Bool {
+  every at, grid in after.grids {
+    is_named(grid, before.grids) or any point: Point { after.locate(point) == at }
   }
 }
 

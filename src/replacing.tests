@@ -68,15 +68,17 @@ fn slow_replace(set: GridSet, given: [Grid]) -> GridSet? {
     rebuilt = set_of(grids, set.district) catch _ { return none }
   }
 
+  var unused = given.filter(grid => set.grids.all(other => other.name != grid.name))
   for x in 0..=24 {
     for y in 0..=24 {
       point = Point { x, y }
+      unused.retain(grid => grid_used(rebuilt, point) != grid)
       if given.any(grid => grid.extent().contains(point)) { continue }
       if grid_used(rebuilt, point) != grid_used(set, point) { return none }
     }
   }
 
-  rebuilt
+  if unused.is_empty() { rebuilt } else { none }
 }
 
 fn grid_used(set: GridSet, point: Point) -> Grid? { set.grids[try set.locate(point)] }
@@ -91,7 +93,7 @@ fn nudged(axis: Axis, edit rng: random.Rng) -> Axis {
   }
 }
 
-test "a replace gives what editing a dump would, unless a point outside would change" (
+test "a replace gives what editing a dump would, unless it changes too much or adds in vain" (
   sketches: [Sketch; 30],
   seed: u32,
   district: District?,
