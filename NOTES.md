@@ -1,10 +1,7 @@
 # Notes
 
 ## Open questions about the spec
-- **May a resurvey give up ground?** The ticket for `--replace` lets it have its own origin and size.
-  But if it's smaller or has moved, the points that it leaves out would silently go to another grid.
-  That breaks rule 6, which the ticket doesn't name, so such a replace is refused. If you want it
-  allowed, rule 6 has to become "no point outside the new grid and the one that it replaces".
+None.
 
 ## Rules that must always hold
 1. My point is shifted by the finest grid that contains it, and a shared edge always goes the same way.
@@ -28,6 +25,7 @@
 14. After a replace, my file has each of the text's grids exactly as I gave it, and every other grid
     as it was.
 15. Running the same replace a second time changes nothing.
+16. After a replace, some point uses each grid that it added.
 
 ## Other rules
 - Coordinates are eastings and northings in meters, on a plane. Nothing wraps around at 180 degrees.
@@ -74,6 +72,9 @@
   if the grid that it would go to has the same shift there. The refusal names the old grid and one
   such point, and comes only if all the grids fit. So a resurvey may leave out what's beyond the
   district, under a grid that outranks the old one, or in another of the text's grids.
+- A replace is refused for a new grid that no point would use only if nothing else refuses it. It
+  names the first in the text. One point of the district is enough, even on an edge. A grid whose
+  name is already in the file needs none.
 - In a trimmed file, a grid only has to nest within the district, and one that's wholly outside it
   can't be inserted.
 - A trim's district has to share an area with the file. Trimming again keeps what the two districts

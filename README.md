@@ -67,8 +67,16 @@ couldn't do the job.
 
   With `--replace`, a grid that has the name of a local grid replaces it, and takes its place in the
   file's order. It may have its own origin, spacing and number of nodes, but has to fit among the
-  other grids, including those that were nested in the old one. The base can't be replaced. Names
-  have to match exactly: a grid with a mistyped name is added if it fits, and the old one stays.
+  other grids, including those that were nested in the old one. The base can't be replaced.
+
+  Names have to match exactly, and a grid with a new name is added. `--replace` refuses it if, once
+  all the grids are in, no point would use it. **A mistyped name still gets in if the grid fits and
+  any point uses it,** and the old grid stays:
+  - If it's finer than the old grid and inside it, its points get the new shifts.
+  - If it's coarser and reaches past the old grid, only the points beyond that get the new shifts.
+  - If it shares no area with the old grid, it's added like any other.
+
+  A name that's mistyped as another local grid's is taken for a resurvey of that one.
 
   **An insert never changes a point outside the grids that you give it.** So a resurvey that's smaller
   or has moved is refused if it leaves out a point that uses the old grid, unless another grid in the
@@ -121,7 +129,7 @@ So grids lie within 100,000 km of 0, and shifts are up to about 2,147 m.
 - **Replacing.** The new file has each of your grids exactly as you gave it, in the place of the one
   with its name, or else at the end, in your order. The other grids, the district and the byte order
   are as they were. Every point outside your grids converts as before. The base's name is refused,
-  and so is a name that comes twice.
+  and so is a name that comes twice. Some point uses each grid that was added.
   - The same replace again isn't refused, and changes nothing.
 - **Reversing.** If an old point converts exactly to yours, then yours never comes back as another
   place, and is never said to be outside or in a gap. One of three things happens:
@@ -176,8 +184,9 @@ of the point that you gave. That holds for steep grids too.
 - A steep grid's count of pairs, and which is the worst, against a sorted list of them all.
 - That `insert` accepts every grid that fits, such as one that only touches another. Its claim says
   so, but by the code's own test of what fits.
-- That `--replace` refuses only the base, a repeated name, a grid that doesn't fit and a point that's
-  left out, against a slow model that rebuilds the file and tries every point.
+- That `--replace` refuses only the base, a repeated name, a grid that doesn't fit, a point that's
+  left out and a new grid that no point uses, against a slow model that rebuilds the file and tries
+  every point. Which grid a refusal names.
 - How much an untied node within the width changes, against a slow model. That no jump is left where
   nodes line up and every grid is blended.
 - That `blend` refuses no correction that's within the limit. That it refuses a shift that's too

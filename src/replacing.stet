@@ -4,7 +4,10 @@ import ./grid { Grid }
 import ./grid_set { GridSet }
 import ./patches { holes_in, without }
 
-pub type Refusal = named_twice(grid: Text) | leaves_out(grid: Text, point: Point)
+pub type Refusal =
+  | named_twice(grid: Text)
+  | leaves_out(grid: Text, point: Point)
+  | unused(grid: Text)
 
 pub Refusal is Shown {
   fn text(self) -> Text {
@@ -13,6 +16,7 @@ pub Refusal is Shown {
       :leaves_out(grid, point) =>
         "the new grid {grid} leaves out {point.short()}, which uses the old one. "
           + "An insert can't change a point outside its grids"
+      :unused(grid) => "there's no grid {grid} to replace, and no point would use it as a new one"
     }
   }
 }
@@ -50,8 +54,15 @@ pub fn replace_grids(set: GridSet, given: [Grid]) -> GridSet {
       }
     }
 
-    if has_name(given, grid.name) and point_left_out(set, at, given) is some(point) {
+    if has_name(given, grid.name) and point_using(set, at, outside: given) is some(point) {
       fail Refusal.leaves_out(grid.name, point)
+    }
+  }
+
+  // A grid that's added under finer ones is most likely a resurvey whose name was mistyped.
+  for at in set.grids.size..replaced.grids.size {
+    if point_using(replaced, at, outside: []) is none {
+      fail Refusal.unused(replaced.grids[at].name)
     }
   }
 
@@ -64,27 +75,27 @@ pub fn replace_grids(set: GridSet, given: [Grid]) -> GridSet {
   replaced
 }
 
-// Finds a point that uses the grid with this index, and is in none of the given grids.
-fn point_left_out(set: GridSet, at: Size, given: [Grid]) -> Point? {
+// Finds a point that uses the grid with this index, and is outside all of some grids.
+fn point_using(set: GridSet, at: Size, outside: [Grid]) -> Point? {
   proved require at < set.grids.size
 
-  claim if result is some(point) { set.locate(point) == at and is_outside(point, given) }
+  claim if result is some(point) { set.locate(point) == at and is_outside(point, outside) }
   claim every point: Point {
-    if set.locate(point) == at and is_outside(point, given) { result is not none }
+    if set.locate(point) == at and is_outside(point, outside) { result is not none }
   }
 
   area = set.area_of(set.grids[at])
 
   // Most resurveys cover the old grid, and need no cutting.
-  if given.any(grid => grid.extent().encloses(area)) { return none }
+  if outside.any(grid => grid.extent().encloses(area)) { return none }
 
   holes = holes_in(set, set.grids[at])
-    + given.map(grid => area.intersection(grid.extent())).filter(hole => not hole.is_empty())
+    + outside.map(grid => area.intersection(grid.extent())).filter(hole => not hole.is_empty())
 
-  // What the holes leave is exactly what's been left out.
+  // What the holes leave is exactly what's wanted.
   prove every point: Point {
     if area.contains(point) {
-      is_clear_of(point, holes) == (set.locate(point) == at and is_outside(point, given))
+      is_clear_of(point, holes) == (set.locate(point) == at and is_outside(point, outside))
     }
   }
 

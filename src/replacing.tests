@@ -55,6 +55,41 @@ test "a resurvey may leave out what no point uses, or what another given grid ha
   expect replace_grids(set.trimmed(rect(0, 0, 31, 30)), [corner]) fails :leaves_out("town", _)
 }
 
+test "a new grid has to have a point of its own, once all the grids are in" {
+  set = set_of([national(), town()])
+  typo = flat("Town", 20, 20, 20, 1)
+  expect replace_grids(set, [farm(), typo]) fails :unused("Town")
+
+  // These are finer than the town, and a micrometer larger.
+  expect replace_grids(set, [flat("Town", 20, 20, 5, 4)]) succeeds
+  expect replace_grids(set, [flat("Town", 20, 20, 21, 1)]) succeeds
+
+  // The first in the text is named, even if it's later grids that cover it.
+  wide = flat("wide", 60, 60, 20, 1)
+  tiles = [(60, 60), (70, 60), (60, 70), (70, 70)].map(((x, y)) => flat("t{x}-{y}", x, y, 5, 2))
+  expect replace_grids(set, [wide, typo] + tiles) fails :unused("wide")
+  expect replace_grids(set, [typo, wide] + tiles) fails :unused("Town")
+  expect replace_grids(set, [wide] + tiles[1..]) succeeds
+}
+
+test "only a point in the district counts as using a new grid" {
+  set = set_of([national(), town()])
+  wider = flat("Town", 20, 20, 21, 1)
+  expect replace_grids(set.trimmed(rect(0, 0, 40, 40)), [wider]) fails :unused("Town")
+  expect replace_grids(set.trimmed(rect(0, 0, 41, 40)), [wider]) succeeds
+  expect replace_grids(set.trimmed(rect(0, 0, 60, 60)), [flat("mill", 60, 60, 5, 1)]) succeeds
+}
+
+test "a grid that no point uses may still be replaced, and other refusals come first" {
+  typo = flat("Town", 20, 20, 20, 1)
+  expect replace_grids(set_of([national(), town(), typo]), [typo]) succeeds
+
+  set = set_of([national(), town(), farm()])
+  expect replace_grids(set, [typo, flat("mill", 95, 0, 10, 1)]) fails :not_inside_base("mill", _)
+  expect replace_grids(set, [typo, farm(), farm()]) fails :named_twice("farm")
+  expect replace_grids(set, [typo, flat("farm", 40, 20, 10, 1)]) fails :leaves_out("farm", _)
+}
+
 // Edits the list of grids as one would edit a dump, and builds it again after each. Then it tries
 // every point. Returns none for a refusal.
 fn slow_replace(set: GridSet, given: [Grid]) -> GridSet? {
