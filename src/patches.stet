@@ -2,6 +2,7 @@
 //
 // A gentle grid is one patch. Any other is cut around the grids that outrank it, so that what's
 // stored under those can't slow a search down, or make it give up.
+import random
 import ./gentle { close_nodes_are_gentle, has_bad_cell, has_gentle_cells }
 import ./geometry { Point, Rect }
 import ./grid { Grid }
@@ -55,22 +56,7 @@ fn Patches.of_grid(set: GridSet, at: Size) -> Patches {
   }
 
   holes = holes_in(set, grid)
-  var pieces: List<Rect> = [area]
-  for i, hole in holes {
-    invariant every piece in pieces { not piece.is_empty() and area.encloses(piece) }
-    invariant every point: Point {
-      if set.locate(point) == at {
-        any piece in pieces { piece.contains(point) }
-      }
-    }
-
-    invariant every piece in pieces {
-      every done in holes[..i] { piece.intersection(done).is_empty() }
-    }
-
-    pieces = without(pieces, hole)
-  }
-
+  pieces = without(area, holes)
   prove every piece in pieces {
     if has_bad_cell(grid, piece) { has_uncovered_bad_cell(set, grid) }
   } by {
@@ -83,7 +69,7 @@ fn Patches.of_grid(set: GridSet, at: Size) -> Patches {
   }
 }
 
-// Where other grids outrank this one. Long holes come first, since they'd cut up every small piece.
+// Where other grids outrank this one.
 pub fn holes_in(set: GridSet, grid: Grid) -> List<Rect> {
   spec area = set.area_of(grid)
 
@@ -105,7 +91,7 @@ pub fn holes_in(set: GridSet, grid: Grid) -> List<Rect> {
     if not hole.is_empty() and outranks(other, grid) { holes.push(hole) }
   }
 
-  holes.sorted_by(hole => -hole.longer_side())
+  holes
 }
 
 fn Patch.new(set: GridSet, at: Size, area: Rect) -> Patch {
@@ -120,32 +106,50 @@ fn Patch.new(set: GridSet, at: Size, area: Rect) -> Patch {
   Patch { grid: at, area, steep_shifts }
 }
 
-pub fn without(pieces: [Rect], hole: Rect) -> List<Rect> {
-  proved require every piece in pieces { not piece.is_empty() }
+// Rectangles that have all of the area's points but the holes'.
+pub fn without(area: Rect, holes: [Rect]) -> List<Rect> {
+  proved require not area.is_empty()
 
-  claim every part in result {
-    not part.is_empty()
-      and part.intersection(hole).is_empty()
-      and any piece in pieces { piece.encloses(part) }
+  claim every piece in result {
+    not piece.is_empty()
+      and area.encloses(piece)
+      and every hole in holes { piece.intersection(hole).is_empty() }
   }
 
   claim every point: Point {
-    every piece in pieces {
-      if piece.contains(point) and not hole.contains(point) {
-        any part in result { part.contains(point) }
-      }
+    if area.contains(point) and is_clear_of(point, holes) {
+      any piece in result { piece.contains(point) }
     }
   }
 
-  var rest = List<Rect>()
-  for piece in pieces {
-    if piece.intersection(hole).is_empty() { rest.push(piece) } else { rest += piece.around(hole) }
+  inside = holes.filter(hole => not area.intersection(hole).is_empty())
+  if inside.is_empty() { return [area] }
+  if inside.any(hole => hole.encloses(area)) { return [] }
+
+  // Each cut runs on until it meets an earlier one. So n holes that are taken along a line can make
+  // n² pieces, but at random they make about n log n. The seed is the same in every run.
+  var rng = random.new(inside.size), pieces = List<Rect>()
+  parts = area.around(inside[rng.below(inside.size)])
+  for done, part in parts {
+    invariant every point: Point {
+      every each in parts[..done] {
+        if each.contains(point) and is_clear_of(point, inside) {
+          any piece in pieces { piece.contains(point) }
+        }
+      }
+    }
+
+    pieces += without(part, inside)
   }
 
-  rest
+  pieces
 }
 
 // ## The terms that the claims use
+
+pub spec fn is_clear_of(point: Point, holes: [Rect]) -> Bool {
+  every hole in holes { not hole.contains(point) }
+}
 
 pub spec fn Patches.fit(self, set: GridSet) -> Bool {
   (every patch in @used { is_used(set, patch) })

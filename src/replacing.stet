@@ -2,7 +2,7 @@
 import ./geometry { Point, Rect }
 import ./grid { Grid }
 import ./grid_set { GridSet }
-import ./patches { holes_in, without }
+import ./patches { holes_in, is_clear_of, without }
 
 pub type Refusal =
   | named_twice(grid: Text)
@@ -111,25 +111,23 @@ fn clear_point(area: Rect, holes: [Rect]) -> Point? {
     if area.contains(point) and is_clear_of(point, holes) { result is not none }
   }
 
-  // Long holes come first, since they'd cut up every small piece.
+  clear = without(area, holes)
+  if clear.is_empty() { return none }
+
+  // Those were cut at random, so a refusal's point is chosen by going around the longest holes
+  // first, on the first side that has anything clear.
   ordered = holes.sorted_by(hole => -hole.longer_side())
-  var pieces: List<Rect> = [area]
+  var piece = area
   for done, hole in ordered {
-    invariant every piece in pieces { not piece.is_empty() and area.encloses(piece) }
-    invariant every piece in pieces {
-      every cut in ordered[..done] { piece.intersection(cut).is_empty() }
-    }
+    invariant not piece.is_empty() and area.encloses(piece)
+    invariant every cut in ordered[..done] { piece.intersection(cut).is_empty() }
 
-    invariant every point: Point {
-      if area.contains(point) and is_clear_of(point, holes) {
-        any piece in pieces { piece.contains(point) }
-      }
-    }
-
-    pieces = without(pieces, hole)
+    if piece.intersection(hole).is_empty() { continue }
+    piece = piece.around(hole)
+        .first_where(part => clear.any(each => not each.intersection(part).is_empty()))
+      else panic("what's clear in the piece is outside the hole")
   }
 
-  piece = try pieces.first()
   Point { x: piece.x.low, y: piece.y.low }
 }
 
@@ -174,10 +172,6 @@ spec fn are_allowed(set: GridSet, given: [Grid]) -> Bool {
 
 spec fn is_outside(point: Point, grids: [Grid]) -> Bool {
   every grid in grids { not grid.extent().contains(point) }
-}
-
-spec fn is_clear_of(point: Point, holes: [Rect]) -> Bool {
-  every hole in holes { not hole.contains(point) }
 }
 
 pub fn second_replace_changes_nothing(set: GridSet, given: [Grid]) -> Bool {
