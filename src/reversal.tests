@@ -344,3 +344,19 @@ test "a point that rounding skips has an answer where two patches meet" {
     expect set.convert(converter.find_source(target)) is some(back) and distance(back, target) <= 1
   }
 }
+
+// A 50 km base and a town at 5 m. Every shift is 90,-70, but for one that's ten times that.
+fn slipped_town(nodes: Int) -> GridSet {
+  shift = Shift { x: 90 * meter, y: -70 * meter }
+  base = flat("base", 0, 0, 50_000 * meter, 1)
+  var town = flat("town", 0, 0, 5 * meter, nodes - 1)
+  town.rows = List.filled(nodes, List.filled(nodes, shift))
+  town.rows[3][3] = Shift { x: 900 * meter, y: -700 * meter }
+  set_of([Grid { ..base, rows: [[shift, shift], [shift, shift]] }, town])
+}
+
+test "a slipped node costs no answer far from it, in its own grid or in the base" {
+  (nodes, x, y) = each((401, 1500, 500), (801, 4001, 2000))
+  expect find_source(slipped_town(nodes), Point { x: (x + 90) * meter, y: (y - 70) * meter })
+    == Point { x: x * meter, y: y * meter }
+}
