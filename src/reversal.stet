@@ -7,7 +7,7 @@ import ./geometry { Point, Rect }
 import ./grid { Grid }
 import ./grid_set { GridSet }
 import ./patches { Patch, Patches, has_point, has_uncovered_bad_cell, is_patch, is_too_steep }
-import ./slopes { apart, is_gentle, magnitude, rounded_shift_is_gentle }
+import ./slopes { apart, is_gentle, is_in_bad_reach, magnitude, rounded_shift_is_gentle }
 import ./steep
 
 // In micrometers along each axis. Shifts are rounded, so a few new points have no exact source.
@@ -79,6 +79,11 @@ pub fn Converter.find_source(self, target: Point) -> Point fails NoSource {
     if @set.convert(source) == target and fails :unsettled {
       any grid in @set.grids { has_uncovered_bad_cell(@set, grid) }
     }
+  }
+
+  // Outside every bad cell's reach, nothing is refused as too steep.
+  claim if fails :unsettled {
+    any grid in @set.grids { is_in_bad_reach(grid, @set.district, target) }
   }
 
   // What a refusal says is true.

@@ -38,6 +38,49 @@ pub spec fn difference(a: Shift, b: Shift) -> Int {
 
 pub spec fn magnitude(number: Int) -> Int { max(number, -number) }
 
+// A cell that isn't gentle is bad. One that has a point of `area` has the target in its reach.
+pub spec fn is_in_bad_reach(grid: Grid, area: Rect, target: Point) -> Bool {
+  any row in 0..grid.y.count - 1 {
+    any column in 0..grid.x.count - 1 {
+      not grid.cell(column, row).intersection(area).is_empty()
+        and not is_gentle(grid, grid.cell(column, row))
+        and is_in_reach(grid, column, row, target)
+    }
+  }
+}
+
+// A cell's reach is the rectangle around its four corners, each moved by its own shift, plus a
+// millimeter all round.
+pub spec fn is_in_reach(grid: Grid, column: Int, row: Int, target: Point) -> Bool {
+  require 0 <= column < grid.x.count - 1, 0 <= row < grid.y.count - 1
+
+  is_among_corners(grid, column, row, :east, target.x)
+    and is_among_corners(grid, column, row, :north, target.y)
+}
+
+spec fn is_among_corners(
+  grid: Grid,
+  column: Int,
+  row: Int,
+  component: Component,
+  position: Int,
+) -> Bool {
+  require 0 <= column < grid.x.count - 1, 0 <= row < grid.y.count - 1
+
+  a = moved_node(grid, column, row, component)
+  b = moved_node(grid, column + 1, row, component)
+  c = moved_node(grid, column, row + 1, component)
+  d = moved_node(grid, column + 1, row + 1, component)
+  min(min(a, b), min(c, d)) - 1000 <= position <= max(max(a, b), max(c, d)) + 1000
+}
+
+spec fn moved_node(grid: Grid, column: Int, row: Int, component: Component) -> Int {
+  require 0 <= column < grid.x.count, 0 <= row < grid.y.count
+
+  place = if component == :east { grid.x.line(column) } else { grid.y.line(row) }
+  place + grid.rows[row][column].along(component)
+}
+
 // No two neighboring nodes differ by more than a quarter of the distance between them.
 pub spec fn has_close_nodes(grid: Grid) -> Bool {
   every row in 0..grid.y.count {
