@@ -16,8 +16,7 @@ None.
 7. A file means the same in either byte order, and a damaged one is refused.
 8. `check` names every steep grid, and no other, and never exits with 0 on a file that has one.
 9. A converted point never comes back as another place.
-10. If my shifts change by at most half the distance, `reverse` gives my converted point back, or
-    names two old points.
+10. Outside every bad cell's reach, `reverse` gives my converted point back, or names two old points.
 11. A blend changes no point outside the blended grids, and no untied node that's the width or more
     from every tied one.
 12. If `blend` exits with 0, its output passes `check` at that tolerance.
@@ -56,10 +55,12 @@ None.
 - Blank lines and lines that begin with `#` are skipped in grid text, and copied in lists of points.
 - A line of text may end in LF, CR LF, CR CR LF or CR alone. What's printed always has LF.
 - `reverse` goes by the old point. The new one may be just outside the grids or the district.
-- Where shifts change by over half the distance, `reverse` refuses a point as too steep if they
-  stretch the map so far that its old point falls between two micrometers, or if 20,000 steps of
-  searching one part of the grid aren't enough, as where a cell is squeezed to a line. It does so
-  even if another grid has an answer.
+- Within a bad cell's reach, `reverse` refuses a point as too steep if the cell stretches the map so
+  far that its old point falls between two micrometers, or if 40,000 steps of searching one grid's
+  bad cells aren't enough, as where a cell is squeezed to a line. It does so even if another cell or
+  grid has an answer.
+- Where neighboring micrometers convert to the same point, `reverse` gives one of them. A bad cell
+  anywhere in the grid can change which.
 - `check` doesn't count the base's border or a trim's cuts as seams. Shifts are rounded, so between
   nodes a jump can be up to 3 micrometers more than it says.
 - `check` rounds a jump's length up to a micrometer, so one that's over the tolerance prints as over.

@@ -85,17 +85,6 @@ pub spec fn is_rounded(whole: Int, dividend: Int, divisor: Int) -> Bool {
   -divisor < 2 * (whole * divisor - dividend) <= divisor
 }
 
-pub spec fn Grid.cell(self, column: Int, row: Int) -> Rect {
-  require 0 <= column < @x.count - 1, 0 <= row < @y.count - 1
-
-  claim @extent().encloses(result)
-
-  Rect {
-    x: Span { low: @x.position(column), high: @x.position(column + 1) },
-    y: Span { low: @y.position(row), high: @y.position(row + 1) },
-  }
-}
-
 // The last cell that has a position.
 pub spec fn Axis.cell_at(self, position: Int) -> Int {
   require @span().contains(position)

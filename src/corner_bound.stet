@@ -1,7 +1,7 @@
 // Why a search may drop a box by its corners alone. Nothing here is compiled.
 part of steep
 
-spec fn is_in_one_cell(axis: Axis, span: Span) -> Bool {
+pub spec fn is_in_one_cell(axis: Axis, span: Span) -> Bool {
   span.low <= span.high
     and axis.span().encloses(span)
     and axis.cell_has(axis.cell_at(span.low), span.high)
@@ -19,6 +19,21 @@ spec fn moved_along(grid: Grid, point: Point, component: Component) -> Int {
 
 spec fn is_between(first: Int, middle: Int, last: Int) -> Bool {
   min(first, last) <= middle <= max(first, last)
+}
+
+proof fn nodes_bound_cell(grid: Grid, column: Int, row: Int, point: Point) {
+  require grid.x.cell_has(column, point.x), grid.y.cell_has(row, point.y)
+
+  claim grid.extent().contains(point)
+  claim surround(moved_corners(grid, column, row), grid.moved(point))
+
+  cell = grid.cell(column, row)
+  corners_bound_box(grid, cell, point, :east)
+  corners_bound_box(grid, cell, point, :north)
+  node_is_kept(grid, column, row, cell.corners()[0])
+  node_is_kept(grid, column + 1, row, cell.corners()[1])
+  node_is_kept(grid, column, row + 1, cell.corners()[2])
+  node_is_kept(grid, column + 1, row + 1, cell.corners()[3])
 }
 
 // The point is between two on the box's south and north sides, and each of those is between two

@@ -9,11 +9,7 @@ part unit_steps
 pub fn has_gentle_cells(grid: Grid, area: Rect) -> Bool {
   proved require not area.is_empty(), grid.extent().encloses(area)
 
-  claim if result {
-    is_gentle(grid, area)
-  } else {
-    has_bad_cell(grid, area) and not is_gentle(grid, grid.extent())
-  }
+  claim if result { is_gentle(grid, area) } else { not is_gentle(grid, grid.extent()) }
 
   rows = grid.y.cells_over(area.y)
   columns = grid.x.cells_over(area.x)
@@ -34,14 +30,14 @@ pub fn has_gentle_cells(grid: Grid, area: Rect) -> Bool {
   true
 }
 
-// A cell that has a point of `area` isn't gentle.
-pub spec fn has_bad_cell(grid: Grid, area: Rect) -> Bool {
-  any row in 0..grid.y.count - 1 {
-    any column in 0..grid.x.count - 1 {
-      not grid.cell(column, row).intersection(area).is_empty()
-        and not is_gentle(grid, grid.cell(column, row))
-    }
-  }
+pub fn is_gentle_cell(grid: Grid, column: Int, row: Int) -> Bool {
+  require 0 <= column < grid.x.count - 1, 0 <= row < grid.y.count - 1
+
+  claim result == is_gentle(grid, grid.cell(column, row))
+
+  proof gentle_cell_has_small_steps(grid, column, row)
+  proof cell_with_small_steps_is_gentle(grid, column, row)
+  has_small_steps(grid, column, row)
 }
 
 // Whether no step of a micrometer within a cell changes the unrounded shift by over half of that.

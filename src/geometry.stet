@@ -38,6 +38,34 @@ pub fn Span.length(self) -> Int { @high - @low }
 
 pub fn Span.middle(self) -> Coordinate { (@low + @high) / 2 }
 
+// Cuts it into parts of this length, and one for what's left. Those that meet share a position.
+fn Span.parts(self, length: Int) -> List<Span> {
+  require @low <= @high, length > 0
+
+  claim every part in result { part.low <= part.high and @encloses(part) }
+  claim every position: Int {
+    if @contains(position) {
+      any part in result { part.contains(position) }
+    }
+  }
+
+  var parts = List<Span>(), rest = self
+  while rest.length() > length {
+    invariant @low <= rest.low <= rest.high and rest.high == @high
+    invariant every position: Int {
+      if @low <= position < rest.low {
+        any part in parts { part.contains(position) }
+      }
+    }
+
+    parts.push(Span { ..rest, high: rest.low + length })
+    rest.low += length
+  }
+
+  parts.push(rest)
+  parts
+}
+
 // Includes all four edges.
 pub data Rect { x: Span, y: Span }
 
@@ -118,6 +146,21 @@ pub fn Rect.cut_at_x(self, x: Coordinate) -> [Rect; 2] {
 
 pub fn Rect.cut_at_y(self, y: Coordinate) -> [Rect; 2] {
   [Rect { ..self, y: Span { ..@y, high: y } }, Rect { ..self, y: Span { ..@y, low: y } }]
+}
+
+// Cuts it into rectangles of up to this size, in rows. Those that meet share a line.
+pub fn Rect.tiles(self, width: Int, height: Int) -> List<Rect> {
+  require not @is_empty(), width > 0, height > 0
+
+  claim every tile in result { not tile.is_empty() and @encloses(tile) }
+  claim every point: Point {
+    if @contains(point) {
+      any tile in result { tile.contains(point) }
+    }
+  }
+
+  columns = @x.parts(width)
+  @y.parts(height).flat_map(y => columns.map(x => Rect { x, y }))
 }
 
 // Up to four rectangles that have all of this one's points but the hole's. Those that meet share a

@@ -113,6 +113,17 @@ pub fn Grid.place_of(self, column: Int, row: Int) -> Point {
   Point { x: @x.position(column), y: @y.position(row) }
 }
 
+pub fn Grid.cell(self, column: Int, row: Int) -> Rect {
+  require 0 <= column < @x.count - 1, 0 <= row < @y.count - 1
+
+  claim @extent().encloses(result)
+
+  Rect {
+    x: Span { low: @x.position(column), high: @x.position(column + 1) },
+    y: Span { low: @y.position(row), high: @y.position(row + 1) },
+  }
+}
+
 pub fn Grid.cell_area(self) -> i128 {
   // The claims about which grid is finest call this, so they can't see a slip in it.
   claim result == @x.step * @y.step
@@ -145,6 +156,13 @@ pub fn Grid.moved(self, point: Point) -> Point {
 
   shift = @shift_at(point)
   Point { x: point.x + shift.x, y: point.y + shift.y }
+}
+
+pub fn Grid.moved_node(self, column: Int, row: Int) -> Point {
+  require 0 <= column < @x.count, 0 <= row < @y.count
+
+  place = @place_of(column, row)
+  Point { x: place.x + @rows[row][column].x, y: place.y + @rows[row][column].y }
 }
 
 // These bounds show that an interpolation fits in 128 bits. A Weighted is a shift times a step.

@@ -1,18 +1,22 @@
 // Cuts a set into the rectangles that reversing looks in.
 //
 // A gentle grid is one patch. Any other is cut around the grids that outrank it, so that what's
-// stored under those can't slow a search down, or make it give up.
+// stored under those can't slow a search down, or make it give up. A piece that still has a bad
+// cell is cut into tiles, so that one slipped node widens the range of shifts in only a few.
 import random
-import ./gentle { close_nodes_are_gentle, has_bad_cell, has_gentle_cells }
+import ./gentle { close_nodes_are_gentle, has_gentle_cells }
 import ./geometry { Point, Rect }
 import ./grid { Grid }
 import ./grid_set { GridSet, outranks }
-import ./slopes { has_close_nodes, is_gentle }
-import ./steep { ShiftRange }
+import ./reach { ShiftRange }
+import ./slopes { has_close_nodes, is_gentle, is_in_bad_reach, is_in_reach }
 import ./steep_pairs { SteepGrid }
 
-// A part of the grid with this index. It has a range of shifts if it's too steep for refinement.
-pub data Patch { grid: Size, area: Rect, steep_shifts: ShiftRange? }
+// The most cells along a tile's side. A point near a slip is tried against all of a tile's cells.
+const tile_cells = 16
+
+// A part of the grid with this index. Unless it's gentle, it has to be taken a cell at a time.
+pub data Patch { grid: Size, area: Rect, shifts: ShiftRange, is_gentle: Bool }
 
 // Every point is in a used patch of the grid that it uses. The hidden patches are what was cut out.
 pub data Patches { used: List<Patch>, hidden: List<Patch> }
@@ -52,20 +56,14 @@ fn Patches.of_grid(set: GridSet, at: Size) -> Patches {
   // Most grids aren't steep, which is several times quicker to tell.
   proof close_nodes_are_gentle(grid, area)
   if SteepGrid.of(grid) is none or has_gentle_cells(grid, area) {
-    return Patches { used: [Patch { grid: at, area, steep_shifts: none }], hidden: [] }
+    whole = Patch { grid: at, area, shifts: ShiftRange.of(grid, area), is_gentle: true }
+    return Patches { used: [whole], hidden: [] }
   }
 
   holes = holes_in(set, grid)
-  pieces = without(area, holes)
-  prove every piece in pieces {
-    if has_bad_cell(grid, piece) { has_uncovered_bad_cell(set, grid) }
-  } by {
-    bad_cell_is_uncovered(set, grid, piece)
-  }
-
   Patches {
-    used: pieces.map(piece => Patch.new(set, at, piece)),
-    hidden: holes.map(hole => Patch.new(set, at, hole)),
+    used: patches_over(set, at, without(area, holes)),
+    hidden: patches_over(set, at, holes),
   }
 }
 
@@ -94,16 +92,48 @@ pub fn holes_in(set: GridSet, grid: Grid) -> List<Rect> {
   holes
 }
 
-fn Patch.new(set: GridSet, at: Size, area: Rect) -> Patch {
+// Covers some pieces of a steep grid.
+fn patches_over(set: GridSet, at: Size, pieces: [Rect]) -> List<Patch> {
   proved require at < set.grids.size, is_too_steep(set.grids[at])
-  proved require not area.is_empty(), set.area_of(set.grids[at]).encloses(area)
+  proved require every piece in pieces {
+    not piece.is_empty() and set.area_of(set.grids[at]).encloses(piece)
+  }
 
-  claim result.grid == at and result.area == area and is_patch(set, result)
-  claim if result.steep_shifts is not none { has_bad_cell(set.grids[at], area) }
+  claim every patch in result {
+    patch.grid == at and is_patch(set, patch) and any piece in pieces { piece.encloses(patch.area) }
+  }
+
+  claim every point: Point {
+    every piece in pieces {
+      if piece.contains(point) { has_point(result, at, point) }
+    }
+  }
 
   grid = set.grids[at]
-  steep_shifts = if has_gentle_cells(grid, area) { none } else { ShiftRange.of(grid, area) }
-  Patch { grid: at, area, steep_shifts }
+  var patches = List<Patch>()
+  for done, piece in pieces {
+    invariant every point: Point {
+      every earlier in pieces[..done] {
+        if earlier.contains(point) { has_point(patches, at, point) }
+      }
+    }
+
+    is_gentle = has_gentle_cells(grid, piece)
+    areas: List<Rect> = if is_gentle {
+      [piece]
+    } else {
+      piece.tiles(tile_cells * grid.x.step, tile_cells * grid.y.step)
+    }
+
+    patches += areas.map(area => Patch {
+      grid: at,
+      area,
+      shifts: ShiftRange.of(grid, area),
+      is_gentle,
+    })
+  }
+
+  patches
 }
 
 // Rectangles that have all of the area's points but the holes'.
@@ -164,16 +194,22 @@ pub spec fn is_patch(set: GridSet, patch: Patch) -> Bool {
   patch.grid < set.grids.size
     and not patch.area.is_empty()
     and set.area_of(set.grids[patch.grid]).encloses(patch.area)
-    and if patch.steep_shifts is some(shifts) {
-      shifts.covers(set.grids[patch.grid], patch.area) and is_too_steep(set.grids[patch.grid])
-    } else {
+    and patch.shifts.covers(set.grids[patch.grid], patch.area)
+    and if patch.is_gentle {
       is_gentle(set.grids[patch.grid], patch.area)
+    } else {
+      is_too_steep(set.grids[patch.grid])
     }
 }
 
+// Unless it's gentle, it has no point of a grid that outranks its own.
 spec fn is_used(set: GridSet, patch: Patch) -> Bool {
   is_patch(set, patch)
-    and if patch.steep_shifts is not none { has_uncovered_bad_cell(set, set.grids[patch.grid]) }
+    and (patch.is_gentle or every other in set.grids {
+      if outranks(other, set.grids[patch.grid]) {
+        patch.area.intersection(other.extent()).is_empty()
+      }
+    })
 }
 
 spec fn is_hidden(set: GridSet, patch: Patch) -> Bool {
@@ -187,11 +223,13 @@ pub spec fn is_too_steep(grid: Grid) -> Bool {
   not has_close_nodes(grid) and not is_gentle(grid, grid.extent())
 }
 
-// A cell that isn't gentle, and whose part of the district isn't wholly inside one finer grid.
-pub spec fn has_uncovered_bad_cell(set: GridSet, grid: Grid) -> Bool {
+// The target is in the reach of a bad cell whose part of the district isn't wholly inside one finer
+// grid.
+pub spec fn is_in_uncovered_reach(set: GridSet, grid: Grid, target: Point) -> Bool {
   any row in 0..grid.y.count - 1 {
     any column in 0..grid.x.count - 1 {
       not is_gentle(grid, grid.cell(column, row))
+        and is_in_reach(grid, column, row, target)
         and not is_covered(set, grid, grid.cell(column, row).intersection(set.district))
     }
   }
@@ -203,18 +241,19 @@ spec fn is_covered(set: GridSet, grid: Grid, area: Rect) -> Bool {
   }
 }
 
-// A finer grid that covered the cell would have a point of the piece.
-proof fn bad_cell_is_uncovered(set: GridSet, grid: Grid, piece: Rect) {
-  require has_bad_cell(grid, piece), set.district.encloses(piece)
-  require every other in set.grids {
-    if outranks(other, grid) { piece.intersection(other.extent()).is_empty() }
-  }
+// A finer grid that covered the cell would have a point of the patch.
+pub proof fn bad_cell_is_uncovered(set: GridSet, patch: Patch, target: Point) {
+  require is_used(set, patch), not patch.is_gentle
 
-  claim has_uncovered_bad_cell(set, grid)
+  spec grid = set.grids[patch.grid]
+
+  claim if is_in_bad_reach(grid, patch.area, target) {
+    is_in_uncovered_reach(set, grid, target) and is_in_bad_reach(grid, set.district, target)
+  }
 
   prove every row in 0..grid.y.count - 1 {
     every column in 0..grid.x.count - 1 {
-      if not grid.cell(column, row).intersection(piece).is_empty() {
+      if not grid.cell(column, row).intersection(patch.area).is_empty() {
         not is_covered(set, grid, grid.cell(column, row).intersection(set.district))
       }
     }

@@ -2,11 +2,15 @@
 //
 // Refining against the whole set would bounce across a jump, or miss a second answer behind it. So
 // each grid proposes an answer by itself, and the real conversion decides whether that one stands.
-// Where a grid isn't gentle it can have several answers, so it's searched for them all.
+// Where a grid isn't gentle it can have several answers, so each of its cells proposes its own, and
+// only a bad cell is searched.
+import ./gentle { is_gentle_cell }
 import ./geometry { Point, Rect }
 import ./grid { Grid }
 import ./grid_set { GridSet }
-import ./patches { Patch, Patches, has_point, has_uncovered_bad_cell, is_patch, is_too_steep }
+import ./patches {
+  Patch, Patches, bad_cell_is_uncovered, has_point, is_in_uncovered_reach, is_patch, is_too_steep,
+}
 import ./slopes { apart, is_gentle, is_in_bad_reach, magnitude, rounded_shift_is_gentle }
 import ./steep
 
@@ -20,7 +24,7 @@ const same_place = 1000
 const max_rounds = 100
 
 // No shift is larger, in micrometers.
-const reach = 1 << 31
+const max_shift = 1 << 31
 
 pub type NoSource = outside | in_gap | unsettled | ambiguous(Point, Point)
 
@@ -74,16 +78,16 @@ pub fn Converter.find_source(self, target: Point) -> Point fails NoSource {
   // If shifts change by at most half of the distance, nothing is refused as too steep.
   claim if every grid in @set.grids { is_gentle(grid, grid.extent()) } { never fails :unsettled }
 
-  // Nor is a converted point, if each cell that isn't gentle is inside a finer grid.
-  claim every source: Point {
-    if @set.convert(source) == target and fails :unsettled {
-      any grid in @set.grids { has_uncovered_bad_cell(@set, grid) }
-    }
+  // Nor is anything outside every bad cell's reach.
+  claim if fails :unsettled {
+    any grid in @set.grids { is_steep_at(@set, grid, target) }
   }
 
-  // Outside every bad cell's reach, nothing is refused as too steep.
-  claim if fails :unsettled {
-    any grid in @set.grids { is_in_bad_reach(grid, @set.district, target) }
+  // For a converted point, a cell that's inside a finer grid doesn't count.
+  claim every source: Point {
+    if @set.convert(source) == target and fails :unsettled {
+      any grid in @set.grids { is_in_uncovered_reach(@set, grid, target) }
+    }
   }
 
   // What a refusal says is true.
@@ -92,8 +96,13 @@ pub fn Converter.find_source(self, target: Point) -> Point fails NoSource {
   }
 
   claim if fails :in_gap { is_behind_jump(@set, target) }
-  claim if fails :unsettled {
-    any grid in @set.grids { is_steep_near(@set, grid, target) }
+
+  prove every patch in @patches.used {
+    if is_to_blame(@set, patch, target) {
+      is_in_uncovered_reach(@set, @set.grids[patch.grid], target)
+    }
+  } by {
+    bad_cell_is_uncovered(@set, patch, target)
   }
 
   estimates = estimates_in(@set, @patches.used, target) else fail :unsettled
@@ -122,9 +131,7 @@ fn estimates_in(set: GridSet, patches: [Patch], target: Point) -> List<Estimate>
   proved require every patch in patches { is_patch(set, patch) }
 
   claim if result is none {
-    any patch in patches {
-      patch.steep_shifts is not none and patch.area.is_near(target, reach)
-    }
+    any patch in patches { is_to_blame(set, patch, target) }
   }
 
   claim if result is some(found) {
@@ -139,12 +146,14 @@ fn estimates_in(set: GridSet, patches: [Patch], target: Point) -> List<Estimate>
     }
   }
 
-  var estimates = List<Estimate>()
-  for patch in patches {
-    if not patch.area.is_near(target, reach) { continue }
+  var estimates = List<Estimate>(), boxes_left: Size = steep.max_boxes
+  for i, patch in patches {
+    if i > 0 and patch.grid != patches[i - 1].grid { boxes_left = steep.max_boxes }
+
+    sources = patch.shifts.sources_in(patch.area, target) else continue
     grid = set.grids[patch.grid]
-    if patch.steep_shifts is some(shifts) {
-      places = try steep.search(grid, shifts, patch.area, target)
+    if not patch.is_gentle {
+      places = try places_by_cell(grid, sources, target, edit boxes_left)
       estimates += places.map(point => Estimate { grid: patch.grid, point })
     } else if refine(grid, patch.area, target) is some(point) {
       estimates.push(Estimate { grid: patch.grid, point })
@@ -152,6 +161,43 @@ fn estimates_in(set: GridSet, patches: [Patch], target: Point) -> List<Estimate>
   }
 
   estimates
+}
+
+// The places in `area` that the grid may shift to the target, or none if a search gives up.
+fn places_by_cell(grid: Grid, area: Rect, target: Point, edit boxes_left: Size) -> List<Point>? {
+  proved require not area.is_empty(), grid.extent().encloses(area)
+  proved require area.is_near(target, max_shift + max_miss)
+
+  claim if result is none { is_in_bad_reach(grid, area, target) }
+  claim if result is some(places) {
+    every place in places {
+      area.contains(place)
+        and (miss_in(grid, place, target) <= 1 or is_in_bad_reach(grid, area, target))
+    }
+  }
+
+  claim every source: Point {
+    if result is some(places) and is_source_in(grid, area, source, target) {
+      any place in places { apart(place, source) <= 1 }
+    }
+  }
+
+  rows = grid.y.cells_over(area.y)
+  columns = grid.x.cells_over(area.x)
+  var places = List<Point>()
+  for column in reverse columns.first..columns.end {
+    for row in reverse rows.first..rows.end {
+      if not steep.cell_may_have_source(grid, column, row, target) { continue }
+      part = grid.cell(column, row).intersection(area)
+      if not is_gentle_cell(grid, column, row) {
+        places += try steep.search(grid, part, target, edit boxes_left)
+      } else if refine(grid, part, target) is some(place) {
+        places.push(place)
+      }
+    }
+  }
+
+  places
 }
 
 fn candidates_near(set: GridSet, estimates: [Estimate], target: Point) -> List<Candidate> {
@@ -182,7 +228,7 @@ fn Converter.why_no_source(self, failed: [Estimate], target: Point) -> NoSource 
   claim result is not :ambiguous(_, _)
   claim if result == :in_gap { is_behind_jump(@set, target) }
   claim if result == :unsettled {
-    any grid in @set.grids { is_steep_near(@set, grid, target) }
+    any grid in @set.grids { is_steep_at(@set, grid, target) }
   }
 
   if failed.any(each => each.applies(@set)) { return :unsettled }
@@ -201,7 +247,7 @@ fn Converter.why_no_source(self, failed: [Estimate], target: Point) -> NoSource 
 // `area`, because a point near the edge can be shifted out of it, and has to be found all the same.
 fn refine(grid: Grid, area: Rect, target: Point) -> Point? {
   proved require not area.is_empty(), grid.extent().encloses(area)
-  proved require is_gentle(grid, area), area.is_near(target, reach)
+  proved require is_gentle(grid, area), area.is_near(target, max_shift + max_miss)
 
   claim if result is some(point) { area.contains(point) and miss_in(grid, point, target) <= 1 }
   claim every source: Point {
@@ -218,7 +264,7 @@ fn refine(grid: Grid, area: Rect, target: Point) -> Point? {
     invariant every source: Point {
       if is_source_in(grid, area, source, target) {
         round < max_rounds
-          and apart(estimate, source) <= 1 + (reach >> min(round, 32))
+          and apart(estimate, source) <= 1 + (max_shift >> min(round, 32))
           and if round > 32 { miss_in(grid, estimate, target) <= 1 }
       }
     }
@@ -238,7 +284,7 @@ fn refine(grid: Grid, area: Rect, target: Point) -> Point? {
       rounded_shift_is_gentle(grid, area, next, source)
     }
 
-    prove reach >> min(round + 1, 32) == (reach >> min(round, 32)) / 2
+    prove max_shift >> min(round + 1, 32) == (max_shift >> min(round, 32)) / 2
 
     if next == estimate or round == max_rounds - 1 {
       if distance(wanted, estimate) <= max_miss { return estimate }
@@ -288,22 +334,28 @@ spec fn converts_to(set: GridSet, point: Point, target: Point) -> Bool {
   set.convert(point) is some(back) and -1 <= back.x - target.x <= 1 and -1 <= back.y - target.y <= 1
 }
 
-// Only a steep grid proposes a point that it doesn't shift to within a micrometer of the target.
+// Only a bad cell proposes a point that it doesn't shift to within a micrometer of the target.
 spec fn is_estimate(set: GridSet, estimate: Estimate, target: Point) -> Bool {
   estimate.grid < set.grids.size
     and set.area_of(set.grids[estimate.grid]).contains(estimate.point)
-    and set.area_of(set.grids[estimate.grid]).is_near(target, 1 << 31)
+    and set.area_of(set.grids[estimate.grid]).is_near(target, max_shift + max_miss)
     and (miss_in(set.grids[estimate.grid], estimate.point, target) <= 1
-      or is_too_steep(set.grids[estimate.grid]))
+      or is_steep_at(set, set.grids[estimate.grid], target))
 }
 
 spec fn is_estimate_in(set: GridSet, patch: Patch, estimate: Estimate, target: Point) -> Bool {
   is_estimate(set, estimate, target)
     and estimate.grid == patch.grid
     and patch.area.contains(estimate.point)
-    and if patch.steep_shifts is none {
-      miss_in(set.grids[estimate.grid], estimate.point, target) <= 1
-    }
+    and (miss_in(set.grids[estimate.grid], estimate.point, target) <= 1
+      or is_to_blame(set, patch, target))
+}
+
+// One of the patch's bad cells has the target in its reach.
+spec fn is_to_blame(set: GridSet, patch: Patch, target: Point) -> Bool {
+  patch.grid < set.grids.size
+    and not patch.is_gentle
+    and is_in_bad_reach(set.grids[patch.grid], patch.area, target)
 }
 
 spec fn has_source(set: GridSet, patches: [Patch], source: Point, target: Point) -> Bool {
@@ -355,9 +407,9 @@ spec fn is_behind_jump(set: GridSet, target: Point) -> Bool {
   }
 }
 
-// The grid is steep, and is close enough for some shift to take a point of it to the target.
-spec fn is_steep_near(set: GridSet, grid: Grid, target: Point) -> Bool {
-  is_too_steep(grid) and set.area_of(grid).is_near(target, 1 << 31)
+// `check` calls the grid steep, and one of its bad cells has the target in its reach.
+spec fn is_steep_at(set: GridSet, grid: Grid, target: Point) -> Bool {
+  is_too_steep(grid) and is_in_bad_reach(grid, set.district, target)
 }
 
 spec fn is_source_in(grid: Grid, area: Rect, source: Point, target: Point) -> Bool {

@@ -360,3 +360,48 @@ test "a slipped node costs no answer far from it, in its own grid or in the base
   expect find_source(slipped_town(nodes), Point { x: (x + 90) * meter, y: (y - 70) * meter })
     == Point { x: x * meter, y: y * meter }
 }
+
+type Fine = Int where 0 <= it <= 40
+type Slope = Int where -4 <= it <= 4
+
+// It moves a node by up to four cells, in tenths of one.
+data Slip { column: Fine, row: Fine, x: Blunder, y: Blunder }
+
+// Goes by the nodes alone. It takes each cell beside a slip to be bad.
+fn is_in_reach_of(slip: Slip, grid: Grid, target: Point) -> Bool {
+  for j in max(slip.row - 1, 0)..min(slip.row + 1, 40) {
+    for i in max(slip.column - 1, 0)..min(slip.column + 1, 40) {
+      corners = [(i, j), (i + 1, j), (i, j + 1), (i + 1, j + 1)]
+      xs = corners.map(((a, b)) => a * 10 * meter + grid.rows[b][a].x).sorted()
+      ys = corners.map(((a, b)) => b * 10 * meter + grid.rows[b][a].y).sorted()
+      if xs[0] - 1000 <= target.x <= xs[3] + 1000 and ys[0] - 1000 <= target.y <= ys[3] + 1000 {
+        return true
+      }
+    }
+  }
+
+  false
+}
+
+// The targets are at the corners of cells and tiles, and a micrometer or two from them. Where the
+// map is stretched, some have no exact source.
+test "slips cost no answer outside their reach, even for a point that rounding skips" (
+  slips: [Slip; 3],
+  slope: Slope,
+) {
+  good = tabulated(41, (i, j) => Shift { x: i32(slope * i * meter), y: i32(slope * j * meter) })
+  var bad = copy good
+  for slip in slips {
+    bad.rows[slip.row][slip.column].x += i32(slip.x * meter / 10)
+    bad.rows[slip.row][slip.column].y += i32(slip.y * meter / 10)
+  }
+
+  set = set_of([bad])
+  converter = Converter.new(set)
+  for i in 0..39 * 39 {
+    node = good.moved_node(1 + i % 39, 1 + i / 39)
+    target = Point { x: node.x + i % 5 - 2, y: node.y + i / 5 % 5 - 2 }
+    if slips.any(slip => is_in_reach_of(slip, bad, target)) { continue }
+    expect set.convert(converter.find_source(target)) is some(back) and distance(back, target) <= 1
+  }
+}

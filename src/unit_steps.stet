@@ -72,6 +72,32 @@ proof fn small_steps_are_gentle(grid: Grid, area: Rect) {
     step_is_gentle(grid, grid.x.cell_at(min(a.x, b.x)), grid.y.cell_at(min(a.y, b.y)), a, b)
   }
 
+  gentle_steps_are_enough(grid, area)
+}
+
+proof fn cell_with_small_steps_is_gentle(grid: Grid, column: Int, row: Int) {
+  require 0 <= column < grid.x.count - 1, 0 <= row < grid.y.count - 1
+
+  claim if has_small_steps(grid, column, row) { is_gentle(grid, grid.cell(column, row)) }
+
+  if has_small_steps(grid, column, row) {
+    prove every a: Point {
+      every b: Point {
+        if is_step_in(grid.cell(column, row), a, b) { changes_by_half(grid, a, b) }
+      }
+    } by {
+      step_is_gentle(grid, column, row, a, b)
+    }
+
+    gentle_steps_are_enough(grid, grid.cell(column, row))
+  }
+}
+
+proof fn gentle_steps_are_enough(grid: Grid, area: Rect) {
+  require grid.extent().encloses(area), has_gentle_steps(grid, area)
+
+  claim is_gentle(grid, area)
+
   prove every a: Point {
     every b: Point {
       if area.contains(a) and area.contains(b) { changes_by_half(grid, a, b) }
