@@ -181,7 +181,7 @@ pub spec fn is_clear_of(point: Point, holes: [Rect]) -> Bool {
   every hole in holes { not hole.contains(point) }
 }
 
-pub spec fn Patches.fit(self, set: GridSet) -> Bool {
+spec fn Patches.fit(self, set: GridSet) -> Bool {
   (every patch in @used { is_used(set, patch) })
     and every patch in @hidden { is_hidden(set, patch) }
 }
@@ -203,7 +203,7 @@ pub spec fn is_patch(set: GridSet, patch: Patch) -> Bool {
 }
 
 // Unless it's gentle, it has no point of a grid that outranks its own.
-spec fn is_used(set: GridSet, patch: Patch) -> Bool {
+pub spec fn is_used(set: GridSet, patch: Patch) -> Bool {
   is_patch(set, patch)
     and (patch.is_gentle or every other in set.grids {
       if outranks(other, set.grids[patch.grid]) {
@@ -212,7 +212,7 @@ spec fn is_used(set: GridSet, patch: Patch) -> Bool {
     })
 }
 
-spec fn is_hidden(set: GridSet, patch: Patch) -> Bool {
+pub spec fn is_hidden(set: GridSet, patch: Patch) -> Bool {
   is_patch(set, patch) and any other in set.grids {
     outranks(other, set.grids[patch.grid]) and other.extent().encloses(patch.area)
   }

@@ -8,8 +8,10 @@ import ./gentle { is_gentle_cell }
 import ./geometry { Point, Rect }
 import ./grid { Grid }
 import ./grid_set { GridSet }
+import ./patch_index { PatchIndex }
 import ./patches {
-  Patch, Patches, bad_cell_is_uncovered, has_point, is_in_uncovered_reach, is_patch, is_too_steep,
+  Patch, Patches, bad_cell_is_uncovered, has_point, is_in_uncovered_reach, is_hidden, is_patch,
+  is_used, is_too_steep,
 }
 import ./slopes { apart, is_gentle, is_in_bad_reach, magnitude, rounded_shift_is_gentle }
 import ./steep
@@ -46,17 +48,19 @@ data Candidate { point: Point, miss: Int }
 data Estimate { grid: Size, point: Point }
 
 // A set, with what reversing has to know about it.
-pub type Converter { pub readonly set: read GridSet, patches: Patches }
-  claim @patches.fit(@set)
+pub type Converter { pub readonly set: read GridSet, used: PatchIndex, hidden: PatchIndex }
+  claim every patch in @used.patches { is_used(@set, patch) }
+  claim every patch in @hidden.patches { is_hidden(@set, patch) }
   claim every point: Point {
-    if @set.locate(point) is some(at) { has_point(@patches.used, at, point) }
+    if @set.locate(point) is some(at) { has_point(@used.patches, at, point) }
   }
 
 // This looks at every node, so make one for all the points of a run.
 pub fn Converter.new(set: GridSet) -> Converter {
   claim result.set == set
 
-  Converter { set, patches: Patches.of(set) }
+  Patches { used, hidden } = Patches.of(set)
+  Converter { set, used: PatchIndex(used), hidden: PatchIndex(hidden) }
 }
 
 pub fn Converter.find_source(self, target: Point) -> Point fails NoSource {
@@ -97,7 +101,8 @@ pub fn Converter.find_source(self, target: Point) -> Point fails NoSource {
 
   claim if fails :in_gap { is_behind_jump(@set, target) }
 
-  prove every patch in @patches.used {
+  near = @used.reaching(target)
+  prove every patch in near {
     if is_to_blame(@set, patch, target) {
       is_in_uncovered_reach(@set, @set.grids[patch.grid], target)
     }
@@ -105,7 +110,7 @@ pub fn Converter.find_source(self, target: Point) -> Point fails NoSource {
     bad_cell_is_uncovered(@set, patch, target)
   }
 
-  estimates = estimates_in(@set, @patches.used, target) else fail :unsettled
+  estimates = estimates_in(@set, near, target) else fail :unsettled
   candidates = candidates_near(@set, estimates, target)
 
   // The position breaks ties, so that the order of the grids doesn't.
@@ -234,13 +239,13 @@ fn Converter.why_no_source(self, failed: [Estimate], target: Point) -> NoSource 
   if failed.any(each => each.applies(@set)) { return :unsettled }
 
   // No point uses a hidden patch, but only those can tell a gap from the outside.
-  hidden = estimates_in(@set, @patches.hidden, target) else return :unsettled
+  hidden = estimates_in(@set, @hidden.reaching(target), target) else return :unsettled
   estimates = failed + hidden
   prove every each in estimates { is_estimate(@set, each, target) and not each.applies(@set) }
   if estimates.is_empty() { return :outside }
-  is_hidden =
+  is_covered =
     estimates.any(each => distance(@set.grids[each.grid].moved(each.point), target) <= max_miss)
-  if is_hidden { :in_gap } else { :unsettled }
+  if is_covered { :in_gap } else { :unsettled }
 }
 
 // Subtracts the shift at the estimate from the target, over and over. The estimate is held within

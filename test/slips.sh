@@ -24,3 +24,8 @@ reverse_with_slips() {
 }
 
 reverse_with_slips 'i == 3 && j == 3'
+reverse_with_slips 'i == j'
+reverse_with_slips 'j == 480'
+
+# Over half a million bad cells, whose reach ends 100 m short of the points.
+reverse_with_slips 'i <= 607 && (i + j) % 2 == 0'
