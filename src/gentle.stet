@@ -19,10 +19,7 @@ pub fn has_gentle_cells(grid: Grid, area: Rect) -> Bool {
     }
 
     for column in columns.first..columns.end {
-      if not has_small_steps(grid, column, row) {
-        proof gentle_cell_has_small_steps(grid, column, row)
-        return false
-      }
+      if not is_gentle_cell(grid, column, row) { return false }
     }
   }
 
@@ -34,9 +31,20 @@ pub fn is_gentle_cell(grid: Grid, column: Int, row: Int) -> Bool {
   require 0 <= column < grid.x.count - 1, 0 <= row < grid.y.count - 1
 
   claim result == is_gentle(grid, grid.cell(column, row))
+  claim result == has_small_steps(grid, column, row)
 
   proof gentle_cell_has_small_steps(grid, column, row)
   proof cell_with_small_steps_is_gentle(grid, column, row)
+
+  // Most cells have close corners, which is several times quicker to tell.
+  east = Blend.of(grid, column, row, :east)
+  north = Blend.of(grid, column, row, :north)
+  if east.has_close_corners() and north.has_close_corners() {
+    proof close_corners_have_small_steps(east)
+    proof close_corners_have_small_steps(north)
+    return true
+  }
+
   has_small_steps(grid, column, row)
 }
 
@@ -73,6 +81,13 @@ fn Blend.of(grid: Grid, column: Int, row: Int, component: Component) -> Blend {
 
 fn pick(shift: Shift, component: Component) -> i32 {
   if component == :east { shift.x } else { shift.y }
+}
+
+fn Blend.has_close_corners(self) -> Bool {
+  4 * (Int(@south_east) - @south_west).abs() <= @width
+    and 4 * (Int(@north_east) - @north_west).abs() <= @width
+    and 4 * (Int(@north_west) - @south_west).abs() <= @height
+    and 4 * (Int(@north_east) - @south_east).abs() <= @height
 }
 
 // What a step changes varies evenly across the cell, by `twist` for each micrometer, so it's enough

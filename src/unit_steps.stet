@@ -21,10 +21,7 @@ pub proof fn close_nodes_are_gentle(grid: Grid, area: Rect) {
 }
 
 proof fn close_corners_have_small_steps(blend: Blend) {
-  require 4 * magnitude(blend.south_east - blend.south_west) <= blend.width
-  require 4 * magnitude(blend.north_east - blend.north_west) <= blend.width
-  require 4 * magnitude(blend.north_west - blend.south_west) <= blend.height
-  require 4 * magnitude(blend.north_east - blend.south_east) <= blend.height
+  require blend.has_close_corners()
 
   claim blend.has_small_steps()
 
