@@ -36,9 +36,12 @@ couldn't do the job.
 - **A point uses the finest grid that contains it,** edges included. That's the one whose cells have
   the smallest area, and among equals, the one whose name sorts first by bytes. The shift is
   interpolated bilinearly, and added.
-- **reverse** refuses a point that has no old point, or has two. If a grid's shifts change by
-  more than half the distance between two points, points near it take longer to reverse, and may be
-  refused as too steep. A cell that's wholly inside one finer grid never costs a point its answer.
+- **reverse** refuses a point that has no old point, or has two. A cell is *bad* if its shifts change
+  by over half the distance between two of its points, as after a slipped decimal point. Its *reach*
+  is the rectangle around its four corners, each moved by its own shift, plus a millimeter all round.
+  A point in a bad cell's reach takes longer, and may be refused as too steep. Any other takes about
+  as long as without the slip. A cell that's wholly inside one finer grid never costs a converted
+  point its answer.
 - **check** gives the largest jump on each seam, which is where one side of a grid meets one
   neighbor. The tolerance is 1 mm unless you give one. Then it lists each steep grid, whatever the
   tolerance, with its worst pair of nodes:
@@ -136,13 +139,13 @@ So grids lie within 100,000 km of 0, and shifts are up to about 2,147 m.
   - You get a point that converts exactly to yours, within 1.002 mm of that old one along each axis.
   - It's refused as having two old points. The two that are named are over 1 mm apart, and both
     convert to within a micrometer of yours.
-  - It's refused as too steep. That can happen anywhere in a steep grid or within 2,148 m of it, even
-    far from the bad node. It takes a cell that isn't wholly inside one finer grid, and whose
-    shift changes by more than half the distance between two of its points. Both are measured before
-    rounding, by the larger of east and north.
+  - It's refused as too steep. That takes a bad cell that has your point in its reach, and isn't
+    wholly inside one finer grid. A cell's change and the distance are measured before rounding, by
+    the larger of east and north.
 
-  For any point, a gap is only blamed if some grid would have shifted an old point there, but that
-  old point uses another grid. The search for a point can't crash.
+  Any other point is also only refused as too steep in a bad cell's reach, and `check` names that
+  cell's grid. A gap is only blamed if some grid would have shifted an old point there, but that old
+  point uses another grid. The search for a point can't crash.
 - **Checking.** Wherever a step across an edge goes from one grid into another that reaches that
   edge, and the shift jumps by over the tolerance plus 3 micrometers, `check` lists that seam and
   exits with 1, unless it can't print. Each jump that it lists is the true difference between the
@@ -174,11 +177,9 @@ of the point that you gave. That holds for steep grids too.
 **Only tested:**
 - That `reverse` answers a point that rounding skips, so that no old point converts to it exactly,
   and which reason it gives when there's no answer.
-- That `reverse` answers a point that has just one old point, in a small grid whose shifts change by
-  over half. In a large, fine grid it often doesn't: one slipped node can cost most points their
-  answers.
-- That a covered cell costs a converted point no answer in a file that also has a bad cell in the
-  open.
+- That `reverse` answers a point that has just one old point, within a bad cell's reach. It often
+  can't if the cell is squeezed almost to a line, or if it stretches the map over your point.
+- That slips and long lines of local grids don't slow `reverse` or a replace down.
 - That `check` lists no seam that's within the tolerance, and exits with 0 for a good file. That it
   lists no seam against a grid that isn't the one beyond the edge, against a walk over the whole map.
 - A steep grid's count of pairs, and which is the worst, against a sorted list of them all.

@@ -160,7 +160,17 @@ pub fn Rect.tiles(self, width: Int, height: Int) -> List<Rect> {
   }
 
   columns = @x.parts(width)
-  @y.parts(height).flat_map(y => columns.map(x => Rect { x, y }))
+  rows = @y.parts(height)
+  var tiles = List<Rect>()
+  for done, y in rows {
+    invariant every earlier in rows[..done] {
+      every x in columns { tiles.has(Rect { x, y: earlier }) }
+    }
+
+    tiles += columns.map(x => Rect { x, y })
+  }
+
+  tiles
 }
 
 // Up to four rectangles that have all of this one's points but the hole's. Those that meet share a

@@ -37,8 +37,16 @@ pub fn PatchIndex.reaching(self, target: Point) -> List<Patch> {
 
   var found = List<Patch>()
   for run, bound in @runs {
+    invariant every done in 0..min(run * run_size, @patches.size) {
+      if @bounds[done].contains(target) { found.has(@patches[done]) }
+    }
+
     if not bound.contains(target) { continue }
     for i in run * run_size..min((run + 1) * run_size, @patches.size) {
+      invariant every done in 0..i {
+        if @bounds[done].contains(target) { found.has(@patches[done]) }
+      }
+
       if @bounds[i].contains(target) { found.push(@patches[i]) }
     }
   }

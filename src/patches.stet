@@ -226,6 +226,7 @@ pub spec fn is_too_steep(grid: Grid) -> Bool {
 // The target is in the reach of a bad cell whose part of the district isn't wholly inside one finer
 // grid.
 pub spec fn is_in_uncovered_reach(set: GridSet, grid: Grid, target: Point) -> Bool {
+  opaque
   any row in 0..grid.y.count - 1 {
     any column in 0..grid.x.count - 1 {
       not is_gentle(grid, grid.cell(column, row))

@@ -42,6 +42,8 @@ pub spec fn ShiftRange.covers(self, grid: Grid, area: Rect) -> Bool {
 
 // The part of an area that these shifts can take to within a micrometer of the target.
 pub fn ShiftRange.sources_in(self, area: Rect, target: Point) -> Rect? {
+  claim if result is some(part) { not part.is_empty() and area.encloses(part) }
+
   Rect {
     x: try within_reach(area.x, @low.x, @high.x, target.x),
     y: try within_reach(area.y, @low.y, @high.y, target.y),

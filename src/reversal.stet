@@ -13,7 +13,9 @@ import ./patches {
   Patch, Patches, bad_cell_is_uncovered, has_point, is_in_uncovered_reach, is_hidden, is_patch,
   is_used, is_too_steep,
 }
-import ./slopes { apart, is_gentle, is_in_bad_reach, magnitude, rounded_shift_is_gentle }
+import ./slopes {
+  apart, bad_reach_is_kept, is_gentle, is_in_bad_reach, magnitude, rounded_shift_is_gentle,
+}
 import ./steep
 
 // In micrometers along each axis. Shifts are rounded, so a few new points have no exact source.
@@ -102,6 +104,12 @@ pub fn Converter.find_source(self, target: Point) -> Point fails NoSource {
   claim if fails :in_gap { is_behind_jump(@set, target) }
 
   near = @used.reaching(target)
+  prove every source: Point {
+    if @set.convert(source) == target { has_source(@set, near, source, target) }
+  } by {
+    source_is_reached(@set, @used.patches, near, source, target)
+  }
+
   prove every patch in near {
     if is_to_blame(@set, patch, target) {
       is_in_uncovered_reach(@set, @set.grids[patch.grid], target)
@@ -153,11 +161,23 @@ fn estimates_in(set: GridSet, patches: [Patch], target: Point) -> List<Estimate>
 
   var estimates = List<Estimate>(), boxes_left: Size = steep.max_boxes
   for i, patch in patches {
+    invariant every each in estimates {
+      any done in patches { is_estimate_in(set, done, each, target) }
+    }
+
+    invariant every source: Point {
+      if has_source(set, patches[..i], source, target) {
+        any each in estimates { apart(each.point, source) <= 1 }
+      }
+    }
+
     if i > 0 and patch.grid != patches[i - 1].grid { boxes_left = steep.max_boxes }
 
     sources = patch.shifts.sources_in(patch.area, target) else continue
     grid = set.grids[patch.grid]
     if not patch.is_gentle {
+      proof bad_reach_is_kept(grid, sources, patch.area, target)
+      proof bad_reach_is_kept(grid, sources, set.district, target)
       places = try places_by_cell(grid, sources, target, edit boxes_left)
       estimates += places.map(point => Estimate { grid: patch.grid, point })
     } else if refine(grid, patch.area, target) is some(point) {
@@ -191,7 +211,21 @@ fn places_by_cell(grid: Grid, area: Rect, target: Point, edit boxes_left: Size) 
   columns = grid.x.cells_over(area.x)
   var places = List<Point>()
   for column in reverse columns.first..columns.end {
+    invariant every source: Point {
+      if is_source_in(grid, area, source, target) and grid.x.cell_at(source.x) >= column {
+        any place in places { apart(place, source) <= 1 }
+      }
+    }
+
     for row in reverse rows.first..rows.end {
+      invariant every source: Point {
+        if is_source_in(grid, area, source, target)
+            and (grid.x.cell_at(source.x) > column
+              or (grid.x.cell_at(source.x) == column and grid.y.cell_at(source.y) >= row)) {
+          any place in places { apart(place, source) <= 1 }
+        }
+      }
+
       if not steep.cell_may_have_source(grid, column, row, target) { continue }
       part = grid.cell(column, row).intersection(area)
       if not is_gentle_cell(grid, column, row) {
@@ -367,6 +401,23 @@ spec fn has_source(set: GridSet, patches: [Patch], source: Point, target: Point)
   set.convert(source) == target
     and set.locate(source) is some(at)
     and has_point(patches, at, source)
+}
+
+// The patch that has a source is among those whose shifts can take a point to the target.
+proof fn source_is_reached(
+  set: GridSet,
+  all: [Patch],
+  near: [Patch],
+  source: Point,
+  target: Point,
+) {
+  require set.convert(source) == target, has_source(set, all, source, target)
+  require every patch in all { is_patch(set, patch) }
+  require every patch in all {
+    if patch.shifts.sources_in(patch.area, target) is not none { near.has(patch) }
+  }
+
+  claim has_source(set, near, source, target)
 }
 
 spec fn is_candidate(set: GridSet, candidate: Candidate, target: Point) -> Bool {

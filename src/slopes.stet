@@ -40,6 +40,7 @@ pub spec fn magnitude(number: Int) -> Int { max(number, -number) }
 
 // A cell that isn't gentle is bad. One that has a point of `area` has the target in its reach.
 pub spec fn is_in_bad_reach(grid: Grid, area: Rect, target: Point) -> Bool {
+  opaque
   any row in 0..grid.y.count - 1 {
     any column in 0..grid.x.count - 1 {
       not grid.cell(column, row).intersection(area).is_empty()
@@ -47,6 +48,12 @@ pub spec fn is_in_bad_reach(grid: Grid, area: Rect, target: Point) -> Bool {
         and is_in_reach(grid, column, row, target)
     }
   }
+}
+
+pub proof fn bad_reach_is_kept(grid: Grid, part: Rect, whole: Rect, target: Point) {
+  require whole.encloses(part)
+
+  claim if is_in_bad_reach(grid, part, target) { is_in_bad_reach(grid, whole, target) }
 }
 
 // A cell's reach is the rectangle around its four corners, each moved by its own shift, plus a
