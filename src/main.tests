@@ -971,3 +971,13 @@ test "a replace refuses a mistyped name that no point would use" with scenarios 
     expect run_command("build both.txt -o both.grid") == CommandResult {}
   })
 }
+
+test "a district whose edge runs through a corner passes check, as its file does" with scenarios {
+  with_neighbors(() => {
+    expect run_command("check map.grid")
+      == CommandResult { stdout: "16 seams checked, 0 with a jump over 0.001 m\n" }
+    expect run_command("trim map.grid --district 400 0 1000 1000 -o part.grid") == CommandResult {}
+    expect run_command("check part.grid")
+      == CommandResult { stdout: "9 seams checked, 0 with a jump over 0.001 m\n" }
+  })
+}
