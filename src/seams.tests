@@ -1,5 +1,6 @@
 import ./grid { Shift }
 import ./samples { District, Sketch, flat, rect, set_of, small_world }
+import ./steep_pairs { find_steep_grids }
 
 fn listed(set: GridSet) -> List<Text> {
   find_seams(set)
@@ -93,14 +94,35 @@ test "the seams are those that a walk over the whole map finds" (
 
   var expected = walked(set)
   for seam in find_seams(set) {
-    if expected.swap_remove((seam.grid, seam.side, seam.neighbor)) is some(size) {
-      // Both shifts are rounded, which can add up to 3 micrometers between two lines.
-      expect size - 3 <= seam.largest.length() <= size + 1
-    } else {
-      // The walk doesn't see an edge that a trim has cut to one point.
-      expect set.grids.any(grid => grid.name == seam.grid and not set.area_of(grid).has_area())
-    }
+    size = expected.swap_remove((seam.grid, seam.side, seam.neighbor))
+      else panic("the walk found no such seam")
+
+    // Both shifts are rounded, which can add up to 3 micrometers between two lines.
+    expect size - 3 <= seam.largest.length() <= size + 1
   }
 
   expect expected.is_empty()
+}
+
+// So a district passes `check` if its file does, given 3 micrometers more tolerance.
+test "a trim adds no seam, makes no jump larger but for rounding, and makes no grid steep" (
+  sketches: [Sketch; 30],
+  seed: u32,
+  district: District,
+) {
+  // At this scale, some grids are steep and some aren't.
+  scale = 2_000_000
+  full = small_world(sketches, seed, scale)
+  part = full.trimmed(district.rect(scale))
+
+  known = find_seams(full)
+  for seam in find_seams(part) {
+    expect known.any(
+      each => (each.grid, each.side, each.neighbor) == (seam.grid, seam.side, seam.neighbor)
+        and seam.largest.length() <= each.largest.length() + 3
+    )
+  }
+
+  steep = find_steep_grids(full).map(grid => grid.name)
+  expect find_steep_grids(part).all(grid => steep.has(grid.name))
 }
