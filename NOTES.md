@@ -10,7 +10,8 @@ None.
    point there exactly as the full file does.
 4. A reversed point converts forward to the point that I gave, and is the only place that does, or
    else I'm told why it has no answer.
-5. No jump along an edge that's over my tolerance goes unreported.
+5. No jump along an edge that's over my tolerance goes unreported, unless the district has only
+   one point of that edge.
 6. Inserting a grid changes no point outside it, and a refused or interrupted insert leaves my file
    as it was.
 7. A file means the same in either byte order, and a damaged one is refused.
@@ -25,6 +26,8 @@ None.
     as it was.
 15. Running the same replace a second time changes nothing.
 16. After a replace, some point uses each grid that it added.
+17. If my file passes `check`, so does every district cut from it, given 3 micrometers more tolerance
+    for rounding.
 
 ## Other rules
 - Coordinates are eastings and northings in meters, on a plane. Nothing wraps around at 180 degrees.

@@ -43,8 +43,9 @@ couldn't do the job.
   as long as without the slip. A cell that's wholly inside one finer grid never costs a converted
   point its answer.
 - **check** gives the largest jump on each seam, which is where one side of a grid meets one
-  neighbor. The tolerance is 1 mm unless you give one. Then it lists each steep grid, whatever the
-  tolerance, with its worst pair of nodes:
+  neighbor. **An edge of which the district has only one point is no seam,** so a jump at that point
+  isn't reported or counted. The tolerance is 1 mm unless you give one. Then it lists each steep
+  grid, whatever the tolerance, with its worst pair of nodes:
 
       town is steep at 4 pairs of nodes, worst from 1200 1100 to 1200 1200 (east 810, north 0)
 
@@ -151,7 +152,8 @@ So grids lie within 100,000 km of 0, and shifts are up to about 2,147 m.
   exits with 1, unless it can't print. Each jump that it lists is the true difference between the
   two grids, at a point on that edge, and its length is rounded up. The search can't crash.
   - This leaves out grids that meet only at a corner, or are a micrometer apart. A step between
-    those can jump by twice the tolerance. The 3 micrometers are for rounding.
+    those can jump by twice the tolerance. It also leaves out an edge of which the district has only
+    one point. The 3 micrometers are for rounding.
 - **Steep grids.** `check` lists every steep grid, and no other, in the file's order. If there is
   one, it exits with 1, unless it can't print.
 - **Blending.** Only the shifts of the grids that you chose change, so a point that uses any other
@@ -182,6 +184,7 @@ of the point that you gave. That holds for steep grids too.
 - That slips and long lines of local grids don't slow `reverse` or a replace down.
 - That `check` lists no seam that's within the tolerance, and exits with 0 for a good file. That it
   lists no seam against a grid that isn't the one beyond the edge, against a walk over the whole map.
+- That a district passes `check` if its file does, given 3 micrometers more tolerance.
 - A steep grid's count of pairs, and which is the worst, against a sorted list of them all.
 - That `insert` accepts every grid that fits, such as one that only touches another. Its claim says
   so, but by the code's own test of what fits.

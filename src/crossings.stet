@@ -80,9 +80,9 @@ spec fn along(area: Rect, side: Side) -> Span {
   if side is :west | :east { area.y } else { area.x }
 }
 
-// They share more than a point, unless a trim has left no more than that of the edge.
+// They share more than a point.
 spec fn run_together(edge: Span, other: Span) -> Bool {
-  max(edge.low, other.low) < min(edge.high, other.high) or edge.low == edge.high
+  max(edge.low, other.low) < min(edge.high, other.high)
 }
 
 // The piece has the crossing's point on it, and lies in both of its grids.

@@ -114,7 +114,8 @@ fn Edge.axis_of(self, grid: Grid) -> Axis {
 // Whether an area that has this edge in it goes on past it.
 fn Edge.is_passed_by(self, area: Rect) -> Bool { Edge.of_area(area, @side).line != @line }
 
-// Cuts the edge wherever one of these areas, which all touch it, begins or ends.
+// Cuts the edge wherever one of these areas, which all touch it, begins or ends. An edge of which a
+// trim has left just one point has no pieces, and so is no seam.
 fn Edge.pieces(self, areas: [Rect]) -> List<Edge> {
   require @span.low <= @span.high, areas.size > 0
   proved require every area in areas { not area.intersection(@rect()).is_empty() }
@@ -138,9 +139,6 @@ fn Edge.pieces(self, areas: [Rect]) -> List<Edge> {
       }
     }
   }
-
-  // A trim can leave just one point of an edge.
-  if @span.low == @span.high { return [self] }
 
   var cuts = List<Coordinate>()
   for i, area in areas {

@@ -55,7 +55,10 @@ test "a trim's cuts aren't seams, but an edge that it leaves on the border is" {
   set = set_of([flat("base", 0, 0, 100, 1), flat("a", 20, 20, 10, 6, shift: 7)])
   expect listed(set.trimmed(rect(35, 35, 55, 55))) == []
   expect listed(set.trimmed(rect(0, 35, 20, 55))) == ["a west base 7"]
-  expect listed(set.trimmed(rect(0, 0, 20, 20))) == ["a west base 7", "a south base 7"]
+
+  // The district has just one point of each of these edges, and then a micrometer of one.
+  expect listed(set.trimmed(rect(0, 0, 20, 20))) == []
+  expect listed(set.trimmed(rect(0, 0, 20, 21))) == ["a west base 7"]
 }
 
 // Knows nothing of edges. At twice the small world's scale, it stands in the middle of every
