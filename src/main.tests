@@ -981,3 +981,21 @@ test "a district whose edge runs through a corner passes check, as its file does
       == CommandResult { stdout: "9 seams checked, 0 with a jump over 0.001 m\n" }
   })
 }
+
+test "info says which grids only touch the district" with scenarios {
+  with_neighbors(() => {
+    expect run_command("trim map.grid --district 400 0 1000 1000 -o part.grid") == CommandResult {}
+    expect run_command("info part.grid") == CommandResult {
+      stdout: """
+        little-endian, 5 grids
+        trimmed to east 400 to 1000, north 0 to 1000
+        base: east 0 to 1000, north 0 to 1000, spacing 1000 x 1000, 2 x 2 nodes
+        town: east 300 to 400, north 200 to 400, spacing 100 x 100, 2 x 3 nodes, touches the district
+        farm: east 400 to 700, north 400 to 700, spacing 300 x 300, 2 x 2 nodes, inside base
+        dock: east 300 to 400, north 500 to 600, spacing 100 x 100, 2 x 2 nodes, touches the district
+        barn: east 500 to 550, north 500 to 550, spacing 50 x 50, 2 x 2 nodes, inside farm
+
+        """,
+    }
+  })
+}
