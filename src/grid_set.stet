@@ -159,6 +159,16 @@ pub fn GridSet.replace_shifts(edit self, at: Size, take grid: Grid) {
 
 // The finest grid that this one is nested in. Only the base has none.
 pub fn GridSet.parent_of(self, grid: Grid) -> read Grid? {
+  // A grid is never said to be inside one that's only beside it.
+  claim if result is some(parent) {
+    parent.extent().intersection(grid.extent()).has_area()
+      and every point: Point {
+        if @district.contains(point) and grid.extent().contains(point) {
+          parent.extent().contains(point)
+        }
+      }
+  }
+
   var parent: Size? = none
   for i, other in @grids {
     if not nests_in(@district, grid, other) { continue }
