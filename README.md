@@ -86,7 +86,9 @@ couldn't do the job.
   or has moved is refused if it leaves out a point that uses the old grid, unless another grid in the
   same text has that point. To give up ground, dump the file, edit it and build it again.
 - **trim** takes the district's west, south, east and north edges, in old coordinates. The new file
-  remembers them, and refuses points beyond them.
+  remembers them, and refuses points beyond them. It keeps a local grid that has only an edge or a
+  corner in the district. `info` says that such a grid `touches the district`, and not what it's
+  inside.
 
 ## The text form
 `build` and `insert` read this, and `dump` prints it. For `build`, the first grid is the base.

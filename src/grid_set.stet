@@ -157,17 +157,19 @@ pub fn GridSet.replace_shifts(edit self, at: Size, take grid: Grid) {
   @grids[at] = grid
 }
 
-// The finest grid that this one is nested in. Only the base has none.
+// The finest grid that this one is nested in. The base has none, and nor has a grid that only
+// touches the district, since the grid beside it has its points too.
 pub fn GridSet.parent_of(self, grid: Grid) -> read Grid? {
   // A grid is never said to be inside one that's only beside it.
   claim if result is some(parent) {
-    parent.extent().intersection(grid.extent()).has_area()
-      and every point: Point {
-        if @district.contains(point) and grid.extent().contains(point) {
-          parent.extent().contains(point)
-        }
+    parent.extent().intersection(grid.extent()).has_area() and every point: Point {
+      if @district.contains(point) and grid.extent().contains(point) {
+        parent.extent().contains(point)
       }
+    }
   }
+
+  if not @area_of(grid).has_area() { return none }
 
   var parent: Size? = none
   for i, other in @grids {

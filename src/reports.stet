@@ -8,11 +8,16 @@ import ./steep_pairs { SteepGrid }
 pub fn describe(file: GridFile) -> Text {
   var text = "{file.order.name}-endian, {file.set.grids.size.with_noun("grid")}\n"
   if file.set.is_trimmed() { text.add("trimmed to {file.set.district}\n") }
-  for grid in file.set.grids {
+  for at, grid in file.set.grids {
     text.add("{grid.name}: {grid.extent()}")
     text.add(", spacing {meters.short(grid.x.step)} x {meters.short(grid.y.step)}")
     text.add(", {grid.x.count} x {grid.y.count} nodes")
-    if file.set.parent_of(grid) is some(parent) { text.add(", inside {parent.name}") }
+    if file.set.parent_of(grid) is some(parent) {
+      text.add(", inside {parent.name}")
+    } else if at > 0 {
+      text.add(", touches the district")
+    }
+
     text.push('\n')
   }
 
