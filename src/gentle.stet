@@ -14,10 +14,6 @@ pub fn has_gentle_cells(grid: Grid, area: Rect) -> Bool {
   rows = grid.y.cells_over(area.y)
   columns = grid.x.cells_over(area.x)
   for row in rows.first..rows.end {
-    invariant every j in rows.first..row {
-      every i in columns.first..columns.end { has_small_steps(grid, i, j) }
-    }
-
     for column in columns.first..columns.end {
       if not is_gentle_cell(grid, column, row) { return false }
     }

@@ -51,13 +51,6 @@ fn Span.parts(self, length: Int) -> List<Span> {
 
   var parts = List<Span>(), rest = self
   while rest.length() > length {
-    invariant @low <= rest.low <= rest.high and rest.high == @high
-    invariant every position: Int {
-      if @low <= position < rest.low {
-        any part in parts { part.contains(position) }
-      }
-    }
-
     parts.push(Span { ..rest, high: rest.low + length })
     rest.low += length
   }

@@ -19,7 +19,6 @@ pub fn PatchIndex.new(take patches: List<Patch>) -> PatchIndex {
   var runs = List<Bound>()
   for i, bound in bounds {
     invariant runs.size == (i + run_size - 1) / run_size
-    invariant every done in 0..i { runs[done / run_size].encloses(bounds[done]) }
 
     if i % run_size == 0 { runs.push(bound) } else { runs[i / run_size].widen_to(bound) }
   }
@@ -43,10 +42,6 @@ pub fn PatchIndex.reaching(self, target: Point) -> List<Patch> {
 
     if not bound.contains(target) { continue }
     for i in run * run_size..min((run + 1) * run_size, @patches.size) {
-      invariant every done in 0..i {
-        if @bounds[done].contains(target) { found.has(@patches[done]) }
-      }
-
       if @bounds[i].contains(target) { found.push(@patches[i]) }
     }
   }

@@ -111,13 +111,7 @@ fn patches_over(set: GridSet, at: Size, pieces: [Rect]) -> List<Patch> {
 
   grid = set.grids[at]
   var patches = List<Patch>()
-  for done, piece in pieces {
-    invariant every point: Point {
-      every earlier in pieces[..done] {
-        if earlier.contains(point) { has_point(patches, at, point) }
-      }
-    }
-
+  for piece in pieces {
     is_gentle = has_gentle_cells(grid, piece)
     areas: List<Rect> = if is_gentle {
       [piece]

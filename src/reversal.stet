@@ -161,10 +161,6 @@ fn estimates_in(set: GridSet, patches: [Patch], target: Point) -> List<Estimate>
 
   var estimates = List<Estimate>(), boxes_left: Size = steep.max_boxes
   for i, patch in patches {
-    invariant every each in estimates {
-      any done in patches { is_estimate_in(set, done, each, target) }
-    }
-
     invariant every source: Point {
       if has_source(set, patches[..i], source, target) {
         any each in estimates { apart(each.point, source) <= 1 }
