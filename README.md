@@ -214,10 +214,13 @@ blending, and layout.stet for the binary file.
 
 Time grows with the number of grids, since each point is tried against them all. A million points
 took 0.3 s each way with one grid. With 2,500 grids and 8 million nodes, they took 6 s to convert
-and 26 s to reverse, in 140 MB. In steep grids, 10,000 points took from 0.2 s to 2 s to reverse.
+and 16 s to reverse, in 140 MB. With a slipped node among a million, a million points outside its
+reach took 0.9 s, against 0.7 s without it. In its reach, each took about 0.1 ms, and a point that's
+given up on as too steep takes up to 10 ms.
 Reading a file compares every two grids, which took 0.2 s for 10,000 of them and 5 s for 40,000.
-If the base's shifts change by over half somewhere, `reverse` first cuts it around the finer grids,
-which took 0.7 s for 2,500 of them and 15 s for 40,000.
+If a grid has a bad cell, `reverse` first cuts it around the finer grids, which took under a second
+for 40,000 scattered ones, or 10,000 in a line.
 Blending a grid of 2,000 by 2,000 nodes took under a second at any width, in 160 MB, and one of
 6,000 by 6,000 took 7 s, in 1.4 GB. Blending 40,000 small grids took 10 s.
 Replacing a grid of 6,000 by 6,000 nodes took 2 s, in 1.4 GB, and replacing 40,000 small ones 9 s.
+Adding 40,000 with `--replace` took 16 s.

@@ -8,7 +8,7 @@ import ./gentle { close_nodes_are_gentle, has_gentle_cells }
 import ./geometry { Point, Rect }
 import ./grid { Grid }
 import ./grid_set { GridSet, outranks }
-import ./reach { ShiftRange }
+import ./shift_range { ShiftRange }
 import ./slopes { has_close_nodes, is_gentle, is_in_bad_reach, is_in_reach }
 import ./steep_pairs { SteepGrid }
 

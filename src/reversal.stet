@@ -10,8 +10,8 @@ import ./grid { Grid }
 import ./grid_set { GridSet }
 import ./patch_index { PatchIndex }
 import ./patches {
-  Patch, Patches, bad_cell_is_uncovered, has_point, is_in_uncovered_reach, is_hidden, is_patch,
-  is_used, is_too_steep,
+  Patch, Patches, bad_cell_is_uncovered, has_point, is_hidden, is_in_uncovered_reach, is_patch,
+  is_too_steep, is_used,
 }
 import ./slopes {
   apart, bad_reach_is_kept, is_gentle, is_in_bad_reach, magnitude, rounded_shift_is_gentle,
@@ -139,7 +139,7 @@ pub fn Converter.find_source(self, target: Point) -> Point fails NoSource {
   best.point
 }
 
-// Returns none if the search of a steep patch gives up.
+// Returns none if the search of a bad cell gives up.
 fn estimates_in(set: GridSet, patches: [Patch], target: Point) -> List<Estimate>? {
   proved require every patch in patches { is_patch(set, patch) }
 
@@ -167,6 +167,7 @@ fn estimates_in(set: GridSet, patches: [Patch], target: Point) -> List<Estimate>
       }
     }
 
+    // A grid's patches follow each other, and share one limit.
     if i > 0 and patch.grid != patches[i - 1].grid { boxes_left = steep.max_boxes }
 
     sources = patch.shifts.sources_in(patch.area, target) else continue

@@ -1,4 +1,4 @@
-// Tells where a part of a grid can shift its points to, without interpolating.
+// Tells which points a part of a grid might shift to a target, without interpolating.
 import ./geometry { Point, Rect, Span }
 import ./grid { Grid, Shift }
 
