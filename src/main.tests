@@ -999,3 +999,36 @@ test "info says which grids only touch the district" with scenarios {
     }
   })
 }
+
+test "a replace adds grids that points use, and reverse works around a slip" with scenarios {
+  with_neighbors(() => {
+    write_file(
+      "more.txt",
+      """
+        grid valley origin 100 100 spacing 300 300 nodes 2 2
+        1,1 1,1
+        1,1 1,1
+        grid quarry origin 800 800 spacing 10 10 nodes 4 4
+        1,1 1,1 1,1 1,1
+        1,1 19,1 1,1 1,1
+        1,1 1,1 1,1 1,1
+        1,1 1,1 1,1 1,1
+        """,
+    )
+    expect run_command("insert map.grid more.txt --replace") == CommandResult {}
+
+    outcome = run_command(
+      "reverse map.grid --show-grid",
+      input: "51 851\n151 151\n301.0008 301\n826 826\n825 811\n",
+    )
+    expect outcome.exit_code == 1 and outcome.stderr.starts_with("shiftgrid: line 5: both ")
+    expect outcome.stdout == """
+      50.000000 850.000000 base
+      150.000000 150.000000 valley
+      300.000000 300.000000 town
+      825.000000 825.000000 quarry
+      # refused: 825 811
+
+      """
+  })
+}
