@@ -182,7 +182,8 @@ of the point that you gave. That holds for steep grids too.
 - That `reverse` answers a point that rounding skips, so that no old point converts to it exactly,
   and which reason it gives when there's no answer.
 - That `reverse` answers a point that has just one old point, within a bad cell's reach. It often
-  can't if the cell is squeezed almost to a line, or if it stretches the map over your point.
+  can't if the cell is squeezed almost to a line, or is stretched so that a second old point falls
+  between two micrometers.
 - That slips and long lines of local grids don't slow `reverse` or a replace down.
 - That `check` lists no seam that's within the tolerance, and exits with 0 for a good file. That it
   lists no seam against a grid that isn't the one beyond the edge, against a walk over the whole map.
