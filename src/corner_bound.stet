@@ -1,5 +1,5 @@
 // Why a search may drop a box by its corners alone. Nothing here is compiled.
-part of steep
+part of bad_cells
 
 pub spec fn is_in_one_cell(axis: Axis, span: Span) -> Bool {
   span.low <= span.high

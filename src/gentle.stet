@@ -1,7 +1,7 @@
 // Tells from its nodes whether a grid is gentle, so that refinement can be trusted in it.
 import ./geometry { Point, Rect }
 import ./grid { Component, Grid, Shift, Step, cell_gives_unrounded, weighted_corners }
-import ./slopes { apart, changes_by_half, has_close_nodes, is_close_to_next, is_gentle, magnitude }
+import ./slopes { apart, changes_by_half, is_gentle, is_in_bad_reach, is_steep, magnitude }
 
 part unit_steps
 
@@ -32,12 +32,12 @@ pub fn is_gentle_cell(grid: Grid, column: Int, row: Int) -> Bool {
   proof gentle_cell_has_small_steps(grid, column, row)
   proof cell_with_small_steps_is_gentle(grid, column, row)
 
-  // Most cells have close corners, which is several times quicker to tell.
+  // Most cells have no steep pair of corners, which is several times quicker to tell.
   east = Blend.of(grid, column, row, :east)
   north = Blend.of(grid, column, row, :north)
-  if east.has_close_corners() and north.has_close_corners() {
-    proof close_corners_have_small_steps(east)
-    proof close_corners_have_small_steps(north)
+  if not east.has_steep_pair() and not north.has_steep_pair() {
+    proof steps_are_small_unless_steep(east)
+    proof steps_are_small_unless_steep(north)
     return true
   }
 
@@ -79,11 +79,11 @@ fn pick(shift: Shift, component: Component) -> i32 {
   if component == :east { shift.x } else { shift.y }
 }
 
-fn Blend.has_close_corners(self) -> Bool {
-  4 * (Int(@south_east) - @south_west).abs() <= @width
-    and 4 * (Int(@north_east) - @north_west).abs() <= @width
-    and 4 * (Int(@north_west) - @south_west).abs() <= @height
-    and 4 * (Int(@north_east) - @south_east).abs() <= @height
+fn Blend.has_steep_pair(self) -> Bool {
+  4 * (Int(@south_east) - @south_west).abs() > @width
+    or 4 * (Int(@north_east) - @north_west).abs() > @width
+    or 4 * (Int(@north_west) - @south_west).abs() > @height
+    or 4 * (Int(@north_east) - @south_east).abs() > @height
 }
 
 // What a step changes varies evenly across the cell, by `twist` for each micrometer, so it's enough

@@ -15,9 +15,9 @@ import ./replacing
 import ./reports
 import ./reversal { Converter }
 import ./seams
-import ./slopes { has_close_nodes }
+import ./slopes { is_steep }
 import ./source
-import ./steep_pairs
+import ./steep_grids
 
 // A file is only ever replaced whole, by a call that waits for other runs to finish with it.
 claim never uses files except [files.read, io.update]
@@ -203,11 +203,11 @@ fn check_file(file: cli.File, options: Check) -> u8 {
 
   // The report names the steep grids, and a file that has one never passes.
   claim before reports.describe_steep_grids(listed) {
-    last load returned loaded and steep_pairs.names_steep_grids(listed, loaded.set.grids)
+    last load returned loaded and steep_grids.names_steep_grids(listed, loaded.set.grids)
   }
 
   claim if succeeds and result != 1 {
-    last load returned loaded and every grid in loaded.set.grids { has_close_nodes(grid) }
+    last load returned loaded and every grid in loaded.set.grids { not is_steep(grid) }
   }
 
   check_set(load(file).set, options.tolerance.units)
@@ -215,12 +215,12 @@ fn check_file(file: cli.File, options: Check) -> u8 {
 
 fn check_set(set: GridSet, tolerance: Distance) -> u8 {
   claim if succeeds and result != 1 {
-    seams.lists_every_jump([], set, tolerance) and every grid in set.grids { has_close_nodes(grid) }
+    seams.lists_every_jump([], set, tolerance) and every grid in set.grids { not is_steep(grid) }
   }
 
   found = seams.find_seams(set)
   too_large = found.filter(seam => seam.largest.exceeds(tolerance))
-  steep = steep_pairs.find_steep_grids(set)
+  steep = steep_grids.find_steep_grids(set)
   io.write_stdout(
     reports.describe_jumps(too_large, found.size, tolerance) + reports.describe_steep_grids(steep)
   )
@@ -255,7 +255,7 @@ fn blend(file: cli.File, names: [Text], options: Blend) -> u8 {
   claim if succeeds and result != 1 {
     last save(_, contents, _) returned _
       and seams.lists_every_jump([], contents.set, options.tolerance.units)
-      and every grid in contents.set.grids { has_close_nodes(grid) }
+      and every grid in contents.set.grids { not is_steep(grid) }
   }
 
   surveyed = load(file)

@@ -4,13 +4,13 @@
 // stored under those can't slow a search down, or make it give up. A piece that still has a bad
 // cell is cut into tiles, so that one slipped node widens the range of shifts in only a few.
 import random
-import ./gentle { close_nodes_are_gentle, has_gentle_cells }
+import ./gentle { gentle_unless_steep, has_gentle_cells }
 import ./geometry { Point, Rect }
 import ./grid { Grid }
 import ./grid_set { GridSet, outranks }
 import ./shift_range { ShiftRange }
-import ./slopes { has_close_nodes, is_gentle, is_in_bad_reach, is_in_reach }
-import ./steep_pairs { SteepGrid }
+import ./slopes { is_gentle, is_in_bad_reach, is_in_reach }
+import ./steep_grids { SteepGrid }
 
 // The most cells along a tile's side. A point near a slip is tried against all of a tile's cells.
 const tile_cells = 16
@@ -54,7 +54,7 @@ fn Patches.of_grid(set: GridSet, at: Size) -> Patches {
   area = set.area_of(grid)
 
   // Most grids aren't steep, which is several times quicker to tell.
-  proof close_nodes_are_gentle(grid, area)
+  proof gentle_unless_steep(grid, area)
   if SteepGrid.of(grid) is none or has_gentle_cells(grid, area) {
     whole = Patch { grid: at, area, shifts: ShiftRange.of(grid, area), is_gentle: true }
     return Patches { used: [whole], hidden: [] }
@@ -92,9 +92,9 @@ pub fn holes_in(set: GridSet, grid: Grid) -> List<Rect> {
   holes
 }
 
-// Covers some pieces of a steep grid.
+// Covers some pieces of a grid that has a bad cell.
 fn patches_over(set: GridSet, at: Size, pieces: [Rect]) -> List<Patch> {
-  proved require at < set.grids.size, is_too_steep(set.grids[at])
+  proved require at < set.grids.size
   proved require every piece in pieces {
     not piece.is_empty() and set.area_of(set.grids[at]).encloses(piece)
   }
@@ -189,11 +189,7 @@ pub spec fn is_patch(set: GridSet, patch: Patch) -> Bool {
     and not patch.area.is_empty()
     and set.area_of(set.grids[patch.grid]).encloses(patch.area)
     and patch.shifts.covers(set.grids[patch.grid], patch.area)
-    and if patch.is_gentle {
-      is_gentle(set.grids[patch.grid], patch.area)
-    } else {
-      is_too_steep(set.grids[patch.grid])
-    }
+    and if patch.is_gentle { is_gentle(set.grids[patch.grid], patch.area) }
 }
 
 // Unless it's gentle, it has no point of a grid that outranks its own.
@@ -210,11 +206,6 @@ pub spec fn is_hidden(set: GridSet, patch: Patch) -> Bool {
   is_patch(set, patch) and any other in set.grids {
     outranks(other, set.grids[patch.grid]) and other.extent().encloses(patch.area)
   }
-}
-
-// `check` calls it steep, and it isn't gentle either.
-pub spec fn is_too_steep(grid: Grid) -> Bool {
-  not has_close_nodes(grid) and not is_gentle(grid, grid.extent())
 }
 
 // The target is in the reach of a bad cell whose part of the district isn't wholly inside one finer

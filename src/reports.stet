@@ -3,7 +3,7 @@ import ./binary { GridFile }
 import ./changes { Summary }
 import ./meters
 import ./seams { Seam }
-import ./steep_pairs { SteepGrid }
+import ./steep_grids { SteepGrid }
 
 pub fn describe(file: GridFile) -> Text {
   var text = "{file.order.name}-endian, {file.set.grids.size.with_noun("grid")}\n"

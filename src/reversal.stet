@@ -4,19 +4,20 @@
 // each grid proposes an answer by itself, and the real conversion decides whether that one stands.
 // Where a grid isn't gentle it can have several answers, so each of its cells proposes its own, and
 // only a bad cell is searched.
-import ./gentle { is_gentle_cell }
+import ./gentle { bad_cell_is_in_steep_grid, is_gentle_cell }
 import ./geometry { Point, Rect }
 import ./grid { Grid }
 import ./grid_set { GridSet }
 import ./patch_index { PatchIndex }
 import ./patches {
   Patch, Patches, bad_cell_is_uncovered, has_point, is_hidden, is_in_uncovered_reach, is_patch,
-  is_too_steep, is_used,
+  is_used,
 }
 import ./slopes {
-  apart, bad_reach_is_kept, is_gentle, is_in_bad_reach, magnitude, rounded_shift_is_gentle,
+  apart, bad_reach_is_kept, is_gentle, is_in_bad_reach, is_steep, magnitude,
+  rounded_shift_is_gentle,
 }
-import ./steep
+import ./bad_cells
 
 // In micrometers along each axis. Shifts are rounded, so a few new points have no exact source.
 const max_miss = 1
@@ -69,7 +70,7 @@ pub fn Converter.find_source(self, target: Point) -> Point fails NoSource {
   claim never panics
   claim if succeeds { converts_to(@set, result, target) }
 
-  // However steep the grids are, a point never comes back as another place, and is never said to
+  // Even in a bad cell's reach, a point never comes back as another place, and is never said to
   // have no source if it has one.
   claim every source: Point {
     if @set.convert(source) == target {
@@ -81,12 +82,14 @@ pub fn Converter.find_source(self, target: Point) -> Point fails NoSource {
     }
   }
 
-  // If shifts change by at most half of the distance, nothing is refused as too steep.
+  // If shifts change by at most half of the distance, nothing is refused as unsettled.
   claim if every grid in @set.grids { is_gentle(grid, grid.extent()) } { never fails :unsettled }
 
-  // Nor is anything outside every bad cell's reach.
+  // Nor is anything outside every bad cell's reach, and `check` names that cell's grid.
   claim if fails :unsettled {
-    any grid in @set.grids { is_steep_at(@set, grid, target) }
+    any grid in @set.grids {
+      is_in_bad_reach(grid, @set.district, target) and is_steep(grid)
+    }
   }
 
   // For a converted point, a cell that's inside a finer grid doesn't count.
@@ -102,6 +105,14 @@ pub fn Converter.find_source(self, target: Point) -> Point fails NoSource {
   }
 
   claim if fails :in_gap { is_behind_jump(@set, target) }
+
+  prove every grid in @set.grids {
+    if is_in_bad_reach(grid, @set.district, target) {
+      is_steep(grid) and not is_gentle(grid, grid.extent())
+    }
+  } by {
+    bad_cell_is_in_steep_grid(grid, @set.district, target)
+  }
 
   near = @used.reaching(target)
   prove every source: Point {
@@ -128,7 +139,7 @@ pub fn Converter.find_source(self, target: Point) -> Point fails NoSource {
     fail :ambiguous(best.point, rival.point)
   }
 
-  // A steep grid can stretch the map so far that a source falls between two micrometers. It has no
+  // A bad cell can stretch the map so far that a source falls between two micrometers. It has no
   // candidate, but it's a rival all the same.
   if estimates.any(
     each => distance(each.point, best.point) > same_place + 1 and each.applies(@set)
@@ -159,7 +170,7 @@ fn estimates_in(set: GridSet, patches: [Patch], target: Point) -> List<Estimate>
     }
   }
 
-  var estimates = List<Estimate>(), boxes_left: Size = steep.max_boxes
+  var estimates = List<Estimate>(), boxes_left: Size = bad_cells.max_boxes
   for i, patch in patches {
     invariant every source: Point {
       if has_source(set, patches[..i], source, target) {
@@ -168,7 +179,7 @@ fn estimates_in(set: GridSet, patches: [Patch], target: Point) -> List<Estimate>
     }
 
     // A grid's patches follow each other, and share one limit.
-    if i > 0 and patch.grid != patches[i - 1].grid { boxes_left = steep.max_boxes }
+    if i > 0 and patch.grid != patches[i - 1].grid { boxes_left = bad_cells.max_boxes }
 
     sources = patch.shifts.sources_in(patch.area, target) else continue
     grid = set.grids[patch.grid]
@@ -223,10 +234,10 @@ fn places_by_cell(grid: Grid, area: Rect, target: Point, edit boxes_left: Size) 
         }
       }
 
-      if not steep.cell_may_have_source(grid, column, row, target) { continue }
+      if not bad_cells.cell_may_have_source(grid, column, row, target) { continue }
       part = grid.cell(column, row).intersection(area)
       if not is_gentle_cell(grid, column, row) {
-        places += try steep.search(grid, part, target, edit boxes_left)
+        places += try bad_cells.search(grid, part, target, edit boxes_left)
       } else if refine(grid, part, target) is some(place) {
         places.push(place)
       }
@@ -264,7 +275,7 @@ fn Converter.why_no_source(self, failed: [Estimate], target: Point) -> NoSource 
   claim result is not :ambiguous(_, _)
   claim if result == :in_gap { is_behind_jump(@set, target) }
   claim if result == :unsettled {
-    any grid in @set.grids { is_steep_at(@set, grid, target) }
+    any grid in @set.grids { is_in_bad_reach(grid, @set.district, target) }
   }
 
   if failed.any(each => each.applies(@set)) { return :unsettled }
@@ -376,7 +387,7 @@ spec fn is_estimate(set: GridSet, estimate: Estimate, target: Point) -> Bool {
     and set.area_of(set.grids[estimate.grid]).contains(estimate.point)
     and set.area_of(set.grids[estimate.grid]).is_near(target, max_shift + max_miss)
     and (miss_in(set.grids[estimate.grid], estimate.point, target) <= 1
-      or is_steep_at(set, set.grids[estimate.grid], target))
+      or is_in_bad_reach(set.grids[estimate.grid], set.district, target))
 }
 
 spec fn is_estimate_in(set: GridSet, patch: Patch, estimate: Estimate, target: Point) -> Bool {
@@ -458,11 +469,6 @@ spec fn is_behind_jump(set: GridSet, target: Point) -> Bool {
         and set.locate(point) != i
     }
   }
-}
-
-// `check` calls the grid steep, and one of its bad cells has the target in its reach.
-spec fn is_steep_at(set: GridSet, grid: Grid, target: Point) -> Bool {
-  is_too_steep(grid) and is_in_bad_reach(grid, set.district, target)
 }
 
 spec fn is_source_in(grid: Grid, area: Rect, source: Point, target: Point) -> Bool {

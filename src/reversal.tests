@@ -91,7 +91,7 @@ fn stretched() -> Grid {
   Grid { name: "stretched", x: axis, y: axis, rows: [row, row] }
 }
 
-test "a steep grid is only reported where it leaves no answer" {
+test "a bad cell is only blamed where it leaves no answer" {
   set = set_of([stretched()])
   expect find_source(set, at(90 * meter)) == at(9 * meter)
   expect distance(find_source(set, at(90 * meter + each(-1, 1))), at(9 * meter)) <= 1
@@ -99,11 +99,11 @@ test "a steep grid is only reported where it leaves no answer" {
   expect find_source(set, at(each(-2, 1000 * meter + 2))) fails :outside
 }
 
-test "a gap isn't blamed while a steep grid may hide the source" {
+test "a gap isn't blamed while a bad cell may hide the source" {
   var locals = [stretched(), flat("hidden", 100 * meter, 0, 100 * meter, 1, shift: -60 * meter)]
   locals.swap(0, each(0, 1))
 
-  // The source, at 9 m, is in the steep grid. The one at 150 m is under another grid.
+  // The source, at 9 m, is in the bad cell. The one at 150 m is under another grid.
   set = set_of(
     [flat("base", 0, 0, 200 * meter, 1)]
       + locals
@@ -177,13 +177,13 @@ test "a slipped decimal point doesn't bring a point back to another place" {
   expect find_source(set, at(135 * meter)) fails :ambiguous(_, _)
 }
 
-test "the base's source isn't given as the only one, if a steep grid has another" {
+test "the base's source isn't given as the only one, if a bad cell has another" {
   set = in_base(site([0, 200]))
   expect set.convert(at(105 * meter)) == at(115 * meter)
   expect find_source(set, at(115 * meter)) fails :ambiguous(_, _)
 }
 
-test "a source in a steep grid isn't said to be outside, or in a gap" {
+test "a source in a bad cell isn't said to be outside, or in a gap" {
   mirror = site([100, -100])
   set = each(set_of([mirror]), in_base(mirror))
   expect set.convert(at(104 * meter)) == at(106 * meter)
@@ -201,7 +201,7 @@ test "a cell that's squeezed to a line is refused, and the points beside it aren
   expect find_source(set, at(121 * meter)) == at(121 * meter)
 }
 
-test "a steep grid doesn't matter where a finer one covers it" {
+test "a bad cell doesn't matter where a finer grid covers it" {
   set = set_of([site([100, -100]), flat("top", 102 * meter, 48 * meter, 4 * meter, 1)])
   expect find_source(set, at(105 * meter)) == at(105 * meter)
   expect find_source(set, at(107 * meter)) fails :in_gap
@@ -210,7 +210,7 @@ test "a steep grid doesn't matter where a finer one covers it" {
 type Blunder = Int where -400 <= it <= 400
 type Easting = Int where 100 * meter <= it <= 130 * meter
 
-test "a steep grid's point comes back if it's the only source, and never comes back elsewhere" (
+test "a point among blunders comes back if it's the only source, and never comes back elsewhere" (
   shifts: [Blunder; 4],
   x: Easting,
   has_base: Bool,

@@ -1,6 +1,6 @@
 import ./grid { Shift }
 import ./samples { District, Sketch, flat, rect, set_of, small_world }
-import ./steep_pairs { find_steep_grids }
+import ./steep_grids { find_steep_grids }
 
 fn listed(set: GridSet) -> List<Text> {
   find_seams(set)

@@ -1,6 +1,28 @@
 // How fast a grid's shift changes from place to place. Nothing here is compiled.
+//
+// There are two limits. A grid is *steep* if two neighboring nodes differ by over a quarter of the
+// distance between them, and `check` reports that. An area is *gentle* if its shift nowhere changes
+// by over half of the distance, which refinement needs, and a cell that isn't gentle is *bad*. Only
+// a steep grid can have a bad cell, but it needn't have one.
 import ./geometry { Point, Rect }
 import ./grid { Component, Grid, Shift, is_rounded, shift_is_rounded }
+
+pub spec fn is_steep(grid: Grid) -> Bool {
+  any row in 0..grid.y.count {
+    any column in 0..grid.x.count { starts_steep_pair(grid, column, row) }
+  }
+}
+
+// The next node east, or the next one north, differs from this one by over a quarter of the
+// distance between them.
+pub spec fn starts_steep_pair(grid: Grid, column: Int, row: Int) -> Bool {
+  require 0 <= column < grid.x.count, 0 <= row < grid.y.count
+
+  (column < grid.x.count - 1
+      and 4 * difference(grid.rows[row][column + 1], grid.rows[row][column]) > grid.x.step)
+    or (row < grid.y.count - 1
+      and 4 * difference(grid.rows[row + 1][column], grid.rows[row][column]) > grid.y.step)
+}
 
 // Before rounding, the shift changes by at most half of the distance between any two points.
 pub spec fn is_gentle(grid: Grid, area: Rect) -> Bool {
@@ -38,7 +60,7 @@ pub spec fn difference(a: Shift, b: Shift) -> Int {
 
 pub spec fn magnitude(number: Int) -> Int { max(number, -number) }
 
-// A cell that isn't gentle is bad. One that has a point of `area` has the target in its reach.
+// Some bad cell that has a point of `area` has the target in its reach.
 pub spec fn is_in_bad_reach(grid: Grid, area: Rect, target: Point) -> Bool {
   opaque
   any row in 0..grid.y.count - 1 {
@@ -86,23 +108,6 @@ spec fn moved_node(grid: Grid, column: Int, row: Int, component: Component) -> I
 
   place = if component == :east { grid.x.line(column) } else { grid.y.line(row) }
   place + grid.rows[row][column].along(component)
-}
-
-// No two neighboring nodes differ by more than a quarter of the distance between them.
-pub spec fn has_close_nodes(grid: Grid) -> Bool {
-  every row in 0..grid.y.count {
-    every column in 0..grid.x.count { is_close_to_next(grid, column, row) }
-  }
-}
-
-// To the next node east, and the next one north.
-pub spec fn is_close_to_next(grid: Grid, column: Int, row: Int) -> Bool {
-  require 0 <= column < grid.x.count, 0 <= row < grid.y.count
-
-  (column == grid.x.count - 1
-      or 4 * difference(grid.rows[row][column + 1], grid.rows[row][column]) <= grid.x.step)
-    and (row == grid.y.count - 1
-      or 4 * difference(grid.rows[row + 1][column], grid.rows[row][column]) <= grid.y.step)
 }
 
 pub proof fn rounded_shift_is_gentle(grid: Grid, area: Rect, a: Point, b: Point) {

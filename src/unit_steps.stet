@@ -1,27 +1,35 @@
 // Why a cell is gentle exactly when its steps of a micrometer are small. Nothing here is compiled.
 part of gentle
 
-// So only a grid that `check` calls steep can be too steep for refinement.
-pub proof fn close_nodes_are_gentle(grid: Grid, area: Rect) {
+// So `check` names every grid that has a bad cell.
+pub proof fn bad_cell_is_in_steep_grid(grid: Grid, area: Rect, target: Point) {
+  claim if is_in_bad_reach(grid, area, target) {
+    is_steep(grid) and not is_gentle(grid, grid.extent())
+  }
+
+  gentle_unless_steep(grid, grid.extent())
+}
+
+pub proof fn gentle_unless_steep(grid: Grid, area: Rect) {
   require not area.is_empty(), grid.extent().encloses(area)
 
-  claim if has_close_nodes(grid) { is_gentle(grid, area) }
+  claim if not is_steep(grid) { is_gentle(grid, area) }
 
-  if has_close_nodes(grid) {
+  if not is_steep(grid) {
     prove every row in 0..grid.y.count - 1 {
       every column in 0..grid.x.count - 1 { has_small_steps(grid, column, row) }
     } by {
       // The east and north shifts go the same way.
-      close_corners_have_small_steps(Blend.of(grid, column, row, :east))
-      close_corners_have_small_steps(Blend.of(grid, column, row, :north))
+      steps_are_small_unless_steep(Blend.of(grid, column, row, :east))
+      steps_are_small_unless_steep(Blend.of(grid, column, row, :north))
     }
 
     small_steps_are_gentle(grid, area)
   }
 }
 
-proof fn close_corners_have_small_steps(blend: Blend) {
-  require blend.has_close_corners()
+proof fn steps_are_small_unless_steep(blend: Blend) {
+  require not blend.has_steep_pair()
 
   claim blend.has_small_steps()
 

@@ -3,7 +3,7 @@ import ./geometry { Point }
 import ./grid { Grid, Name, Shift, Step }
 import ./grid_set { GridSet }
 import ./seams { Difference }
-import ./slopes { has_close_nodes, is_close_to_next }
+import ./slopes { is_steep, starts_steep_pair }
 
 // A node and its neighbor to the east or north. x and y are the second's shift less the first's.
 pub data Pair { from: Point, to: Point, distance: Step, x: Difference, y: Difference }
@@ -30,19 +30,18 @@ pub fn find_steep_grids(set: GridSet) -> List<SteepGrid> {
 
 // It names every steep grid, and no other, in their order.
 pub spec fn names_steep_grids(listed: [SteepGrid], grids: [Grid]) -> Bool {
-  listed.map(each => each.name)
-    == grids.filter(grid => not has_close_nodes(grid)).map(grid => grid.name)
+  listed.map(each => each.name) == grids.filter(grid => is_steep(grid)).map(grid => grid.name)
 }
 
 pub fn SteepGrid.of(grid: Grid) -> SteepGrid? {
-  claim (result is none) == has_close_nodes(grid)
+  claim (result is not none) == is_steep(grid)
   claim if result is some(steep) { steep.name == grid.name }
 
-  // The first of equally bad pairs is kept, so the order of these loops is the rule for ties.
+  // The first of equally steep pairs is kept, so the order of these loops is the rule for ties.
   var tally = Tally {}
   for j, row in grid.rows {
     for i, node in row {
-      invariant (tally.worst is none) == are_close_up_to(grid, i, j)
+      invariant (tally.worst is not none) == has_steep_pair_before(grid, i, j)
 
       at = Point { x: grid.x.position(i), y: grid.y.position(j) }
       if i + 1 < grid.x.count {
@@ -60,10 +59,10 @@ pub fn SteepGrid.of(grid: Grid) -> SteepGrid? {
   SteepGrid { name: grid.name, pair_count: tally.count, worst: try tally.worst }
 }
 
-spec fn are_close_up_to(grid: Grid, column: Int, row: Int) -> Bool {
-  every j in 0..grid.y.count {
-    every i in 0..grid.x.count {
-      if j < row or (j == row and i < column) { is_close_to_next(grid, i, j) }
+spec fn has_steep_pair_before(grid: Grid, column: Int, row: Int) -> Bool {
+  any j in 0..grid.y.count {
+    any i in 0..grid.x.count {
+      (j < row or (j == row and i < column)) and starts_steep_pair(grid, i, j)
     }
   }
 }

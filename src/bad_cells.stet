@@ -1,4 +1,4 @@
-// Finds sources in a cell that's too steep for refinement, as a slipped decimal point can make it.
+// Finds sources in a bad cell, such as a slipped decimal point makes, where refinement can't.
 //
 // Such a cell can fold the map over, so that it has several sources for one target. This cuts it
 // into smaller and smaller boxes, and drops each box that can't have one.
