@@ -1,8 +1,8 @@
 // What interpolation has to give, in terms of cells and areas. Nothing here is compiled.
 part of grid
 
-// A point's shift is the bilinear blend of its cell's corners, to the nearest micrometer. A point
-// on a line is in several cells, and this holds for each, so there's no jump inside a grid.
+// A point's shift is interpolated bilinearly from its cell's corners, to the nearest micrometer. A
+// point on a line is in several cells, and this holds for each, so there's no jump inside a grid.
 pub proof fn shift_is_bilinear(
   grid: Grid,
   column: Int,
@@ -15,7 +15,7 @@ pub proof fn shift_is_bilinear(
   claim grid.extent().contains(point)
   claim is_rounded(
     grid.shift_at(point).along(component),
-    grid.blend_in(column, row, point, component),
+    grid.unrounded_in(column, row, point, component),
     grid.x.step * grid.y.step,
   )
 
@@ -48,7 +48,13 @@ pub spec fn Axis.cell_has(self, cell: Int, position: Int) -> Bool {
 }
 
 // The shift that a cell gives a point, unrounded, and times the cell's area.
-pub spec fn Grid.blend_in(self, column: Int, row: Int, point: Point, component: Component) -> Int {
+pub spec fn Grid.unrounded_in(
+  self,
+  column: Int,
+  row: Int,
+  point: Point,
+  component: Component,
+) -> Int {
   require 0 <= column < @x.count - 1, 0 <= row < @y.count - 1
 
   weighted_corners(
@@ -135,7 +141,7 @@ pub proof fn cell_gives_unrounded(
   require grid.x.cell_has(column, point.x), grid.y.cell_has(row, point.y)
 
   claim grid.extent().contains(point)
-  claim grid.unrounded_at(point, component) == grid.blend_in(column, row, point, component)
+  claim grid.unrounded_at(point, component) == grid.unrounded_in(column, row, point, component)
 
   bracket_in_cell(grid.x, column, point.x)
   bracket_in_cell(grid.y, row, point.y)

@@ -84,10 +84,11 @@ proof fn stays_between(
   area = grid.x.step * grid.y.step
   before = way(first, middle)
   after = way(middle, last)
-  exact_first = position(first, component) * area + grid.blend_in(column, row, first, component)
-  exact_middle = position(middle, component) * area + grid.blend_in(column, row, middle, component)
-  exact_last = position(last, component) * area + grid.blend_in(column, row, last, component)
-  blend_is_straight(grid, column, row, first, middle, last, component)
+  exact_first = position(first, component) * area + grid.unrounded_in(column, row, first, component)
+  exact_middle =
+    position(middle, component) * area + grid.unrounded_in(column, row, middle, component)
+  exact_last = position(last, component) * area + grid.unrounded_in(column, row, last, component)
+  unrounded_is_straight(grid, column, row, first, middle, last, component)
   prove bend(
     position(first, component) * area,
     position(middle, component) * area,
@@ -115,7 +116,7 @@ proof fn stays_between(
   }
 }
 
-proof fn blend_is_straight(
+proof fn unrounded_is_straight(
   grid: Grid,
   column: Int,
   row: Int,
@@ -128,9 +129,9 @@ proof fn blend_is_straight(
   require 0 <= column < grid.x.count - 1, 0 <= row < grid.y.count - 1
 
   claim bend(
-    grid.blend_in(column, row, first, component),
-    grid.blend_in(column, row, middle, component),
-    grid.blend_in(column, row, last, component),
+    grid.unrounded_in(column, row, first, component),
+    grid.unrounded_in(column, row, middle, component),
+    grid.unrounded_in(column, row, last, component),
     way(first, middle),
     way(middle, last),
   ) == 0

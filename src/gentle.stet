@@ -33,8 +33,8 @@ pub fn is_gentle_cell(grid: Grid, column: Int, row: Int) -> Bool {
   proof cell_with_small_steps_is_gentle(grid, column, row)
 
   // Most cells have no steep pair of corners, which is several times quicker to tell.
-  east = Blend.of(grid, column, row, :east)
-  north = Blend.of(grid, column, row, :north)
+  east = Corners.of(grid, column, row, :east)
+  north = Corners.of(grid, column, row, :north)
   if not east.has_steep_pair() and not north.has_steep_pair() {
     proof steps_are_small_unless_steep(east)
     proof steps_are_small_unless_steep(north)
@@ -48,12 +48,12 @@ pub fn is_gentle_cell(grid: Grid, column: Int, row: Int) -> Bool {
 fn has_small_steps(grid: Grid, column: Int, row: Int) -> Bool {
   require 0 <= column < grid.x.count - 1, 0 <= row < grid.y.count - 1
 
-  Blend.of(grid, column, row, :east).has_small_steps()
-    and Blend.of(grid, column, row, :north).has_small_steps()
+  Corners.of(grid, column, row, :east).has_small_steps()
+    and Corners.of(grid, column, row, :north).has_small_steps()
 }
 
-// One component of a cell's shifts.
-data Blend {
+// One component of the shifts at a cell's four corners, and the cell's size.
+data Corners {
   south_west: i32,
   south_east: i32,
   north_west: i32,
@@ -62,10 +62,10 @@ data Blend {
   height: Step,
 }
 
-fn Blend.of(grid: Grid, column: Int, row: Int, component: Component) -> Blend {
+fn Corners.of(grid: Grid, column: Int, row: Int, component: Component) -> Corners {
   require 0 <= column < grid.x.count - 1, 0 <= row < grid.y.count - 1
 
-  Blend {
+  Corners {
     south_west: pick(grid.rows[row][column], component),
     south_east: pick(grid.rows[row][column + 1], component),
     north_west: pick(grid.rows[row + 1][column], component),
@@ -79,7 +79,7 @@ fn pick(shift: Shift, component: Component) -> i32 {
   if component == :east { shift.x } else { shift.y }
 }
 
-fn Blend.has_steep_pair(self) -> Bool {
+fn Corners.has_steep_pair(self) -> Bool {
   4 * (Int(@south_east) - @south_west).abs() > @width
     or 4 * (Int(@north_east) - @north_west).abs() > @width
     or 4 * (Int(@north_west) - @south_west).abs() > @height
@@ -88,7 +88,7 @@ fn Blend.has_steep_pair(self) -> Bool {
 
 // What a step changes varies evenly across the cell, by `twist` for each micrometer, so it's enough
 // to try each direction at its two extremes. All of these are times the cell's area.
-fn Blend.has_small_steps(self) -> Bool {
+fn Corners.has_small_steps(self) -> Bool {
   east = (i128(@south_east) - @south_west) * @height
   north = (i128(@north_west) - @south_west) * @width
   twist = i128(@north_east) - @north_west - @south_east + @south_west

@@ -145,8 +145,8 @@ pub fn Grid.shift_at(self, point: Point) -> Shift {
   north_east = @rows[row.after][column.after]
   place = PlaceInCell { width: @x.step, height: @y.step, x: column.offset, y: row.offset }
   Shift {
-    x: place.blend(south_west.x, south_east.x, north_west.x, north_east.x),
-    y: place.blend(south_west.y, south_east.y, north_west.y, north_east.y),
+    x: place.interpolate(south_west.x, south_east.x, north_west.x, north_east.x),
+    y: place.interpolate(south_west.y, south_east.y, north_west.y, north_east.y),
   }
 }
 
@@ -175,7 +175,7 @@ type Weighted = i128 where -max_weighted <= it <= max_weighted
 data PlaceInCell { width: Step, height: Step, x: Size, y: Size } where x < width, y < height
 
 // The sum is exact, and is rounded only once.
-fn PlaceInCell.blend(
+fn PlaceInCell.interpolate(
   self,
   south_west: i32,
   south_east: i32,

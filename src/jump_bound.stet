@@ -106,14 +106,14 @@ proof fn shift_is_nearly_linear(
   cell_gives_unrounded(grid, column, row, middle, component)
   cell_gives_unrounded(grid, column, row, last, component)
 
-  // Each shift is a rounded blend, and the three blends are on a straight line.
+  // Before they're rounded, the three shifts are on a straight line.
   shift_is_rounded(grid, first, component)
   shift_is_rounded(grid, middle, component)
   shift_is_rounded(grid, last, component)
   prove bend(
-    grid.blend_in(column, row, first, component),
-    grid.blend_in(column, row, middle, component),
-    grid.blend_in(column, row, last, component),
+    grid.unrounded_in(column, row, first, component),
+    grid.unrounded_in(column, row, middle, component),
+    grid.unrounded_in(column, row, last, component),
     way(first, middle),
     way(middle, last),
   ) == 0
@@ -122,9 +122,9 @@ proof fn shift_is_nearly_linear(
     grid.shift_at(first).along(component),
     grid.shift_at(middle).along(component),
     grid.shift_at(last).along(component),
-    grid.blend_in(column, row, first, component),
-    grid.blend_in(column, row, middle, component),
-    grid.blend_in(column, row, last, component),
+    grid.unrounded_in(column, row, first, component),
+    grid.unrounded_in(column, row, middle, component),
+    grid.unrounded_in(column, row, last, component),
     way(first, middle),
     way(middle, last),
     grid.x.step * grid.y.step,

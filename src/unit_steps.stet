@@ -20,31 +20,31 @@ pub proof fn gentle_unless_steep(grid: Grid, area: Rect) {
       every column in 0..grid.x.count - 1 { has_small_steps(grid, column, row) }
     } by {
       // The east and north shifts go the same way.
-      steps_are_small_unless_steep(Blend.of(grid, column, row, :east))
-      steps_are_small_unless_steep(Blend.of(grid, column, row, :north))
+      steps_are_small_unless_steep(Corners.of(grid, column, row, :east))
+      steps_are_small_unless_steep(Corners.of(grid, column, row, :north))
     }
 
     small_steps_are_gentle(grid, area)
   }
 }
 
-proof fn steps_are_small_unless_steep(blend: Blend) {
-  require not blend.has_steep_pair()
+proof fn steps_are_small_unless_steep(corners: Corners) {
+  require not corners.has_steep_pair()
 
-  claim blend.has_small_steps()
+  claim corners.has_small_steps()
 
-  south = blend.south_east - blend.south_west
-  north = blend.north_east - blend.north_west
-  west = blend.north_west - blend.south_west
-  east = blend.north_east - blend.south_east
+  south = corners.south_east - corners.south_west
+  north = corners.north_east - corners.north_west
+  west = corners.north_west - corners.south_west
+  east = corners.north_east - corners.south_east
 
   // Each step is at most one east and one north, and each of those is a mix of two sides.
-  mix_is_bounded(south, north, 0, blend.height, blend.width)
-  mix_is_bounded(south, north, 1, blend.height, blend.width)
-  mix_is_bounded(south, north, blend.height - 1, blend.height, blend.width)
-  mix_is_bounded(south, north, blend.height, blend.height, blend.width)
-  mix_is_bounded(west, east, 0, blend.width, blend.height)
-  mix_is_bounded(west, east, blend.width, blend.width, blend.height)
+  mix_is_bounded(south, north, 0, corners.height, corners.width)
+  mix_is_bounded(south, north, 1, corners.height, corners.width)
+  mix_is_bounded(south, north, corners.height - 1, corners.height, corners.width)
+  mix_is_bounded(south, north, corners.height, corners.height, corners.width)
+  mix_is_bounded(west, east, 0, corners.width, corners.height)
+  mix_is_bounded(west, east, corners.width, corners.width, corners.height)
 }
 
 proof fn mix_is_bounded(first: Int, second: Int, offset: Int, length: Int, limit: Int) {
@@ -149,46 +149,52 @@ proof fn step_is_gentle(grid: Grid, column: Int, row: Int, a: Point, b: Point) {
 
   (west, south) = (grid.x.line(column), grid.y.line(row))
   step_is_small(
-    Blend.of(grid, column, row, :east),
+    Corners.of(grid, column, row, :east),
     a.x - west,
     a.y - south,
     b.x - west,
     b.y - south,
   )
   step_is_small(
-    Blend.of(grid, column, row, :north),
+    Corners.of(grid, column, row, :north),
     a.x - west,
     a.y - south,
     b.x - west,
     b.y - south,
   )
-  blend_is_unrounded(grid, column, row, a, :east)
-  blend_is_unrounded(grid, column, row, b, :east)
-  blend_is_unrounded(grid, column, row, a, :north)
-  blend_is_unrounded(grid, column, row, b, :north)
+  corners_give_unrounded(grid, column, row, a, :east)
+  corners_give_unrounded(grid, column, row, b, :east)
+  corners_give_unrounded(grid, column, row, a, :north)
+  corners_give_unrounded(grid, column, row, b, :north)
 }
 
-proof fn blend_is_unrounded(grid: Grid, column: Int, row: Int, point: Point, component: Component) {
+proof fn corners_give_unrounded(
+  grid: Grid,
+  column: Int,
+  row: Int,
+  point: Point,
+  component: Component,
+) {
   require grid.x.cell_has(column, point.x), grid.y.cell_has(row, point.y)
 
   claim grid.extent().contains(point)
-  claim grid.unrounded_at(point, component) == Blend.of(grid, column, row, component)
+  claim grid.unrounded_at(point, component) == Corners.of(grid, column, row, component)
     .at(point.x - grid.x.line(column), point.y - grid.y.line(row))
 
   cell_gives_unrounded(grid, column, row, point, component)
 }
 
 // x and y are measured from the cell's south-west corner.
-spec fn Blend.at(self, x: Int, y: Int) -> Int {
+spec fn Corners.at(self, x: Int, y: Int) -> Int {
   opaque
   weighted_corners(@south_west, @south_east, @north_west, @north_east, x, y, @width, @height)
 }
 
-spec fn Blend.is_small_step(self, x: Int, y: Int, to_x: Int, to_y: Int) -> Bool {
+spec fn Corners.is_small_step(self, x: Int, y: Int, to_x: Int, to_y: Int) -> Bool {
   2 * magnitude(@at(x, y) - @at(to_x, to_y)) <= @width * @height
 }
 
-spec fn Blend.has_step(self, x: Int, y: Int, to_x: Int, to_y: Int) -> Bool {
+spec fn Corners.has_step(self, x: Int, y: Int, to_x: Int, to_y: Int) -> Bool {
   0 <= min(x, to_x)
     and max(x, to_x) <= @width
     and 0 <= min(y, to_y)
@@ -196,31 +202,31 @@ spec fn Blend.has_step(self, x: Int, y: Int, to_x: Int, to_y: Int) -> Bool {
     and max(magnitude(x - to_x), magnitude(y - to_y)) == 1
 }
 
-spec fn Blend.east(self) -> Int { (@south_east - @south_west) * @height }
+spec fn Corners.east(self) -> Int { (@south_east - @south_west) * @height }
 
-spec fn Blend.north(self) -> Int { (@north_west - @south_west) * @width }
+spec fn Corners.north(self) -> Int { (@north_west - @south_west) * @width }
 
-spec fn Blend.twist(self) -> Int { @north_east - @north_west - @south_east + @south_west }
+spec fn Corners.twist(self) -> Int { @north_east - @north_west - @south_east + @south_west }
 
 // The steps along two sides of a square micrometer, and across it both ways.
-proof fn steps_from(blend: Blend, x: Int, y: Int) {
-  claim blend.at(x + 1, y) - blend.at(x, y) == blend.east() + blend.twist() * y
-  claim blend.at(x, y + 1) - blend.at(x, y) == blend.north() + blend.twist() * x
-  claim blend.at(x + 1, y + 1) - blend.at(x, y)
-    == blend.east() + blend.north() + blend.twist() * (x + y + 1)
-  claim blend.at(x + 1, y) - blend.at(x, y + 1)
-    == blend.east() - blend.north() + blend.twist() * (y - x)
+proof fn steps_from(corners: Corners, x: Int, y: Int) {
+  claim corners.at(x + 1, y) - corners.at(x, y) == corners.east() + corners.twist() * y
+  claim corners.at(x, y + 1) - corners.at(x, y) == corners.north() + corners.twist() * x
+  claim corners.at(x + 1, y + 1) - corners.at(x, y)
+    == corners.east() + corners.north() + corners.twist() * (x + y + 1)
+  claim corners.at(x + 1, y) - corners.at(x, y + 1)
+    == corners.east() - corners.north() + corners.twist() * (y - x)
 }
 
-proof fn step_is_small(blend: Blend, x: Int, y: Int, to_x: Int, to_y: Int) {
-  require blend.has_small_steps(), blend.has_step(x, y, to_x, to_y)
+proof fn step_is_small(corners: Corners, x: Int, y: Int, to_x: Int, to_y: Int) {
+  require corners.has_small_steps(), corners.has_step(x, y, to_x, to_y)
 
-  claim blend.is_small_step(x, y, to_x, to_y)
+  claim corners.is_small_step(x, y, to_x, to_y)
 
   (west, south) = (min(x, to_x), min(y, to_y))
-  (east, north, twist) = (blend.east(), blend.north(), blend.twist())
-  (width, height) = (blend.width, blend.height)
-  steps_from(blend, west, south)
+  (east, north, twist) = (corners.east(), corners.north(), corners.twist())
+  (width, height) = (corners.width, corners.height)
+  steps_from(corners, west, south)
   if y == to_y {
     ends_bound_line(east, twist, 0, south, height, width * height)
   } else if x == to_x {
@@ -246,20 +252,20 @@ proof fn gentle_cell_has_small_steps(grid: Grid, column: Int, row: Int) {
   claim if is_gentle(grid, grid.cell(column, row)) { has_small_steps(grid, column, row) }
 
   if is_gentle(grid, grid.cell(column, row)) {
-    gentle_blend_has_small_steps(grid, column, row, :east)
-    gentle_blend_has_small_steps(grid, column, row, :north)
+    gentle_component_has_small_steps(grid, column, row, :east)
+    gentle_component_has_small_steps(grid, column, row, :north)
   }
 }
 
 // Each change that the code tries is that of a real step, in one of the cell's corners.
-proof fn gentle_blend_has_small_steps(grid: Grid, column: Int, row: Int, component: Component) {
+proof fn gentle_component_has_small_steps(grid: Grid, column: Int, row: Int, component: Component) {
   require 0 <= column < grid.x.count - 1, 0 <= row < grid.y.count - 1
   require is_gentle(grid, grid.cell(column, row))
 
-  claim Blend.of(grid, column, row, component).has_small_steps()
+  claim Corners.of(grid, column, row, component).has_small_steps()
 
-  blend = Blend.of(grid, column, row, component)
-  (width, height) = (blend.width, blend.height)
+  corners = Corners.of(grid, column, row, component)
+  (width, height) = (corners.width, corners.height)
   gentle_step_is_small(grid, column, row, component, 0, 0, 1, 0)
   gentle_step_is_small(grid, column, row, component, 0, height, 1, height)
   gentle_step_is_small(grid, column, row, component, 0, 0, 0, 1)
@@ -270,12 +276,12 @@ proof fn gentle_blend_has_small_steps(grid: Grid, column: Int, row: Int, compone
   gentle_step_is_small(grid, column, row, component, 0, height, 1, height - 1)
 
   // These are the square micrometers that those steps are in.
-  steps_from(blend, 0, 0)
-  steps_from(blend, 0, height)
-  steps_from(blend, width, 0)
-  steps_from(blend, width - 1, height - 1)
-  steps_from(blend, width - 1, 0)
-  steps_from(blend, 0, height - 1)
+  steps_from(corners, 0, 0)
+  steps_from(corners, 0, height)
+  steps_from(corners, width, 0)
+  steps_from(corners, width - 1, height - 1)
+  steps_from(corners, width - 1, 0)
+  steps_from(corners, 0, height - 1)
 }
 
 proof fn gentle_step_is_small(
@@ -290,14 +296,14 @@ proof fn gentle_step_is_small(
 ) {
   require 0 <= column < grid.x.count - 1, 0 <= row < grid.y.count - 1
   require is_gentle(grid, grid.cell(column, row))
-  require Blend.of(grid, column, row, component).has_step(x, y, to_x, to_y)
+  require Corners.of(grid, column, row, component).has_step(x, y, to_x, to_y)
 
-  claim Blend.of(grid, column, row, component).is_small_step(x, y, to_x, to_y)
+  claim Corners.of(grid, column, row, component).is_small_step(x, y, to_x, to_y)
 
   cell = grid.cell(column, row)
   a = Point { x: cell.x.low + x, y: cell.y.low + y }
   b = Point { x: cell.x.low + to_x, y: cell.y.low + to_y }
   prove apart(a, b) == 1 and changes_by_half(grid, a, b)
-  blend_is_unrounded(grid, column, row, a, component)
-  blend_is_unrounded(grid, column, row, b, component)
+  corners_give_unrounded(grid, column, row, a, component)
+  corners_give_unrounded(grid, column, row, b, component)
 }
