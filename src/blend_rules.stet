@@ -57,7 +57,7 @@ spec fn keeps_far_nodes(set: GridSet, after: Grid, before: Grid, width: Int) -> 
 spec fn is_near_a_tied_node(set: GridSet, grid: Grid, column: Int, row: Int, width: Int) -> Bool {
   any j in 0..grid.y.count {
     any i in 0..grid.x.count {
-      is_tied(set, grid, i, j) and is_in_reach(grid, column, row, i, j, width)
+      is_tied(set, grid, i, j) and is_under_width(grid, column, row, i, j, width)
     }
   }
 }

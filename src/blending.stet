@@ -1,6 +1,6 @@
 // Mends the jumps along the edges of grids, by giving them the shifts of the grids beyond.
 import ./changes { Change }
-import ./fading { changes_by_at_most, is_in_reach, is_within }
+import ./fading { changes_by_at_most, is_under_width, is_within }
 import ./geometry { Distance, Point }
 import ./grid { Grid, Name }
 import ./grid_set { GridSet, have_same_layout, outranks }

@@ -13,7 +13,7 @@ pub fn corrected(grid: Grid, ties: [Tie], width: Distance) -> Grid {
 
   claim if succeeds { result.has_layout_of(grid) }
 
-  // A tied node gets its tie's shift, and another only changes if a tie is in reach.
+  // A tied node gets its tie's shift, and another only changes if it's under the width from a tie.
   claim if succeeds {
     every row in 0..grid.y.count {
       every column in 0..grid.x.count {
@@ -30,7 +30,9 @@ pub fn corrected(grid: Grid, ties: [Tie], width: Distance) -> Grid {
     every row in 0..grid.y.count {
       every column in 0..grid.x.count {
         if result.rows[row][column] != grid.rows[row][column] {
-          any tie in ties { is_in_reach(grid, column, row, tie.column, tie.row, width) }
+          any tie in ties {
+            is_under_width(grid, column, row, tie.column, tie.row, width)
+          }
         }
       }
     }
@@ -63,7 +65,7 @@ pub fn corrected(grid: Grid, ties: [Tie], width: Distance) -> Grid {
 }
 
 // The two nodes are the same, or are under the width apart.
-pub spec fn is_in_reach(grid: Grid, column: Int, row: Int, i: Int, j: Int, width: Int) -> Bool {
+pub spec fn is_under_width(grid: Grid, column: Int, row: Int, i: Int, j: Int, width: Int) -> Bool {
   (column == i and row == j)
     or magnitude(grid.x.line(column) - grid.x.line(i))
         + magnitude(grid.y.line(row) - grid.y.line(j))
@@ -161,7 +163,7 @@ fn around(side: [Change], cut: Size) -> [Change] {
 data Nearest { distance: Distance, count: Int, x: Int, y: Int } where count > 0
 
 fn counting(so_far: Nearest?, tied: Change, node: Point) -> Nearest {
-  distance = node.distance_to(tied.at)
+  distance = node.summed_distance_to(tied.at)
   match so_far {
     some(nearest) if nearest.distance < distance => nearest
     some(nearest) if nearest.distance == distance => Nearest {

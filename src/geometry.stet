@@ -16,8 +16,13 @@ pub Point is Shown {
 }
 
 // The east distance plus the north distance.
-pub fn Point.distance_to(self, other: Point) -> Distance {
+pub fn Point.summed_distance_to(self, other: Point) -> Distance {
   (@x - other.x).abs() + (@y - other.y).abs()
+}
+
+// The larger of the east distance and the north distance.
+pub fn Point.larger_distance_to(self, other: Point) -> Distance {
+  max((@x - other.x).abs(), (@y - other.y).abs())
 }
 
 // As reports and refusals give a place, with no trailing zeros.

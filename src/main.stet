@@ -13,7 +13,7 @@ import ./meters { Meters }
 import ./points
 import ./replacing
 import ./reports
-import ./reversal { Converter }
+import ./reversal { Reverser }
 import ./seams
 import ./slopes { is_steep }
 import ./source
@@ -170,7 +170,7 @@ type Direction = old_to_new | new_to_old
 // Reads standard input if there's no list. A refused point doesn't stop the rest.
 fn convert(file: cli.File, list: cli.FileOrDash?, direction: Direction, options: Convert) -> u8 {
   set = load(file).set
-  reverser = if direction == :new_to_old { Converter.new(set) } else { none }
+  reverser = if direction == :new_to_old { Reverser.new(set) } else { none }
   var line_number = 0, exit_code = exit_ok
   io.with_stdout(print => io.reader_or_stdin(list?.path()).each_line(text => {
     for line in split_at_returns(text) {

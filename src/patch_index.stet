@@ -27,7 +27,7 @@ pub fn PatchIndex.new(take patches: List<Patch>) -> PatchIndex {
 }
 
 // Leaves out the patches whose shifts can't take a point to within a micrometer of the target.
-pub fn PatchIndex.reaching(self, target: Point) -> List<Patch> {
+pub fn PatchIndex.patches_for(self, target: Point) -> List<Patch> {
   claim never panics
   claim every patch in result { @patches.has(patch) }
   claim every patch in @patches {

@@ -19,7 +19,7 @@ test "a point that's far from a slip only has a few cells to try" (
   index = PatchIndex(Patches.of(set_of([base])).used)
 
   target = Point { x, y }
-  by_cell = index.reaching(target).filter(patch => not patch.is_gentle)
+  by_cell = index.patches_for(target).filter(patch => not patch.is_gentle)
   areas = by_cell.filter_map(patch => patch.shifts.sources_in(patch.area, target))
 
   // Up to four tiles have the point, and four the slip. Only those have more than its neighbors.

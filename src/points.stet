@@ -2,7 +2,7 @@
 import ./geometry { Point }
 import ./grid_set { GridSet }
 import ./meters
-import ./reversal { NoSource, Converter }
+import ./reversal { NoSource, Reverser }
 
 pub type Refusal = not_a_point | outside | outside_district | no_source(NoSource)
 
@@ -19,14 +19,14 @@ pub Refusal is Shown {
 
 // Returns the line with its point converted, from new to old if there's a reverser. Blank lines and
 // comments come back as they are.
-pub fn convert_line(set: GridSet, reverser: Converter?, line: [u8], show_grid: Bool) -> List<u8> {
+pub fn convert_line(set: GridSet, reverser: Reverser?, line: [u8], show_grid: Bool) -> List<u8> {
   if line.trim().is_empty() or line.trim().starts_with("#") { return copy line }
 
   words = line.words_n(3)
   point = read_point(words) else fail Refusal.not_a_point
   answer = match reverser {
     none => set.convert(point) else fail why_outside(set, point)
-    some(converter) => converter.find_source(point) catch reason { fail Refusal.no_source(reason) }
+    some(backward) => backward.find_source(point) catch reason { fail Refusal.no_source(reason) }
   }
 
   var output = "{answer}".into_bytes()

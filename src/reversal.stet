@@ -51,7 +51,7 @@ data Candidate { point: Point, miss: Int }
 data Estimate { grid: Size, point: Point }
 
 // A set, with what reversing has to know about it.
-pub type Converter { pub readonly set: read GridSet, used: PatchIndex, hidden: PatchIndex }
+pub type Reverser { pub readonly set: read GridSet, used: PatchIndex, hidden: PatchIndex }
   claim every patch in @used.patches { is_used(@set, patch) }
   claim every patch in @hidden.patches { is_hidden(@set, patch) }
   claim every point: Point {
@@ -59,14 +59,14 @@ pub type Converter { pub readonly set: read GridSet, used: PatchIndex, hidden: P
   }
 
 // This looks at every node, so make one for all the points of a run.
-pub fn Converter.new(set: GridSet) -> Converter {
+pub fn Reverser.new(set: GridSet) -> Reverser {
   claim result.set == set
 
   Patches { used, hidden } = Patches.of(set)
-  Converter { set, used: PatchIndex(used), hidden: PatchIndex(hidden) }
+  Reverser { set, used: PatchIndex(used), hidden: PatchIndex(hidden) }
 }
 
-pub fn Converter.find_source(self, target: Point) -> Point fails NoSource {
+pub fn Reverser.find_source(self, target: Point) -> Point fails NoSource {
   claim never panics
   claim if succeeds { converts_to(@set, result, target) }
 
@@ -114,11 +114,11 @@ pub fn Converter.find_source(self, target: Point) -> Point fails NoSource {
     bad_cell_is_in_steep_grid(grid, @set.district, target)
   }
 
-  near = @used.reaching(target)
+  near = @used.patches_for(target)
   prove every source: Point {
     if @set.convert(source) == target { has_source(@set, near, source, target) }
   } by {
-    source_is_reached(@set, @used.patches, near, source, target)
+    source_is_in_near_patch(@set, @used.patches, near, source, target)
   }
 
   prove every patch in near {
@@ -135,14 +135,13 @@ pub fn Converter.find_source(self, target: Point) -> Point fails NoSource {
   // The position breaks ties, so that the order of the grids doesn't.
   best = candidates.min_by(each => (each.miss, each.point.x, each.point.y))
     else fail @why_no_source(estimates, target)
-  if candidates.first_where(each => distance(each.point, best.point) > same_place) is some(rival) {
-    fail :ambiguous(best.point, rival.point)
-  }
+  rival = candidates.first_where(each => each.point.larger_distance_to(best.point) > same_place)
+  if rival is some(other) { fail :ambiguous(best.point, other.point) }
 
   // A bad cell can stretch the map so far that a source falls between two micrometers. It has no
   // candidate, but it's a rival all the same.
   if estimates.any(
-    each => distance(each.point, best.point) > same_place + 1 and each.applies(@set)
+    each => each.point.larger_distance_to(best.point) > same_place + 1 and each.applies(@set)
   ) {
     fail :unsettled
   }
@@ -267,7 +266,7 @@ fn candidates_near(set: GridSet, estimates: [Estimate], target: Point) -> List<C
 // Whether the point uses the grid that proposed it.
 fn Estimate.applies(self, set: GridSet) -> Bool { set.locate(@point) == @grid }
 
-fn Converter.why_no_source(self, failed: [Estimate], target: Point) -> NoSource {
+fn Reverser.why_no_source(self, failed: [Estimate], target: Point) -> NoSource {
   proved require every each in failed {
     is_estimate(@set, each, target) and not converts_to(@set, each.point, target)
   }
@@ -281,12 +280,13 @@ fn Converter.why_no_source(self, failed: [Estimate], target: Point) -> NoSource 
   if failed.any(each => each.applies(@set)) { return :unsettled }
 
   // No point uses a hidden patch, but only those can tell a gap from the outside.
-  hidden = estimates_in(@set, @hidden.reaching(target), target) else return :unsettled
+  hidden = estimates_in(@set, @hidden.patches_for(target), target) else return :unsettled
   estimates = failed + hidden
   prove every each in estimates { is_estimate(@set, each, target) and not each.applies(@set) }
   if estimates.is_empty() { return :outside }
-  is_covered =
-    estimates.any(each => distance(@set.grids[each.grid].moved(each.point), target) <= max_miss)
+  is_covered = estimates.any(
+    each => @set.grids[each.grid].moved(each.point).larger_distance_to(target) <= max_miss
+  )
   if is_covered { :in_gap } else { :unsettled }
 }
 
@@ -334,7 +334,7 @@ fn refine(grid: Grid, area: Rect, target: Point) -> Point? {
     prove max_shift >> min(round + 1, 32) == (max_shift >> min(round, 32)) / 2
 
     if next == estimate or round == max_rounds - 1 {
-      if distance(wanted, estimate) <= max_miss { return estimate }
+      if wanted.larger_distance_to(estimate) <= max_miss { return estimate }
       break
     }
 
@@ -363,7 +363,8 @@ fn best_near(set: GridSet, estimate: Point, target: Point) -> Candidate? {
   for dx in [0, -1, 1] {
     for dy in [0, -1, 1] {
       point = Point { x: estimate.x + dx, y: estimate.y + dy }
-      miss = distance(set.convert(point) else continue, target)
+      back = set.convert(point) else continue
+      miss = back.larger_distance_to(target)
       if miss == 0 { return Candidate { point, miss } }
       if miss <= max_miss and best is none { best = Candidate { point, miss } }
     }
@@ -371,9 +372,6 @@ fn best_near(set: GridSet, estimate: Point, target: Point) -> Candidate? {
 
   best
 }
-
-// The larger of the differences along the two axes.
-fn distance(a: Point, b: Point) -> Int { max((a.x - b.x).abs(), (a.y - b.y).abs()) }
 
 // ## The terms that the claims use
 
@@ -412,7 +410,7 @@ spec fn has_source(set: GridSet, patches: [Patch], source: Point, target: Point)
 }
 
 // The patch that has a source is among those whose shifts can take a point to the target.
-proof fn source_is_reached(
+proof fn source_is_in_near_patch(
   set: GridSet,
   all: [Patch],
   near: [Patch],

@@ -5,7 +5,7 @@ const meter = 1_000_000
 
 fn at(x: Int) -> Point { Point { x, y: 50 * meter } }
 
-fn find_source(set: GridSet, target: Point) -> Point { Converter.new(set).find_source(target) }
+fn find_source(set: GridSet, target: Point) -> Point { Reverser.new(set).find_source(target) }
 
 // The base shifts by 1 m, and a grid from 40 m to 60 m by `jump` more.
 fn with_jump(jump: i32) -> GridSet {
@@ -57,7 +57,7 @@ test "shifts may change by half of the distance between two points" {
       point = Point { x, y }
       target = set.convert(point) else panic("it's in the grid")
       found = find_source(set, target)
-      expect set.convert(found) == target and distance(found, point) <= 1
+      expect set.convert(found) == target and found.larger_distance_to(point) <= 1
     }
   }
 }
@@ -70,7 +70,8 @@ test "a point that rounding skips still has an answer" {
   start = each(10 - (4000 + 1000 * slope) * meter, -3, 1_234_567_890)
   for i in 0..36 {
     target = Point { x: start + i % 6, y: start + i / 6 }
-    expect set.convert(find_source(set, target)) is some(back) and distance(back, target) <= 1
+    expect set.convert(find_source(set, target)) is some(back)
+      and back.larger_distance_to(target) <= 1
   }
 }
 
@@ -94,7 +95,7 @@ fn stretched() -> Grid {
 test "a bad cell is only blamed where it leaves no answer" {
   set = set_of([stretched()])
   expect find_source(set, at(90 * meter)) == at(9 * meter)
-  expect distance(find_source(set, at(90 * meter + each(-1, 1))), at(9 * meter)) <= 1
+  expect find_source(set, at(90 * meter + each(-1, 1))).larger_distance_to(at(9 * meter)) <= 1
   expect find_source(set, at(90 * meter + each(2, 5, 8))) fails :unsettled
   expect find_source(set, at(each(-2, 1000 * meter + 2))) fails :outside
 }
@@ -147,16 +148,16 @@ fn expect_points_come_back(set: GridSet) {
       point = Point { x: i % 25 * 10 * meter + nudge, y: i / 25 * 10 * meter - nudge }
       target = set.convert(point) else continue
       found = find_source(set, target) catch :ambiguous(a, b) {
-        expect distance(a, b) > 1000
+        expect a.larger_distance_to(b) > 1000
         for each in [a, b] {
-          expect set.convert(each) is some(back) and distance(back, target) <= 1
+          expect set.convert(each) is some(back) and back.larger_distance_to(target) <= 1
         }
 
         continue
       }
 
-      expect distance(found, point) <= 1002
-      expect if set.locate(found) == set.locate(point) { distance(found, point) <= 2 }
+      expect found.larger_distance_to(point) <= 1002
+      expect if set.locate(found) == set.locate(point) { found.larger_distance_to(point) <= 2 }
     }
   }
 }
@@ -231,7 +232,7 @@ test "a point among blunders comes back if it's the only source, and never comes
     return
   }
 
-  expect distance(found, at(x)) <= 1002
+  expect found.larger_distance_to(at(x)) <= 1002
 }
 
 test "a point that converts to within a micrometer is a rival too" {
@@ -270,13 +271,13 @@ test "a large grid may stretch, squeeze, shear or turn the map by exactly half" 
       y: i32((north_by_column * i + north_by_row * j) * meter),
     }),
   ])
-  converter = Converter.new(set)
+  reverser = Reverser.new(set)
   positions = [0, 1, 1_234_567_891, 2000 * meter, 4000 * meter - 1, 4000 * meter]
   for x in positions {
     for y in positions {
       target = set.convert(Point { x, y }) else panic("it's in the grid")
-      found = converter.find_source(target)
-      expect set.convert(found) == target and distance(found, Point { x, y }) <= 1
+      found = reverser.find_source(target)
+      expect set.convert(found) == target and found.larger_distance_to(Point { x, y }) <= 1
     }
   }
 }
@@ -310,7 +311,7 @@ test "what's stored under a finer grid changes no converted point's answer" (
   row[hidden.0 + 1] = each(Shift { x: row[hidden.0 + 2].x + 10 * meter, y: 0 }, hidden_shift)
   bad = set_of([base, top])
 
-  (before, after) = (Converter.new(good), Converter.new(bad))
+  (before, after) = (Reverser.new(good), Reverser.new(bad))
   for i in 0..7 * 13 {
     point = Point { x: i % 7 * 10 * meter, y: i / 7 * 5 * meter }
     target = good.convert(point) else panic("it's in the base")
@@ -338,10 +339,11 @@ test "a point that rounding skips has an answer where two patches meet" {
   var base = expanding()
   base.rows[10][10] = Shift { x: 0, y: 0 }
   set = set_of([base, flat("top", 90 * meter, 90 * meter, 5 * meter, 4)])
-  converter = Converter.new(set)
+  reverser = Reverser.new(set)
   for i in 0..2 * 81 {
     target = Point { x: [117, 143][i / 81] * meter + i % 9 - 4, y: 1000 * meter + i / 9 % 9 }
-    expect set.convert(converter.find_source(target)) is some(back) and distance(back, target) <= 1
+    expect set.convert(reverser.find_source(target)) is some(back)
+      and back.larger_distance_to(target) <= 1
   }
 }
 
@@ -397,11 +399,12 @@ test "slips cost no answer outside their reach, even for a point that rounding s
   }
 
   set = set_of([bad])
-  converter = Converter.new(set)
+  reverser = Reverser.new(set)
   for i in 0..39 * 39 {
     node = good.moved_node(1 + i % 39, 1 + i / 39)
     target = Point { x: node.x + i % 5 - 2, y: node.y + i / 5 % 5 - 2 }
     if slips.any(slip => is_in_reach_of(slip, bad, target)) { continue }
-    expect set.convert(converter.find_source(target)) is some(back) and distance(back, target) <= 1
+    expect set.convert(reverser.find_source(target)) is some(back)
+      and back.larger_distance_to(target) <= 1
   }
 }

@@ -45,12 +45,12 @@ pub fn ShiftRange.sources_in(self, area: Rect, target: Point) -> Rect? {
   claim if result is some(part) { not part.is_empty() and area.encloses(part) }
 
   Rect {
-    x: try within_reach(area.x, @low.x, @high.x, target.x),
-    y: try within_reach(area.y, @low.y, @high.y, target.y),
+    x: try sources_along(area.x, @low.x, @high.x, target.x),
+    y: try sources_along(area.y, @low.y, @high.y, target.y),
   }
 }
 
-fn within_reach(span: Span, low: i32, high: i32, target: Int) -> Span? {
+fn sources_along(span: Span, low: i32, high: i32, target: Int) -> Span? {
   first = max(i128(span.low), i128(target) - high - 1)
   last = min(i128(span.high), i128(target) - low + 1)
   if first > last { return none }

@@ -75,7 +75,7 @@ pub spec fn has_tie_at(ties: [Tie], column: Int, row: Int) -> Bool {
 // It has each grid that could own a square beside this one, with the highest-ranked first.
 spec fn is_around(around: [Size], set: GridSet, grid: Grid) -> Bool {
   is_ranked(around, set)
-    and every i, other in set.grids { around.has(i) == reaches_past(other, grid) }
+    and every i, other in set.grids { around.has(i) == extends_past(other, grid) }
 }
 
 spec fn touches(grid: Grid, west: Int, south: Int) -> Bool {

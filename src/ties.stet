@@ -43,23 +43,23 @@ pub fn find_ties(set: GridSet, grid: Grid) -> List<Tie> {
   ties
 }
 
-// The indexes of the grids that touch this one and reach past it, with the highest-ranked first.
+// The indexes of the grids that touch this one and extend past it, with the highest-ranked first.
 fn grids_around(set: GridSet, grid: Grid) -> List<Size> {
   claim is_around(result, set, grid)
 
   var around = List<Size>()
   for i, other in set.grids {
     invariant every each in around { each < i }
-    invariant every j in 0..i { around.has(j) == reaches_past(set.grids[j], grid) }
+    invariant every j in 0..i { around.has(j) == extends_past(set.grids[j], grid) }
 
-    if reaches_past(other, grid) { around.push(i) }
+    if extends_past(other, grid) { around.push(i) }
   }
 
   around.sort_with((a, b) => outranks(set.grids[a], set.grids[b]))
   around
 }
 
-fn reaches_past(other: Grid, grid: Grid) -> Bool {
+fn extends_past(other: Grid, grid: Grid) -> Bool {
   not other.extent().intersection(grid.extent()).is_empty()
     and not grid.extent().encloses(other.extent())
 }
