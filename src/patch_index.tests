@@ -19,11 +19,11 @@ test "a point that's far from a slip only has a few cells to try" (
   index = PatchIndex(Patches.of(set_of([base])).used)
 
   target = Point { x, y }
-  by_cell = index.patches_for(target).filter(patch => not patch.is_gentle)
-  areas = by_cell.filter_map(patch => patch.shifts.sources_in(patch.area, target))
+  tiles = index.patches_for(target).filter(patch => patch.is_tile)
+  areas = tiles.filter_map(patch => patch.shifts.sources_in(patch.area, target))
 
   // Up to four tiles have the point, and four the slip. Only those have more than its neighbors.
-  expect areas.size == by_cell.size <= 8
+  expect areas.size == tiles.size <= 8
   expect areas.count(area => area.longer_side() > 2) <= 4
   expect areas.all(area => area.longer_side() <= 160 * meter)
 }

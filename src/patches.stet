@@ -15,8 +15,10 @@ import ./steep_grids { SteepGrid }
 // The most cells along a tile's side. A point near a slip is tried against all of a tile's cells.
 const tile_cells = 16
 
-// A part of the grid with this index. Unless it's gentle, it has to be taken a cell at a time.
-pub data Patch { grid: Size, area: Rect, shifts: ShiftRange, is_gentle: Bool }
+// A part of the grid with this index. A tile is taken a cell at a time, since there's a bad cell
+// somewhere in the piece that it was cut from, though maybe not in the tile. Any other patch is
+// gentle, and is refined as a whole.
+pub data Patch { grid: Size, area: Rect, shifts: ShiftRange, is_tile: Bool }
 
 // Every point is in a used patch of the grid that it uses. The hidden patches are what was cut out.
 pub data Patches { used: List<Patch>, hidden: List<Patch> }
@@ -56,7 +58,7 @@ fn Patches.of_grid(set: GridSet, at: Size) -> Patches {
   // Most grids aren't steep, which is several times quicker to tell.
   proof gentle_unless_steep(grid, area)
   if SteepGrid.of(grid) is none or has_gentle_cells(grid, area) {
-    whole = Patch { grid: at, area, shifts: ShiftRange.of(grid, area), is_gentle: true }
+    whole = Patch { grid: at, area, shifts: ShiftRange.of(grid, area), is_tile: false }
     return Patches { used: [whole], hidden: [] }
   }
 
@@ -112,18 +114,18 @@ fn patches_over(set: GridSet, at: Size, pieces: [Rect]) -> List<Patch> {
   grid = set.grids[at]
   var patches = List<Patch>()
   for piece in pieces {
-    is_gentle = has_gentle_cells(grid, piece)
-    areas: List<Rect> = if is_gentle {
-      [piece]
-    } else {
+    needs_tiles = not has_gentle_cells(grid, piece)
+    areas: List<Rect> = if needs_tiles {
       piece.tiles(tile_cells * grid.x.step, tile_cells * grid.y.step)
+    } else {
+      [piece]
     }
 
     patches += areas.map(area => Patch {
       grid: at,
       area,
       shifts: ShiftRange.of(grid, area),
-      is_gentle,
+      is_tile: needs_tiles,
     })
   }
 
@@ -189,13 +191,13 @@ pub spec fn is_patch(set: GridSet, patch: Patch) -> Bool {
     and not patch.area.is_empty()
     and set.area_of(set.grids[patch.grid]).encloses(patch.area)
     and patch.shifts.covers(set.grids[patch.grid], patch.area)
-    and if patch.is_gentle { is_gentle(set.grids[patch.grid], patch.area) }
+    and (patch.is_tile or is_gentle(set.grids[patch.grid], patch.area))
 }
 
-// Unless it's gentle, it has no point of a grid that outranks its own.
+// A tile has no point of a grid that outranks its own.
 pub spec fn is_used(set: GridSet, patch: Patch) -> Bool {
   is_patch(set, patch)
-    and (patch.is_gentle or every other in set.grids {
+    and (not patch.is_tile or every other in set.grids {
       if outranks(other, set.grids[patch.grid]) {
         patch.area.intersection(other.extent()).is_empty()
       }
@@ -229,7 +231,7 @@ spec fn is_covered(set: GridSet, grid: Grid, area: Rect) -> Bool {
 
 // A finer grid that covered the cell would have a point of the patch.
 pub proof fn bad_cell_is_uncovered(set: GridSet, patch: Patch, target: Point) {
-  require is_used(set, patch), not patch.is_gentle
+  require is_used(set, patch), patch.is_tile
 
   spec grid = set.grids[patch.grid]
 

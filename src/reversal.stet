@@ -182,7 +182,7 @@ fn estimates_in(set: GridSet, patches: [Patch], target: Point) -> List<Estimate>
 
     sources = patch.shifts.sources_in(patch.area, target) else continue
     grid = set.grids[patch.grid]
-    if not patch.is_gentle {
+    if patch.is_tile {
       proof bad_reach_is_kept(grid, sources, patch.area, target)
       proof bad_reach_is_kept(grid, sources, set.district, target)
       places = try places_by_cell(grid, sources, target, edit boxes_left)
@@ -399,7 +399,7 @@ spec fn is_estimate_in(set: GridSet, patch: Patch, estimate: Estimate, target: P
 // One of the patch's bad cells has the target in its reach.
 spec fn is_to_blame(set: GridSet, patch: Patch, target: Point) -> Bool {
   patch.grid < set.grids.size
-    and not patch.is_gentle
+    and patch.is_tile
     and is_in_bad_reach(set.grids[patch.grid], patch.area, target)
 }
 
