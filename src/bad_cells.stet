@@ -10,11 +10,16 @@ import ./slopes { apart, is_in_reach }
 part corner_bound
 
 // A search takes a few hundred boxes. Where a cell is squeezed to a line, it could take billions.
-// This is for all of one grid's searches for one point.
-pub const max_boxes = 40_000
+const max_boxes = 40_000
+
+// What's left for reversing one point. All of a grid's searches share one limit, which is kept
+// here by the grid's name.
+pub type Budget { boxes_left: Map<Text, Size> }
+
+pub fn Budget.new() -> Budget { Budget { boxes_left: Map() } }
 
 // Returns the places in `area` that the grid may shift to the target, or none if it gives up.
-pub fn search(grid: Grid, area: Rect, target: Point, edit boxes_left: Size) -> List<Point>? {
+pub fn search(grid: Grid, area: Rect, target: Point, edit budget: Budget) -> List<Point>? {
   proved require is_in_one_cell(grid.x, area.x), is_in_one_cell(grid.y, area.y)
 
   claim if result is some(places) {
@@ -27,6 +32,7 @@ pub fn search(grid: Grid, area: Rect, target: Point, edit boxes_left: Size) -> L
     }
   }
 
+  edit boxes_left = budget.boxes_left.get_or_insert(grid.name, max_boxes)
   var boxes: List<Rect> = [area], places = List<Point>()
   while boxes_left > 0 {
     invariant every box in boxes { not box.is_empty() and area.encloses(box) }

@@ -4,6 +4,7 @@
 // each grid proposes an answer by itself, and the real conversion decides whether that one stands.
 // Where a grid isn't gentle it can have several answers, so each of its cells proposes its own, and
 // only a bad cell is searched.
+import ./bad_cells { Budget }
 import ./gentle { bad_cell_is_in_steep_grid, is_gentle_cell }
 import ./geometry { Point, Rect }
 import ./grid { Grid }
@@ -17,7 +18,6 @@ import ./slopes {
   apart, bad_reach_is_kept, is_gentle, is_in_bad_reach, is_steep, magnitude,
   rounded_shift_is_gentle,
 }
-import ./bad_cells
 
 // In micrometers along each axis. Shifts are rounded, so a few new points have no exact source.
 const max_miss = 1
@@ -169,7 +169,7 @@ fn estimates_in(set: GridSet, patches: [Patch], target: Point) -> List<Estimate>
     }
   }
 
-  var estimates = List<Estimate>(), boxes_left: Size = bad_cells.max_boxes
+  var estimates = List<Estimate>(), budget = Budget.new()
   for i, patch in patches {
     invariant every source: Point {
       if has_source(set, patches[..i], source, target) {
@@ -177,15 +177,12 @@ fn estimates_in(set: GridSet, patches: [Patch], target: Point) -> List<Estimate>
       }
     }
 
-    // A grid's patches follow each other, and share one limit.
-    if i > 0 and patch.grid != patches[i - 1].grid { boxes_left = bad_cells.max_boxes }
-
     sources = patch.shifts.sources_in(patch.area, target) else continue
     grid = set.grids[patch.grid]
     if patch.is_tile {
       proof bad_reach_is_kept(grid, sources, patch.area, target)
       proof bad_reach_is_kept(grid, sources, set.district, target)
-      places = try places_by_cell(grid, sources, target, edit boxes_left)
+      places = try places_by_cell(grid, sources, target, edit budget)
       estimates += places.map(point => Estimate { grid: patch.grid, point })
     } else if refine(grid, patch.area, target) is some(point) {
       estimates.push(Estimate { grid: patch.grid, point })
@@ -196,7 +193,7 @@ fn estimates_in(set: GridSet, patches: [Patch], target: Point) -> List<Estimate>
 }
 
 // The places in `area` that the grid may shift to the target, or none if a search gives up.
-fn places_by_cell(grid: Grid, area: Rect, target: Point, edit boxes_left: Size) -> List<Point>? {
+fn places_by_cell(grid: Grid, area: Rect, target: Point, edit budget: Budget) -> List<Point>? {
   proved require not area.is_empty(), grid.extent().encloses(area)
   proved require area.is_near(target, max_shift + max_miss)
 
@@ -216,6 +213,9 @@ fn places_by_cell(grid: Grid, area: Rect, target: Point, edit boxes_left: Size) 
 
   rows = grid.y.cells_over(area.y)
   columns = grid.x.cells_over(area.x)
+
+  // A refusal names the first rival that was found, so this order decides which, if there are
+  // several. It starts in the north-east, as a search does within a cell.
   var places = List<Point>()
   for column in reverse columns.first..columns.end {
     invariant every source: Point {
@@ -236,7 +236,7 @@ fn places_by_cell(grid: Grid, area: Rect, target: Point, edit boxes_left: Size) 
       if not bad_cells.cell_may_have_source(grid, column, row, target) { continue }
       part = grid.cell(column, row).intersection(area)
       if not is_gentle_cell(grid, column, row) {
-        places += try bad_cells.search(grid, part, target, edit boxes_left)
+        places += try bad_cells.search(grid, part, target, edit budget)
       } else if refine(grid, part, target) is some(place) {
         places.push(place)
       }

@@ -178,6 +178,14 @@ test "a slipped decimal point doesn't bring a point back to another place" {
   expect find_source(set, at(135 * meter)) fails :ambiguous(_, _)
 }
 
+// The old points are at 105 m, 115 m and 125 m.
+test "of three old points in one grid, a refusal names the westernmost and the easternmost" {
+  expect find_source(set_of([site([0, 0, -200, -200])]), at(105 * meter)) fails :ambiguous(
+    Point { x: 105_000_000, .. },
+    Point { x: 125_000_000, .. },
+  )
+}
+
 test "the base's source isn't given as the only one, if a bad cell has another" {
   set = in_base(site([0, 200]))
   expect set.convert(at(105 * meter)) == at(115 * meter)
