@@ -5,6 +5,7 @@
 import ./geometry { Point, Rect, Span }
 import ./grid { Axis, Component, Grid, is_rounded, node_is_kept, shift_is_bilinear }
 import ./jump_bound { are_in_line, bend, way }
+import ./miss { max_miss }
 import ./slopes { apart, is_in_reach }
 
 part corner_bound
@@ -99,10 +100,10 @@ fn moved_corners(grid: Grid, column: Int, row: Int) -> [Point; 4] {
   ]
 }
 
-// Whether the target is within a micrometer of the rectangle around some points.
+// Whether the target is within `max_miss` of the rectangle around some points.
 fn surround(moved: [Point], target: Point) -> Bool {
-  moved.any(each => each.x - 1 <= target.x)
-    and moved.any(each => each.x + 1 >= target.x)
-    and moved.any(each => each.y - 1 <= target.y)
-    and moved.any(each => each.y + 1 >= target.y)
+  moved.any(each => each.x - max_miss <= target.x)
+    and moved.any(each => each.x + max_miss >= target.x)
+    and moved.any(each => each.y - max_miss <= target.y)
+    and moved.any(each => each.y + max_miss >= target.y)
 }

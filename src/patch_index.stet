@@ -1,5 +1,6 @@
 // Finds the few patches that can shift a point to a target, without trying them all.
 import ./geometry { Point }
+import ./miss { max_miss }
 import ./patches { Patch }
 
 // Patches that follow each other are mostly neighbors, so a run of this many is ruled out at once.
@@ -26,7 +27,7 @@ pub fn PatchIndex.new(take patches: List<Patch>) -> PatchIndex {
   PatchIndex { patches, bounds, runs }
 }
 
-// Leaves out the patches whose shifts can't take a point to within a micrometer of the target.
+// Leaves out the patches whose shifts can't take a point to within `max_miss` of the target.
 pub fn PatchIndex.patches_for(self, target: Point) -> List<Patch> {
   claim never panics
   claim every patch in result { @patches.has(patch) }
@@ -54,10 +55,10 @@ data Bound { west: Int, south: Int, east: Int, north: Int }
 
 fn Bound.of(patch: Patch) -> Bound {
   Bound {
-    west: patch.area.x.low + patch.shifts.low.x - 1,
-    south: patch.area.y.low + patch.shifts.low.y - 1,
-    east: patch.area.x.high + patch.shifts.high.x + 1,
-    north: patch.area.y.high + patch.shifts.high.y + 1,
+    west: patch.area.x.low + patch.shifts.low.x - max_miss,
+    south: patch.area.y.low + patch.shifts.low.y - max_miss,
+    east: patch.area.x.high + patch.shifts.high.x + max_miss,
+    north: patch.area.y.high + patch.shifts.high.y + max_miss,
   }
 }
 

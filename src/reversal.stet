@@ -9,6 +9,7 @@ import ./gentle { bad_cell_is_in_steep_grid, is_gentle_cell }
 import ./geometry { Point, Rect }
 import ./grid { Grid }
 import ./grid_set { GridSet }
+import ./miss { max_miss }
 import ./patch_index { PatchIndex }
 import ./patches {
   Patch, Patches, bad_cell_is_uncovered, has_point, is_hidden, is_in_uncovered_reach, is_patch,
@@ -18,9 +19,6 @@ import ./slopes {
   apart, bad_reach_is_kept, is_gentle, is_in_bad_reach, is_steep, magnitude,
   rounded_shift_is_gentle,
 }
-
-// In micrometers along each axis. Shifts are rounded, so a few new points have no exact source.
-const max_miss = 1
 
 // Answers that are this close along each axis, in micrometers, count as one place.
 const same_place = 1000

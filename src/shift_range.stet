@@ -1,6 +1,7 @@
 // Tells which points a part of a grid might shift to a target, without interpolating.
 import ./geometry { Point, Rect, Span }
 import ./grid { Grid, Shift }
+import ./miss { max_miss }
 
 // The least and the greatest of the shifts in part of a grid, along each axis.
 pub data ShiftRange { low: Shift, high: Shift }
@@ -40,7 +41,7 @@ pub spec fn ShiftRange.covers(self, grid: Grid, area: Rect) -> Bool {
   }
 }
 
-// The part of an area that these shifts can take to within a micrometer of the target.
+// The part of an area that these shifts can take to within `max_miss` of the target.
 pub fn ShiftRange.sources_in(self, area: Rect, target: Point) -> Rect? {
   claim if result is some(part) { not part.is_empty() and area.encloses(part) }
 
@@ -51,8 +52,8 @@ pub fn ShiftRange.sources_in(self, area: Rect, target: Point) -> Rect? {
 }
 
 fn sources_along(span: Span, low: i32, high: i32, target: Int) -> Span? {
-  first = max(i128(span.low), i128(target) - high - 1)
-  last = min(i128(span.high), i128(target) - low + 1)
+  first = max(i128(span.low), i128(target) - high - max_miss)
+  last = min(i128(span.high), i128(target) - low + max_miss)
   if first > last { return none }
   Span { low: Int(first), high: Int(last) }
 }
