@@ -80,10 +80,7 @@ pub fn Reverser.find_source(self, target: Point) -> Point fails NoSource {
     }
   }
 
-  // If shifts change by at most half of the distance, nothing is refused as unsettled.
-  claim if every grid in @set.grids { is_gentle(grid, grid.extent()) } { never fails :unsettled }
-
-  // Nor is anything outside every bad cell's reach, and `check` names that cell's grid.
+  // A point is only refused as unsettled in a bad cell's reach, and `check` names that cell's grid.
   claim if fails :unsettled {
     any grid in @set.grids {
       is_in_bad_reach(grid, @set.district, target) and is_steep(grid)
@@ -105,9 +102,7 @@ pub fn Reverser.find_source(self, target: Point) -> Point fails NoSource {
   claim if fails :in_gap { is_behind_jump(@set, target) }
 
   prove every grid in @set.grids {
-    if is_in_bad_reach(grid, @set.district, target) {
-      is_steep(grid) and not is_gentle(grid, grid.extent())
-    }
+    if is_in_bad_reach(grid, @set.district, target) { is_steep(grid) }
   } by {
     bad_cell_is_in_steep_grid(grid, @set.district, target)
   }

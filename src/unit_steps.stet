@@ -1,7 +1,7 @@
 // Why a cell is gentle exactly when its steps of a micrometer are small. Nothing here is compiled.
 part of gentle
 
-// So `check` names every grid that has a bad cell.
+// So `check` names every grid that has a bad cell, and a wholly gentle grid has none.
 pub proof fn bad_cell_is_in_steep_grid(grid: Grid, area: Rect, target: Point) {
   claim if is_in_bad_reach(grid, area, target) {
     is_steep(grid) and not is_gentle(grid, grid.extent())
