@@ -10,7 +10,7 @@ import ./geometry { Distance, Rect }
 import ./grid_set { GridSet }
 import ./line_ends { split_at_returns }
 import ./meters { Meters }
-import ./points
+import ./points { Direction }
 import ./replacing
 import ./reports
 import ./reversal { Reverser }
@@ -165,17 +165,13 @@ fn trim(file: cli.File, options: Trim) {
   save(options.out, GridFile { order: full.order, set }, made_from: file)
 }
 
-type Direction = old_to_new | new_to_old
-
 // Reads standard input if there's no list. A refused point doesn't stop the rest.
-fn convert(file: cli.File, list: cli.FileOrDash?, direction: Direction, options: Convert) -> u8 {
-  set = load(file).set
-  reverser = if direction == :new_to_old { Reverser.new(set) } else { none }
+fn convert(direction: Direction, list: cli.FileOrDash?, options: Convert) -> u8 {
   var line_number = 0, exit_code = exit_ok
   io.with_stdout(print => io.reader_or_stdin(list?.path()).each_line(text => {
     for line in split_at_returns(text) {
       line_number += 1
-      output = points.convert_line(set, reverser, line, options.show_grid) catch refusal {
+      output = points.convert_line(direction, line, options.show_grid) catch refusal {
         complain("line {line_number}: {refusal}")
         exit_code = exit_findings
         points.refused_line(line)
@@ -284,8 +280,9 @@ fn run(command: Command) -> u8 {
     :blend(file, names, options) => return blend(file, names, options)
     :insert(file, source_file, options) => insert(file, source_file, options)
     :trim(file, options) => trim(file, options)
-    :convert(file, list, options) => return convert(file, list, :old_to_new, options)
-    :reverse(file, list, options) => return convert(file, list, :new_to_old, options)
+    :convert(file, list, options) => return convert(:old_to_new(load(file).set), list, options)
+    :reverse(file, list, options) =>
+      return convert(:new_to_old(Reverser(load(file).set)), list, options)
   }
 
   exit_ok

@@ -4,6 +4,9 @@ import ./grid_set { GridSet }
 import ./meters
 import ./reversal { NoSource, Reverser }
 
+// Which way to convert, with what that takes.
+pub type Direction = old_to_new(read GridSet) | new_to_old(Reverser)
+
 pub type Refusal = not_a_point | outside | outside_district | no_source(NoSource)
 
 pub Refusal is Shown {
@@ -17,23 +20,27 @@ pub Refusal is Shown {
   }
 }
 
-// Returns the line with its point converted, from new to old if there's a reverser. Blank lines and
-// comments come back as they are.
-pub fn convert_line(set: GridSet, reverser: Reverser?, line: [u8], show_grid: Bool) -> List<u8> {
+// Returns the line with its point converted. Blank lines and comments come back as they are.
+pub fn convert_line(direction: Direction, line: [u8], show_grid: Bool) -> List<u8> {
   if line.trim().is_empty() or line.trim().starts_with("#") { return copy line }
 
   words = line.words_n(3)
   point = read_point(words) else fail Refusal.not_a_point
-  answer = match reverser {
-    none => set.convert(point) else fail why_outside(set, point)
-    some(backward) => backward.find_source(point) catch reason { fail Refusal.no_source(reason) }
+  answer = match direction {
+    :old_to_new(set) => set.convert(point) else fail why_outside(set, point)
+    :new_to_old(reverser) => reverser.find_source(point) catch reason {
+      fail Refusal.no_source(reason)
+    }
   }
 
   var output = "{answer}".into_bytes()
   if show_grid {
-    old_point = if reverser is none { point } else { answer }
-    at = set.locate(old_point) else panic("a point that converts is in a grid")
-    output.extend(" {set.grids[at].name}")
+    name = match direction {
+      :old_to_new(set) => grid_name_at(set, point)
+      :new_to_old(reverser) => grid_name_at(reverser.set, answer)
+    }
+
+    output.extend(" {name}")
   }
 
   if words.get(2) is some(rest) {
@@ -42,6 +49,11 @@ pub fn convert_line(set: GridSet, reverser: Reverser?, line: [u8], show_grid: Bo
   }
 
   output
+}
+
+fn grid_name_at(set: GridSet, old_point: Point) -> Str {
+  at = set.locate(old_point) else panic("a point that converts is in a grid")
+  set.grids[at].name
 }
 
 fn why_outside(set: GridSet, point: Point) -> Refusal {

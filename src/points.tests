@@ -6,7 +6,7 @@ const meter = 1_000_000
 fn square() -> GridSet { set_of([flat("base", 0, 0, 100 * meter, 1, shift: meter)]) }
 
 fn converted(line: Str) -> Text {
-  convert_line(square(), none, line, show_grid: false).utf8_lossy()
+  convert_line(:old_to_new(square()), line, show_grid: false).utf8_lossy()
 }
 
 test converted {
@@ -24,6 +24,6 @@ test "a line that isn't a point in the grid is refused" {
 
 test "the district is only blamed for a point that's outside it" {
   set = square().trimmed(rect(50 * meter, 0, 200 * meter, 100 * meter))
-  expect convert_line(set, none, "49 1", show_grid: false) fails :outside_district
-  expect convert_line(set, none, "101 1", show_grid: false) fails :outside
+  expect convert_line(:old_to_new(set), "49 1", show_grid: false) fails :outside_district
+  expect convert_line(:old_to_new(set), "101 1", show_grid: false) fails :outside
 }
