@@ -22,6 +22,12 @@ fn with_tool(scene: fn()) {
   })
 }
 
+// Writes the text as NAME.txt, and builds that as NAME.grid.
+fn build_file(name: Str, text: [u8], order: Str = "little") {
+  write_file("{name}.txt", text)
+  expect run_command("build {name}.txt -o {name}.grid --byte-order {order}") == CommandResult {}
+}
+
 fn failed(message: Str) -> CommandResult {
   CommandResult { exit_code: 2, stderr: "shiftgrid: {message}\n" }
 }
@@ -42,8 +48,7 @@ test "info lists the grids" with scenarios {
 test "dump and build change the byte order, and nothing else" with scenarios {
   with_tool(() => {
     dumped = run_command("dump n.grid")
-    write_file("dump.txt", dumped.stdout)
-    expect run_command("build dump.txt -o big.grid --byte-order big") == CommandResult {}
+    build_file("big", dumped.stdout, order: "big")
     expect run_command("info big.grid").stdout.starts_with("big-endian")
     expect read_file_bytes("big.grid") != read_file_bytes("n.grid")
     expect run_command("dump big.grid") == dumped
@@ -99,8 +104,7 @@ test "a carriage return by itself ends a line of points" with scenarios {
 
 test "a carriage return by itself ends a comment in grid text" with scenarios {
   with_tool(() => {
-    write_file("both.txt", national + harbor.replace("\n", "\r"))
-    expect run_command("build both.txt -o both.grid") == CommandResult {}
+    build_file("both", national + harbor.replace("\n", "\r"))
     expect run_command("info both.grid").stdout.starts_with("little-endian, 3 grids")
   })
 }
@@ -246,8 +250,8 @@ test "a trimmed file converts inside its district, and refuses outside it" with 
 test "a trim keeps the byte order, and replaces an output that has the other" with scenarios {
   with_tool(() => {
     (order, other) = each(("big", "little"), ("little", "big"))
-    expect run_command("build national.txt -o n.grid --byte-order {order}") == CommandResult {}
-    expect run_command("build national.txt -o d.grid --byte-order {other}") == CommandResult {}
+    build_file("n", national, order)
+    build_file("d", national, order: other)
     full = read_file_bytes("n.grid")
 
     expect run_command("trim n.grid --district 416000 101000 424000 104000 -o d.grid")
@@ -259,7 +263,7 @@ test "a trim keeps the byte order, and replaces an output that has the other" wi
 
 test "whatever fails, a trim leaves the old output or the new one" with scenarios {
   with_tool(() => {
-    expect run_command("build national.txt -o d.grid") == CommandResult {}
+    build_file("d", national)
     check_all_or_nothing("trim n.grid --district 416000 101000 424000 104000 -o d.grid")
   })
 }
@@ -281,8 +285,7 @@ test "check reports each jump that's over the tolerance" with scenarios {
     expect run_command("check n.grid --tolerance 0")
       == CommandResult { stdout: "3 seams checked, 0 with a jump over 0 m\n" }
 
-    write_file("both.txt", national + harbor)
-    expect run_command("build both.txt -o both.grid") == CommandResult {}
+    build_file("both", national + harbor)
     expect run_command("check both.grid") == CommandResult {
       exit_code: 1,
       stdout: """
@@ -300,8 +303,8 @@ test "check reports each jump that's over the tolerance" with scenarios {
 
 test "check prints a line for every seam that's over, with the jump's direction" with scenarios {
   with_tool(() => {
-    write_file(
-      "step.txt",
+    build_file(
+      "step",
       """
         grid base origin -100 -100 spacing 200 200 nodes 2 2
         1,1 1,1
@@ -311,7 +314,6 @@ test "check prints a line for every seam that's over, with the jump's direction"
         1,0 7,-7
         """,
     )
-    expect run_command("build step.txt -o step.grid") == CommandResult {}
     expect run_command("check step.grid") == CommandResult {
       exit_code: 1,
       stdout: """
@@ -331,12 +333,11 @@ test "a jump that's barely over the tolerance prints as over it" with scenarios 
   with_tool(() => {
     meters = each(1, 100)
     row = "{meters},0.000001 {meters},0.000001\n"
-    write_file(
-      "step.txt",
+    build_file(
+      "step",
       "grid base origin 0 0 spacing 100 100 nodes 2 2\n0,0 0,0\n0,0 0,0\n"
         + "grid local origin 0 0 spacing 10 100 nodes 2 2\n{row}{row}",
     )
-    expect run_command("build step.txt -o step.grid") == CommandResult {}
     expect run_command("check step.grid --tolerance {meters}") == CommandResult {
       exit_code: 1,
       stdout: """
@@ -351,9 +352,8 @@ test "a jump that's barely over the tolerance prints as over it" with scenarios 
 test "insert gives the file that a build of both would" with scenarios {
   with_tool(() => {
     order = each("big", "little")
-    write_file("both.txt", national + harbor)
-    expect run_command("build both.txt -o both.grid --byte-order {order}") == CommandResult {}
-    expect run_command("build national.txt -o n.grid --byte-order {order}") == CommandResult {}
+    build_file("both", national + harbor, order)
+    build_file("n", national, order)
     expect run_command("insert n.grid harbor.txt") == CommandResult {}
     expect read_file_bytes("n.grid") == read_file_bytes("both.grid")
     expect run_command("info n.grid").stdout.ends_with("3 x 2 nodes, inside valley\n")
@@ -368,8 +368,7 @@ test "an insert adds every grid in its text, in order" with scenarios {
       "grid b origin 400000 100000 spacing 2 1 nodes 2 2\n3,4 3,4\n3,4 3,4\n",
     ])
     write_file("three.txt", three)
-    write_file("all.txt", national + three)
-    expect run_command("build all.txt -o all.grid") == CommandResult {}
+    build_file("all", national + three)
     expect run_command("insert n.grid three.txt") == CommandResult {}
     expect read_file_bytes("n.grid") == read_file_bytes("all.grid")
     expect run_command("info n.grid").stdout.ends_with(
@@ -438,8 +437,8 @@ test "two commands at once act as if one ran after the other" (
 
 test "reverse says why a point at a jump has no answer" with scenarios {
   with_tool(() => {
-    write_file(
-      "step.txt",
+    build_file(
+      "step",
       """
         grid base origin 0 0 spacing 100 100 nodes 2 2
         0,0 0,0
@@ -449,7 +448,6 @@ test "reverse says why a point at a jump has no answer" with scenarios {
         1,0 1,0
         """,
     )
-    expect run_command("build step.txt -o step.grid") == CommandResult {}
     expect run_command("reverse step.grid", input: "40.5 50\n60.5 50\n") == CommandResult {
       exit_code: 1,
       stdout: "# refused: 40.5 50\n# refused: 60.5 50\n",
@@ -481,8 +479,8 @@ test "no command uses a damaged file" with scenarios {
 
 test "check reports a slipped decimal point, even beyond the district" with scenarios {
   with_tool(() => {
-    write_file(
-      "slip.txt",
+    build_file(
+      "slip",
       """
         grid national origin 0 0 spacing 1000 1000 nodes 4 4
         90,-70 90,-70 90,-70 90,-70
@@ -497,7 +495,6 @@ test "check reports a slipped decimal point, even beyond the district" with scen
         90,-70 90,-70 90,-70 90,-70 90,-70
         """,
     )
-    expect run_command("build slip.txt -o slip.grid") == CommandResult {}
     expect run_command("check slip.grid") == CommandResult {
       exit_code: 1,
       stdout: """
@@ -521,8 +518,8 @@ test "check reports a slipped decimal point, even beyond the district" with scen
 
 test "check reports each grid that's over a quarter, whatever the tolerance" with scenarios {
   with_tool(() => {
-    write_file(
-      "edges.txt",
+    build_file(
+      "edges",
       """
         grid base origin 0 0 spacing 100 100 nodes 3 2
         0,0 25,0 0,0
@@ -535,7 +532,6 @@ test "check reports each grid that's over a quarter, whatever the tolerance" wit
         0,0 1,0
         """,
     )
-    expect run_command("build edges.txt -o edges.grid") == CommandResult {}
     expect run_command("check edges.grid --tolerance 100") == CommandResult {
       exit_code: 1,
       stdout: """
@@ -550,8 +546,7 @@ test "check reports each grid that's over a quarter, whatever the tolerance" wit
 
 test "a count of steep pairs has no commas" with scenarios {
   with_tool(() => {
-    write_file("x.txt", "grid x origin 0 0 spacing 1 1 nodes 2 1000\n" + "0,0 1,0\n".repeat(1000))
-    expect run_command("build x.txt -o x.grid") == CommandResult {}
+    build_file("x", "grid x origin 0 0 spacing 1 1 nodes 2 1000\n" + "0,0 1,0\n".repeat(1000))
     expect run_command("check x.grid").stdout
       .ends_with("\nx is steep at 1000 pairs of nodes, worst from 0 0 to 1 0 (east 1, north 0)\n")
   })
@@ -559,8 +554,8 @@ test "a count of steep pairs has no commas" with scenarios {
 
 test "reverse answers a point beside a bad cell that a good grid covers" with scenarios {
   with_tool(() => {
-    write_file(
-      "covered.txt",
+    build_file(
+      "covered",
       """
         grid base origin 0 0 spacing 10 10 nodes 4 2
         10,0 0,0 0,0 0,0
@@ -571,23 +566,14 @@ test "reverse answers a point beside a bad cell that a good grid covers" with sc
         0,0 0,0 0,0
         """,
     )
-    expect run_command("build covered.txt -o covered.grid") == CommandResult {}
     expect run_command("reverse covered.grid", input: "10 5\n")
       == CommandResult { stdout: "10.000000 5.000000\n" }
   })
 }
 
-// Runs a test's commands on a machine where the surveys have been built as survey.grid.
-fn with_survey(scene: fn()) {
-  with_tool(() => {
-    write_file("survey.txt", survey)
-    expect run_command("build survey.txt -o survey.grid --byte-order big") == CommandResult {}
-    scene()
-  })
-}
-
 test "blend mends every jump, and a second blend changes nothing" with scenarios {
-  with_survey(() => {
+  with_tool(() => {
+    build_file("survey", survey, order: "big")
     expect run_command("blend survey.grid -o smooth.grid --width 200 --limit 0.08")
       == CommandResult {
         stdout: """
@@ -637,7 +623,8 @@ test "blend mends every jump, and a second blend changes nothing" with scenarios
 }
 
 test "blend writes its output even if jumps remain, and reports them as check does" with scenarios {
-  with_survey(() => {
+  with_tool(() => {
+    build_file("survey", survey, order: "big")
     jumps = """
       dock, west edge, against town: 0.03 m at 800 200 (east 0.03, north 0)
       dock, east edge, against national: 0.03 m at 900 0 (east 0.03, north 0)
@@ -656,10 +643,10 @@ test "blend writes its output even if jumps remain, and reports them as check do
 }
 
 test "a blend keeps the byte order, and replaces an output that has the other" with scenarios {
-  with_survey(() => {
+  with_tool(() => {
     (order, other) = each(("big", "little"), ("little", "big"))
-    expect run_command("build survey.txt -o survey.grid --byte-order {order}") == CommandResult {}
-    expect run_command("build national.txt -o x.grid --byte-order {other}") == CommandResult {}
+    build_file("survey", survey, order)
+    build_file("x", national, order: other)
     surveyed = read_file_bytes("survey.grid")
 
     expect run_command("blend survey.grid -o x.grid").exit_code == 0
@@ -669,7 +656,8 @@ test "a blend keeps the byte order, and replaces an output that has the other" w
 }
 
 test "a refused blend says why, and leaves its output as it was" with scenarios {
-  with_survey(() => {
+  with_tool(() => {
+    build_file("survey", survey, order: "big")
     expect run_command("trim survey.grid --district 0 0 600 800 -o west.grid") == CommandResult {}
     (arguments, reason) = each(
       (
@@ -688,7 +676,8 @@ test "a refused blend says why, and leaves its output as it was" with scenarios 
 }
 
 test "blend refuses a length that's negative or too exact" with scenarios {
-  with_survey(() => {
+  with_tool(() => {
+    build_file("survey", survey, order: "big")
     option = each("--width", "--limit", "--tolerance")
     outcome = run_command("blend survey.grid -o x.grid {option} {each("-0.000001", "1.0000001")}")
     expect outcome.exit_code == 2 and outcome.stdout == "" and outcome.stderr.contains(option)
@@ -696,14 +685,10 @@ test "blend refuses a length that's negative or too exact" with scenarios {
   })
 }
 
-// A file whose local grid has two columns, and these rows.
-fn build_strip(rows: Str) {
-  write_file(
-    "x.txt",
-    "grid base origin -1 -1 spacing 9000 9000 nodes 2 2\n0,0 0,0\n0,0 0,0\n"
-      + "grid local origin 0 0 spacing 1 1 nodes 2 {rows.count("\n")}\n{rows}",
-  )
-  expect run_command("build x.txt -o x.grid") == CommandResult {}
+// The text of a file whose local grid has two columns, and these rows.
+fn strip(rows: Str) -> Text {
+  "grid base origin -1 -1 spacing 9000 9000 nodes 2 2\n0,0 0,0\n0,0 0,0\n"
+    + "grid local origin 0 0 spacing 1 1 nodes 2 {rows.count("\n")}\n{rows}"
 }
 
 test "blend counts the changed nodes, and names the largest change" with scenarios {
@@ -713,7 +698,7 @@ test "blend counts the changed nodes, and names the largest change" with scenari
       ("0.4,0.4 0,0.5\n-0.5,0 0,0\n", "3 nodes changed, most at 1 0 (east 0, north -0.5)"),
       ("1,0 1,1\n".repeat(600), "1200 nodes changed, most at 0 0 (east -1, north 0)"),
     )
-    build_strip(rows)
+    build_file("x", strip(rows))
     expect run_command("blend x.grid -o y.grid")
       == CommandResult { stdout: "local: {line}\n4 seams checked, 0 with a jump over 0.001 m\n" }
   })
@@ -721,7 +706,7 @@ test "blend counts the changed nodes, and names the largest change" with scenari
 
 test "the limit is a meter unless it's given" with scenarios {
   with_tool(() => {
-    build_strip("0,0 0,0\n0,0 0,-1.000001\n")
+    build_file("x", strip("0,0 0,0\n0,0 0,-1.000001\n"))
     expect run_command("blend x.grid -o y.grid").exit_code == 2
     expect run_command("blend x.grid -o y.grid --limit 1.000001").exit_code == 0
   })
@@ -729,8 +714,8 @@ test "the limit is a meter unless it's given" with scenarios {
 
 test "blend refuses a shift that would be too large to store" with scenarios {
   with_tool(() => {
-    write_file(
-      "x.txt",
+    build_file(
+      "x",
       """
         grid base origin 0 0 spacing 100 100 nodes 2 2
         0,-2147.4 0,-2147.4
@@ -740,7 +725,6 @@ test "blend refuses a shift that would be too large to store" with scenarios {
         0,-2147.4 0,-2147
         """,
     )
-    expect run_command("build x.txt -o x.grid") == CommandResult {}
     expect run_command("blend x.grid -o y.grid --width 20")
       == failed("x.grid: grid local would have a shift at 0 0 that's too large to store")
     expect read_file_bytes("y.grid") is none
@@ -749,8 +733,7 @@ test "blend refuses a shift that would be too large to store" with scenarios {
 
 test "a file with only a base is copied, and checked" with scenarios {
   with_tool(() => {
-    write_file("x.txt", "grid base origin 0 0 spacing 1 1 nodes 2 2\n0,0 0,0\n0,0 0,1\n")
-    expect run_command("build x.txt -o x.grid") == CommandResult {}
+    build_file("x", "grid base origin 0 0 spacing 1 1 nodes 2 2\n0,0 0,0\n0,0 0,1\n")
     outcome = run_command("blend x.grid -o y.grid")
     expect outcome.exit_code == 1 and outcome == run_command("check x.grid")
     expect read_file_bytes("y.grid") == read_file_bytes("x.grid")
@@ -758,7 +741,10 @@ test "a file with only a base is copied, and checked" with scenarios {
 }
 
 test "whatever fails, a blend leaves the old output or the new one" with scenarios {
-  with_survey(() => check_all_or_nothing("blend survey.grid -o n.grid"))
+  with_tool(() => {
+    build_file("survey", survey, order: "big")
+    check_all_or_nothing("blend survey.grid -o n.grid")
+  })
 }
 
 const first_survey = """
@@ -796,18 +782,10 @@ const new_dock = """
 
   """
 
-// Runs a test's commands on a machine where the first survey has been built as map.grid.
-fn with_map(scene: fn()) {
-  with_tool(() => {
-    write_file("first.txt", first_survey)
-    write_file("resurvey.txt", resurvey)
-    expect run_command("build first.txt -o map.grid --byte-order big") == CommandResult {}
-    scene()
-  })
-}
-
 test "a resurvey takes its grid's place, and a second replace changes nothing" with scenarios {
-  with_map(() => {
+  with_tool(() => {
+    build_file("map", first_survey, order: "big")
+    write_file("resurvey.txt", resurvey)
     expect run_command("insert map.grid resurvey.txt")
       == failed("resurvey.txt: there's already a grid named town")
     expect run_command("insert map.grid resurvey.txt --replace") == CommandResult {}
@@ -861,7 +839,9 @@ fn flat_text(name: Str, layout: Str, columns: Int, shift: Str) -> Text {
 }
 
 test "a refused replace says why, and leaves the file as it was" with scenarios {
-  with_map(() => {
+  with_tool(() => {
+    build_file("map", first_survey, order: "big")
+    write_file("resurvey.txt", resurvey)
     if each(false, true) {
       expect run_command("insert map.grid resurvey.txt --replace") == CommandResult {}
     }
@@ -890,9 +870,10 @@ test "a refused replace says why, and leaves the file as it was" with scenarios 
 }
 
 test "a replace keeps the byte order, and a trimmed file's district" with scenarios {
-  with_map(() => {
+  with_tool(() => {
     order = each("big", "little")
-    expect run_command("build first.txt -o map.grid --byte-order {order}") == CommandResult {}
+    build_file("map", first_survey, order)
+    write_file("resurvey.txt", resurvey)
     expect run_command("trim map.grid --district 0 0 450 700 -o west.grid") == CommandResult {}
     expect run_command("insert west.grid resurvey.txt --replace") == CommandResult {}
     expect run_command("info west.grid").stdout == """
@@ -907,11 +888,17 @@ test "a replace keeps the byte order, and a trimmed file's district" with scenar
 }
 
 test "whatever fails, a replace leaves the old file or the new one" with scenarios {
-  with_map(() => check_all_or_nothing("insert map.grid resurvey.txt --replace"))
+  with_tool(() => {
+    build_file("map", first_survey, order: "big")
+    write_file("resurvey.txt", resurvey)
+    check_all_or_nothing("insert map.grid resurvey.txt --replace")
+  })
 }
 
 test "a replace loses nothing to another that runs at the same time" with scenarios {
-  with_map(() => {
+  with_tool(() => {
+    build_file("map", first_survey, order: "big")
+    write_file("resurvey.txt", resurvey)
     write_file("dock.txt", new_dock)
     check_concurrent("insert map.grid resurvey.txt --replace", "insert map.grid dock.txt --replace")
   })
@@ -938,17 +925,9 @@ const neighbors = """
 
   """
 
-// Runs a test's commands on a machine where the neighbors have been built as map.grid.
-fn with_neighbors(scene: fn()) {
-  with_tool(() => {
-    write_file("first.txt", neighbors)
-    expect run_command("build first.txt -o map.grid") == CommandResult {}
-    scene()
-  })
-}
-
 test "a replace refuses a mistyped name that no point would use" with scenarios {
-  with_neighbors(() => {
+  with_tool(() => {
+    build_file("map", neighbors)
     write_file(
       "typo.txt",
       """
@@ -967,13 +946,13 @@ test "a replace refuses a mistyped name that no point would use" with scenarios 
 
     // Only a replace asks that.
     expect run_command("insert map.grid typo.txt") == CommandResult {}
-    write_file("both.txt", run_command("dump map.grid").stdout)
-    expect run_command("build both.txt -o both.grid") == CommandResult {}
+    build_file("both", run_command("dump map.grid").stdout)
   })
 }
 
 test "a district whose edge runs through a corner passes check, as its file does" with scenarios {
-  with_neighbors(() => {
+  with_tool(() => {
+    build_file("map", neighbors)
     expect run_command("check map.grid")
       == CommandResult { stdout: "16 seams checked, 0 with a jump over 0.001 m\n" }
     expect run_command("trim map.grid --district 400 0 1000 1000 -o part.grid") == CommandResult {}
@@ -983,7 +962,8 @@ test "a district whose edge runs through a corner passes check, as its file does
 }
 
 test "info says which grids only touch the district" with scenarios {
-  with_neighbors(() => {
+  with_tool(() => {
+    build_file("map", neighbors)
     expect run_command("trim map.grid --district 400 0 1000 1000 -o part.grid") == CommandResult {}
     expect run_command("info part.grid") == CommandResult {
       stdout: """
@@ -1000,23 +980,31 @@ test "info says which grids only touch the district" with scenarios {
   })
 }
 
-test "a replace adds grids that points use, and reverse works around a slip" with scenarios {
-  with_neighbors(() => {
-    write_file(
-      "more.txt",
-      """
-        grid valley origin 100 100 spacing 300 300 nodes 2 2
-        1,1 1,1
-        1,1 1,1
-        grid quarry origin 800 800 spacing 10 10 nodes 4 4
-        1,1 1,1 1,1 1,1
-        1,1 19,1 1,1 1,1
-        1,1 1,1 1,1 1,1
-        1,1 1,1 1,1 1,1
-        """,
-    )
-    expect run_command("insert map.grid more.txt --replace") == CommandResult {}
+// The valley is coarser than the town that's in it, and the quarry has a slipped node.
+const valley_and_quarry = """
+  grid valley origin 100 100 spacing 300 300 nodes 2 2
+  1,1 1,1
+  1,1 1,1
+  grid quarry origin 800 800 spacing 10 10 nodes 4 4
+  1,1 1,1 1,1 1,1
+  1,1 19,1 1,1 1,1
+  1,1 1,1 1,1 1,1
+  1,1 1,1 1,1 1,1
+  """
 
+test "a replace adds new grids that points use, as a build of them all would" with scenarios {
+  with_tool(() => {
+    build_file("map", neighbors)
+    build_file("all", neighbors + valley_and_quarry)
+    write_file("more.txt", valley_and_quarry)
+    expect run_command("insert map.grid more.txt --replace") == CommandResult {}
+    expect read_file_bytes("map.grid") == read_file_bytes("all.grid")
+  })
+}
+
+test "reverse works around a slip" with scenarios {
+  with_tool(() => {
+    build_file("map", neighbors + valley_and_quarry)
     outcome = run_command(
       "reverse map.grid --show-grid",
       input: "51 851\n151 151\n301.0008 301\n826 826\n825 811\n",
