@@ -66,7 +66,7 @@ test "a trimmed set, an unknown name and the base are refused" {
   expect blend(nested(), Request { names: ["town", "base"], limit: 8 }) fails :base_grid("base")
 }
 
-// The slow model below follows the ticket's words, and shares only interpolation with the code.
+// The slow model below follows NOTES.md's rules, and shares only interpolation with the code.
 fn by_rank(grids: [Grid]) -> List<Grid> {
   grids.sorted_by(grid => (grid.x.step * grid.y.step, grid.name[..]))
 }

@@ -1,7 +1,5 @@
 import ./patches { Patches }
-import ./samples { flat, set_of }
-
-const meter = 1_000_000
+import ./samples { flat, meter, set_of }
 
 type Node = Int where 0 <= it <= 200
 type Position = Int where 0 <= it <= 2000 * meter

@@ -1,6 +1,4 @@
-import ./samples { flat, rect, set_of }
-
-const meter = 1_000_000
+import ./samples { flat, meter, rect, set_of }
 
 // It shifts points by 1 m to the east, from 0 to 100 m on each axis.
 fn square() -> GridSet { set_of([flat("base", 0, 0, 100 * meter, 1, shift: meter)]) }

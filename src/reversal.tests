@@ -1,7 +1,5 @@
 import ./grid { Axis, Shift }
-import ./samples { District, Sketch, flat, rect, set_of, small_world }
-
-const meter = 1_000_000
+import ./samples { District, Sketch, flat, meter, rect, set_of, small_world }
 
 fn at(x: Int) -> Point { Point { x, y: 50 * meter } }
 

@@ -4,6 +4,8 @@ import ./geometry { Rect, everywhere }
 import ./grid { Axis, Grid, Shift }
 import ./grid_set { GridSet }
 
+pub const meter = 1_000_000
+
 // A square grid that shifts every point east by the same amount.
 pub fn flat(name: Str, west: Int, south: Int, step: Int, cells: Int, shift: i32 = 0) -> Grid {
   x = Axis.checked(west, step, cells + 1) else panic("the sample is in range")
