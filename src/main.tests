@@ -60,6 +60,33 @@ pub fn build_file(name: Str, text: [u8], order: Str = "little") {
   expect run_command("build {name}.txt -o {name}.grid --byte-order {order}") == CommandResult {}
 }
 
+// Makes land.grid. Two local grids share an edge, and the pit's one cell is squeezed to a line.
+pub fn build_land() {
+  build_file(
+    "land",
+    """
+      grid base origin 0 0 spacing 1000 1000 nodes 2 2
+      1,-2 2,-2
+      1,-3 2,-3
+      grid west origin 200 200 spacing 100 100 nodes 2 2
+      1.5,-2 1.5,-2
+      1.5,-2 1.5,-2
+      """,
+  )
+  write_file(
+    "more.txt",
+    """
+      grid east origin 300 200 spacing 100 100 nodes 2 2
+      1.25,-2.25 1.25,-2.25
+      1.25,-2.25 1.25,-2.25
+      grid pit origin 700 700 spacing 10 10 nodes 2 2
+      10,0 0,0
+      10,0 0,0
+      """,
+  )
+  expect run_command("insert land.grid more.txt") == CommandResult {}
+}
+
 pub fn failed(message: Str) -> CommandResult {
   CommandResult { exit_code: 2, stderr: "shiftgrid: {message}\n" }
 }

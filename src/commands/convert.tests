@@ -1,5 +1,5 @@
 import server/scenarios { CommandResult, run_command, write_file }
-import ../main { with_tool }
+import ../main { build_land, with_tool }
 
 test "convert keeps labels, comments and blank lines" with scenarios {
   with_tool(() => {
@@ -14,6 +14,33 @@ test "convert keeps labels, comments and blank lines" with scenarios {
       }
 
     expect run_command("convert n.grid -", input: "") == CommandResult {}
+  })
+}
+
+test "convert settles a shared edge by name, and rounds a point before it's placed" with scenarios {
+  with_tool(() => {
+    build_land()
+    points = "# Marks\r\n500 500 Mill  Hill\r\n\n300\t250\r299.999999 250\n"
+      + "1000.0000004 0\n1000.000001 0\n500,500\n"
+    expect run_command("convert land.grid --show-grid", input: points) == CommandResult {
+      exit_code: 1,
+      stdout: """
+        # Marks
+        501.500000 497.500000 base Mill  Hill
+
+        301.250000 247.750000 east
+        301.499999 248.000000 west
+        1002.000000 -2.000000 base
+        # refused: 1000.000001 0
+        # refused: 500,500
+
+        """,
+      stderr: """
+        shiftgrid: line 7: outside all grids
+        shiftgrid: line 8: expected an easting and a northing in meters
+
+        """,
+    }
   })
 }
 

@@ -2,7 +2,7 @@
 import server/scenarios {
   CommandResult, check_all_or_nothing, check_concurrent, read_file_bytes, run_command, write_file,
 }
-import ../main { build_file, failed, neighbors, valley_and_quarry, with_tool }
+import ../main { build_file, build_land, failed, neighbors, valley_and_quarry, with_tool }
 
 const first_survey = """
   grid national origin 0 0 spacing 400 400 nodes 4 3
@@ -151,6 +151,22 @@ test "a refused replace says why, and leaves the file as it was" with scenarios 
     before = read_file_bytes("map.grid")
     expect run_command("insert map.grid x.txt --replace") == failed("x.txt: {reason}")
     expect read_file_bytes("map.grid") == before
+  })
+}
+
+test "a replace refuses a smaller resurvey, and names a point that it leaves out" with scenarios {
+  with_tool(() => {
+    build_land()
+    write_file(
+      "small.txt",
+      "grid west origin 200 200 spacing 50 50 nodes 2 2\n1.4,-2 1.4,-2\n1.4,-2 1.4,-2\n",
+    )
+    before = read_file_bytes("land.grid")
+    expect run_command("insert land.grid small.txt --replace") == failed(
+      "small.txt: the new grid west leaves out 250.000001 200, which uses the old one. "
+        + "An insert can't change a point outside its grids"
+    )
+    expect read_file_bytes("land.grid") == before
   })
 }
 

@@ -1,5 +1,5 @@
 import server/scenarios { CommandResult, run_command }
-import ../main { build_file, neighbors, valley_and_quarry, with_tool }
+import ../main { build_file, build_land, neighbors, valley_and_quarry, with_tool }
 
 test "reverse undoes convert" with scenarios {
   with_tool(() => {
@@ -40,6 +40,31 @@ test "reverse says why a point at a jump has no answer" with scenarios {
         shiftgrid: line 2: both 59.500000 50.000000 and 60.500000 50.000000 convert to it
 
         """,
+    }
+  })
+}
+
+test "reverse refuses a point in a gap, and goes on" with scenarios {
+  with_tool(() => {
+    build_land()
+    outcome =
+      run_command("reverse land.grid", input: "501.5 497.5 Mill Hill\n201.3 248 gap\n1002 -2\n")
+    expect outcome == CommandResult {
+      exit_code: 1,
+      stdout: "500.000000 500.000000 Mill Hill\n# refused: 201.3 248 gap\n1000.000000 0.000000\n",
+      stderr: "shiftgrid: line 2: no old point converts to it, because of a jump between grids\n",
+    }
+  })
+}
+
+test "reverse gives up in a cell that's squeezed to a line, and goes on" with scenarios {
+  with_tool(() => {
+    build_land()
+    expect run_command("reverse land.grid", input: "710 705\n151.15 147.85\n") == CommandResult {
+      exit_code: 1,
+      stdout: "# refused: 710 705\n150.000000 150.000000\n",
+      stderr: "shiftgrid: line 1: the refinement didn't settle, "
+        + "because the shifts change too steeply\n",
     }
   })
 }

@@ -1,5 +1,5 @@
 import server/scenarios { CommandResult, check_all_or_nothing, read_file_bytes, run_command }
-import ../main { build_file, failed, national, with_tool }
+import ../main { build_file, build_land, failed, national, with_tool }
 
 test "a trimmed file converts inside its district, and refuses outside it" with scenarios {
   with_tool(() => {
@@ -28,6 +28,19 @@ test "a trimmed file converts inside its district, and refuses outside it" with 
       exit_code: 1,
       stdout: "# refused: 412000 103000\n",
       stderr: "shiftgrid: line 1: outside the district that the file was trimmed to\n",
+    }
+  })
+}
+
+test "a district's edges are inside it, and a micrometer further isn't" with scenarios {
+  with_tool(() => {
+    build_land()
+    expect run_command("trim land.grid --district 250 0 600 600 -o part.grid") == CommandResult {}
+    outcome = run_command("convert part.grid", input: "250 250\n249.999999 250\n600 600\n")
+    expect outcome == CommandResult {
+      exit_code: 1,
+      stdout: "251.500000 248.000000\n# refused: 249.999999 250\n601.600000 597.400000\n",
+      stderr: "shiftgrid: line 2: outside the district that the file was trimmed to\n",
     }
   })
 }
