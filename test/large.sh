@@ -1,22 +1,17 @@
 #!/bin/sh
 # Runs a national-sized file through every command: 1,000 km square at 1 km, with 400 local grids.
 set -eu
+. "$(dirname "$0")/helpers.sh"
 
-awk 'function grid(name, west, south, step, nodes,    i, j, x, y) {
-  print "grid", name, "origin", west, south, "spacing", step, step, "nodes", nodes, nodes
-  for (j = 0; j < nodes; j++) {
-    for (i = 0; i < nodes; i++) {
-      x = west + i * step
-      y = south + j * step
-      printf "%.4f,%.4f ", 90 + 5 * sin(x / 90000) + y / 200000, -70 + 4 * cos(y / 70000)
-    }
-    print ""
+awk 'BEGIN {
+  print "grid base origin 0 0 spacing 1000 1000 nodes 1001 1001"
+  for (k = 0; k < 400; k++) {
+    printf "grid local%d origin %d %d", k, k % 20 * 20000, int(k / 20) * 20000
+    print " spacing 500 500 nodes 41 41"
   }
-}
-BEGIN {
-  grid("base", 0, 0, 1000, 1001)
-  for (k = 0; k < 400; k++) grid("local" k, k % 20 * 20000, int(k / 20) * 20000, 500, 41)
-}' > national.txt
+}' | with_shifts \
+  'sprintf("%.4f,%.4f", 90 + 5 * sin(x / 90000) + y / 200000, -70 + 4 * cos(y / 70000))' \
+  > national.txt
 
 # All of these are in the district that's cut out below.
 awk 'BEGIN {
@@ -38,19 +33,15 @@ paste old.txt back.txt | awk '
 "$PROGRAM" convert district.grid old.txt | cmp - new.txt
 [ "$(wc -c < district.grid)" -lt "$(($(wc -c < national.grid) / 10))" ]
 
-printf 'grid blunder origin 700000 700000 spacing 10 10 nodes 2 2\n0,0 0,0\n0,0 0,0\n' > blunder.txt
+print_grid 'grid blunder origin 700000 700000 spacing 10 10 nodes 2 2' '"0,0"' > blunder.txt
 "$PROGRAM" insert national.grid blunder.txt
 "$PROGRAM" info national.grid | grep -qx 'big-endian, 402 grids'
-code=0
-"$PROGRAM" check national.grid > jumps.txt || code=$?
-[ "$code" = 1 ]
-grep -qx '804 seams checked, 4 with a jump over 0.001 m' jumps.txt
+expect_exit 1 "$PROGRAM" check national.grid
+grep -qx '804 seams checked, 4 with a jump over 0.001 m' out
 
 # The blunder is refused. Once it's allowed, all 401 local grids are blended, and no jump is left.
-code=0
-"$PROGRAM" blend national.grid -o smooth.grid --width 2000 2> refusal.txt || code=$?
-[ "$code" = 2 ]
-grep -q 'grid blunder needs a correction' refusal.txt
+expect_exit 2 "$PROGRAM" blend national.grid -o smooth.grid --width 2000
+expect_text err 'grid blunder needs a correction'
 "$PROGRAM" blend national.grid -o smooth.grid --width 2000 --limit 100 > report.txt
 [ "$(grep -c ' changed' report.txt)" = 401 ]
 grep -qx '804 seams checked, 0 with a jump over 0.001 m' report.txt
@@ -63,14 +54,11 @@ for run in first second; do
 done
 
 # Four million nodes that slope by 0.3, with a blunder that a finer grid covers.
-awk 'BEGIN {
-  print "grid base origin 0 0 spacing 1 1 nodes 2001 2001"
-  for (j = 0; j <= 2000; j++) {
-    for (i = 0; i <= 2000; i++) printf "%.1f,%.1f ", (i + j == 0 ? 2000 : 0.3 * i), 0.3 * j
-    print ""
-  }
-  print "grid cover origin 0 0 spacing 0.5 1 nodes 3 2\n0,0 0.15,0 0.3,0\n0,0.3 0.15,0.3 0.3,0.3"
-}' > sloping.txt
+{
+  print_grid 'grid base origin 0 0 spacing 1 1 nodes 2001 2001' \
+    'sprintf("%.1f,%.1f", i + j == 0 ? 2000 : 0.3 * x, 0.3 * y)'
+  print_grid 'grid cover origin 0 0 spacing 0.5 1 nodes 3 2' 'sprintf("%g,%g", 0.3 * x, 0.3 * y)'
+} > sloping.txt
 awk 'BEGIN {
   for (i = 0; i < 100000; i++) printf "%.6f %.6f\n", i * 0.02, i * 7919 % 200000 / 100
 }' > old.txt
@@ -79,21 +67,15 @@ awk 'BEGIN {
 "$PROGRAM" convert sloping.grid old.txt > new.txt
 "$PROGRAM" reverse sloping.grid new.txt > back.txt
 cmp old.txt back.txt
-code=0
-"$PROGRAM" check sloping.grid > steep.txt || code=$?
-[ "$code" = 1 ]
+expect_exit 1 "$PROGRAM" check sloping.grid
 grep -qxF 'base is steep at 8004000 pairs of nodes, worst from 0 0 to 0 1 (east -2000, north 0.3)' \
-  steep.txt
+  out
 
 # Four million nodes that are all 5 cm out, blended at a width that reaches every one of them.
-awk 'BEGIN {
-  print "grid base origin -1000 -1000 spacing 5000 5000 nodes 2 2\n1,2 1,2\n1,2 1,2"
-  print "grid town origin 0 0 spacing 1 1 nodes 2000 2000"
-  for (j = 0; j < 2000; j++) {
-    for (i = 0; i < 2000; i++) printf "1.05,2 "
-    print ""
-  }
-}' > town.txt
+{
+  print_grid 'grid base origin -1000 -1000 spacing 5000 5000 nodes 2 2' '"1,2"'
+  print_grid 'grid town origin 0 0 spacing 1 1 nodes 2000 2000' '"1.05,2"'
+} > town.txt
 
 "$PROGRAM" build town.txt -o town.grid
 "$PROGRAM" blend town.grid -o smooth.grid --width 2000 > report.txt

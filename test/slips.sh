@@ -2,6 +2,7 @@
 # Times reverse in a fine grid with slipped nodes, at points that no bad cell reaches. Each run
 # should take under a second, so the limit leaves room for a slow machine.
 set -eu
+. "$(dirname "$0")/helpers.sh"
 
 awk 'BEGIN {
   for (i = 0; i < 100000; i++) printf "%.6f %.6f\n", 7000 + i % 400, 5000 + i / 250
@@ -10,14 +11,10 @@ awk '{ printf "%.6f %.6f\n", $1 + 90, $2 - 70 }' old.txt > new.txt
 
 # Takes a condition on a node's column i and row j, for those that have slipped.
 reverse_with_slips() {
-  awk 'BEGIN {
-    print "grid base origin 0 0 spacing 50000 50000 nodes 2 2\n90,-70 90,-70\n90,-70 90,-70"
-    print "grid town origin 0 0 spacing 10 10 nodes 1001 1001"
-    for (j = 0; j <= 1000; j++) {
-      for (i = 0; i <= 1000; i++) printf "%s ", ('"$1"' ? "900,-700" : "90,-70")
-      print ""
-    }
-  }' > town.txt
+  {
+    print_grid 'grid base origin 0 0 spacing 50000 50000 nodes 2 2' '"90,-70"'
+    print_grid 'grid town origin 0 0 spacing 10 10 nodes 1001 1001' "$1"' ? "900,-700" : "90,-70"'
+  } > town.txt
   "$PROGRAM" build town.txt -o town.grid
   timeout 10 "$PROGRAM" reverse town.grid new.txt > back.txt
   cmp old.txt back.txt
