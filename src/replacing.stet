@@ -2,7 +2,7 @@
 import ./geometry { Point, Rect }
 import ./grid { Grid }
 import ./grid_set { GridSet }
-import ./patches { holes_in, is_clear_of, without }
+import ./holes { holes_in, is_clear_of, without }
 
 pub type Refusal =
   | named_twice(grid: Text)
