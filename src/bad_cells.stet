@@ -4,9 +4,10 @@
 // into smaller and smaller boxes, and drops each box that can't have one.
 import ./geometry { Point, Rect, Span }
 import ./grid { Axis, Component, Grid, is_rounded, node_is_kept, shift_is_bilinear }
-import ./jump_bound { are_in_line, bend, way }
+import ./measures { apart }
 import ./miss { max_miss }
-import ./slopes { apart, is_in_reach }
+import ./slopes { is_in_reach }
+import ./straight_lines { are_in_line, bend, way }
 
 part corner_bound
 

@@ -98,15 +98,6 @@ spec fn are_areas(areas: [Rect], set: GridSet) -> Bool {
   areas.size == set.grids.size and every i, area in areas { area == set.area_of(set.grids[i]) }
 }
 
-// Indexes of grids, with the one that a point would use first.
-pub spec fn is_ranked(indexes: [Size], set: GridSet) -> Bool {
-  (every i in indexes { i < set.grids.size }) and every later in 0..indexes.size {
-    every earlier in 0..later {
-      not outranks(set.grids[indexes[later]], set.grids[indexes[earlier]])
-    }
-  }
-}
-
 // Returns the first of two neighboring cuts that have the position between them.
 spec fn cut_before(cuts: [Coordinate], first: Int, last: Int, position: Int) -> Int {
   require 0 <= first < last < cuts.size, cuts[first] <= position <= cuts[last]

@@ -2,7 +2,7 @@
 import ./changes { Change }
 import ./geometry { Distance, Point }
 import ./grid { Grid, Shift, is_rounded, rounded_quotient }
-import ./slopes { difference, magnitude }
+import ./measures { magnitude, shifts_apart }
 import ./ties { Tie, has_tie_at }
 
 pub data ShiftTooLarge { at: Point }
@@ -81,7 +81,7 @@ pub spec fn changes_by_at_most(after: Grid, before: Grid, bound: Int) -> Bool {
 
   every row in 0..before.y.count {
     every column in 0..before.x.count {
-      difference(after.rows[row][column], before.rows[row][column]) <= bound
+      shifts_apart(after.rows[row][column], before.rows[row][column]) <= bound
     }
   }
 }

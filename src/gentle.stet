@@ -1,7 +1,8 @@
 // Tells from its nodes whether a grid is gentle, so that refinement can be trusted in it.
 import ./geometry { Point, Rect }
 import ./grid { Component, Grid, Shift, Step, cell_gives_unrounded, weighted_corners }
-import ./slopes { apart, changes_by_half, is_gentle, is_in_bad_reach, is_steep, magnitude }
+import ./measures { apart, magnitude }
+import ./slopes { changes_by_half, is_gentle, is_in_bad_reach, is_steep }
 
 part unit_steps
 

@@ -187,6 +187,15 @@ pub fn outranks(a: Grid, b: Grid) -> Bool {
   a.cell_area() < b.cell_area() or (a.cell_area() == b.cell_area() and a.name < b.name)
 }
 
+// Indexes of grids, with the one that a point would use first.
+pub spec fn is_ranked(indexes: [Size], set: GridSet) -> Bool {
+  (every i in indexes { i < set.grids.size }) and every later in 0..indexes.size {
+    every earlier in 0..later {
+      not outranks(set.grids[indexes[later]], set.grids[indexes[earlier]])
+    }
+  }
+}
+
 // Returns the index of the grid that a point uses, or none if it's outside the grids or the
 // district.
 pub fn GridSet.locate(self, point: Point) -> Size? {

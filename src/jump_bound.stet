@@ -1,7 +1,8 @@
 // Why it's enough to measure a jump on the lines of the two grids. Nothing here is compiled.
 import ./geometry { Distance, Point }
 import ./grid { Component, Grid, cell_gives_unrounded, is_rounded, shift_is_rounded }
-import ./slopes { magnitude }
+import ./measures { magnitude }
+import ./straight_lines { are_in_line, bend, way }
 
 // Whether two grids' shifts at a point are more than `limit` apart, in a straight line.
 pub spec fn differ_by_over(grid: Grid, neighbor: Grid, point: Point, limit: Int) -> Bool {
@@ -17,13 +18,6 @@ spec fn gap(grid: Grid, neighbor: Grid, point: Point, component: Component) -> I
 }
 
 spec fn is_within(x: Int, y: Int, length: Int) -> Bool { x * x + y * y <= length * length }
-
-// Three points in order, on a line that runs due east or due north.
-pub spec fn are_in_line(first: Point, middle: Point, last: Point) -> Bool {
-  first.x <= middle.x <= last.x
-    and first.y <= middle.y <= last.y
-    and (first.x == last.x or first.y == last.y)
-}
 
 // Both are in the cell that `middle` is in.
 pub spec fn share_cell(grid: Grid, first: Point, middle: Point, last: Point) -> Bool {
@@ -70,14 +64,6 @@ pub proof fn jump_is_largest_at_an_end(
       limit,
     )
   }
-}
-
-pub spec fn way(from: Point, to: Point) -> Int { to.x - from.x + to.y - from.y }
-
-// How far the middle of three values is from the straight line between the others, times that
-// line's length.
-pub spec fn bend(first: Int, middle: Int, last: Int, before: Int, after: Int) -> Int {
-  (before + after) * middle - after * first - before * last
 }
 
 proof fn shift_is_nearly_linear(

@@ -9,16 +9,14 @@ import ./gentle { bad_cell_is_in_steep_grid, is_gentle_cell }
 import ./geometry { Point, Rect }
 import ./grid { Grid }
 import ./grid_set { GridSet }
+import ./measures { apart, magnitude }
 import ./miss { max_miss }
 import ./patch_index { PatchIndex }
 import ./patches {
   Patch, Patches, bad_cell_is_uncovered, has_point, is_hidden, is_in_uncovered_reach, is_patch,
   is_used,
 }
-import ./slopes {
-  apart, bad_reach_is_kept, is_gentle, is_in_bad_reach, is_steep, magnitude,
-  rounded_shift_is_gentle,
-}
+import ./slopes { bad_reach_is_kept, is_gentle, is_in_bad_reach, is_steep, rounded_shift_is_gentle }
 
 // Answers that are this close along each axis, in micrometers, count as one place.
 const same_place = 1000

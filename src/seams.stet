@@ -5,7 +5,7 @@
 // of those lines or at an end, and nothing has to be sampled.
 import ./geometry { Coordinate, Distance, Point, Rect, Span, everywhere }
 import ./grid { Axis, Grid, Name }
-import ./grid_set { GridSet, outranks }
+import ./grid_set { GridSet, is_ranked, outranks }
 import ./jump_bound { differ_by_over, jump_is_largest_at_an_end }
 
 part crossings

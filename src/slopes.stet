@@ -5,7 +5,8 @@
 // by over half of the distance, which refinement needs, and a cell that isn't gentle is *bad*. Only
 // a steep grid can have a bad cell, but it needn't have one.
 import ./geometry { Point, Rect }
-import ./grid { Component, Grid, Shift, is_rounded, shift_is_rounded }
+import ./grid { Component, Grid, is_rounded, shift_is_rounded }
+import ./measures { apart, magnitude, shifts_apart }
 
 pub spec fn is_steep(grid: Grid) -> Bool {
   any row in 0..grid.y.count {
@@ -19,9 +20,9 @@ pub spec fn starts_steep_pair(grid: Grid, column: Int, row: Int) -> Bool {
   require 0 <= column < grid.x.count, 0 <= row < grid.y.count
 
   (column < grid.x.count - 1
-      and 4 * difference(grid.rows[row][column + 1], grid.rows[row][column]) > grid.x.step)
+      and 4 * shifts_apart(grid.rows[row][column + 1], grid.rows[row][column]) > grid.x.step)
     or (row < grid.y.count - 1
-      and 4 * difference(grid.rows[row + 1][column], grid.rows[row][column]) > grid.y.step)
+      and 4 * shifts_apart(grid.rows[row + 1][column], grid.rows[row][column]) > grid.y.step)
 }
 
 // Before rounding, the shift changes by at most half of the distance between any two points.
@@ -50,15 +51,6 @@ spec fn unrounded_change(grid: Grid, a: Point, b: Point, component: Component) -
 
   magnitude(grid.unrounded_at(a, component) - grid.unrounded_at(b, component))
 }
-
-// The larger of the differences along the two axes.
-pub spec fn apart(a: Point, b: Point) -> Int { max(magnitude(a.x - b.x), magnitude(a.y - b.y)) }
-
-pub spec fn difference(a: Shift, b: Shift) -> Int {
-  max(magnitude(a.x - b.x), magnitude(a.y - b.y))
-}
-
-pub spec fn magnitude(number: Int) -> Int { max(number, -number) }
 
 // Some bad cell that has a point of `area` has the target in its reach.
 pub spec fn is_in_bad_reach(grid: Grid, area: Rect, target: Point) -> Bool {
@@ -113,7 +105,7 @@ spec fn moved_node(grid: Grid, column: Int, row: Int, component: Component) -> I
 pub proof fn rounded_shift_is_gentle(grid: Grid, area: Rect, a: Point, b: Point) {
   require grid.extent().encloses(area), is_gentle(grid, area), area.contains(a), area.contains(b)
 
-  claim 2 * difference(grid.shift_at(a), grid.shift_at(b)) <= apart(a, b) + 1
+  claim 2 * shifts_apart(grid.shift_at(a), grid.shift_at(b)) <= apart(a, b) + 1
 
   rounded_component_is_gentle(grid, a, b, :east)
   rounded_component_is_gentle(grid, a, b, :north)

@@ -2,8 +2,7 @@
 import ./changes { Change }
 import ./geometry { Point, Rect }
 import ./grid { Grid, Shift }
-import ./grid_set { GridSet, have_same_layout, outranks }
-import ./seams { is_ranked }
+import ./grid_set { GridSet, have_same_layout, is_ranked, outranks }
 
 part tie_rule
 
