@@ -1,6 +1,6 @@
 // Mends the jumps along the edges of grids, by giving them the shifts of the grids beyond.
 import ./changes { Change }
-import ./fading { changes_by_at_most, is_under_width, is_within }
+import ./fading { changes_by_at_most, is_at_most, is_under_width }
 import ./geometry { Distance, Point }
 import ./grid { Grid, Name }
 import ./grid_set { GridSet, have_same_layout, outranks }
@@ -26,7 +26,7 @@ pub Refusal is Shown {
       :unknown_grid(name) => "there's no grid named {name}"
       :base_grid(name) => "grid {name} is the base, which can't be blended"
       :over_limit(grid, correction) =>
-        "grid {grid} needs a correction of {meters.short(correction.size())} m "
+        "grid {grid} needs a correction of {meters.short(correction.difference.larger_part())} m "
           + "at {correction.at.short()}, which is over the limit"
       :shift_too_large(grid, at) =>
         "grid {grid} would have a shift at {at.short()} that's too large to store"
@@ -117,8 +117,8 @@ fn blend_grid(set: GridSet, grid: Grid, request: Request) -> Grid {
   claim if fits_surroundings(set, grid) { succeeds and result == grid }
 
   ties = find_ties(set, grid)
-  if ties.max_by(tie => tie.correction.size()) is some(largest)
-      and largest.correction.size() > request.limit {
+  if ties.max_by(tie => tie.correction.difference.larger_part()) is some(largest)
+      and largest.correction.difference.larger_part() > request.limit {
     fail Refusal.over_limit(grid.name, largest.correction)
   }
 
@@ -144,7 +144,7 @@ fn blend_grid(set: GridSet, grid: Grid, request: Request) -> Grid {
 
   // If the grid already fits, every correction is zero, and no node changes by more.
   prove if fits_surroundings(set, grid) { blended == grid } by {
-    prove every tie in ties { is_within(tie.correction, 0) }
+    prove every tie in ties { is_at_most(tie.correction, 0) }
     prove changes_by_at_most(blended, grid, 0)
   }
 

@@ -1,4 +1,5 @@
 import random
+import ./difference { Difference }
 import ./geometry { Point }
 import ./grid { Shift }
 import ./samples { Sketch, flat, rect, set_of, small_world }
@@ -32,14 +33,12 @@ test "a grid that isn't named keeps its shifts" {
 test "the largest correction of the first grid that's over the limit is named" {
   expect blend(nested(), Request { names: [], limit: 3 }) fails :over_limit("town", Change {
     at: Point { x: 20, y: 20 },
-    x: -4,
-    y: 0,
+    difference: Difference { x: -4, y: 0 },
   })
 
   expect blend(nested(), Request { names: [], limit: 4 }) fails :over_limit("dock", Change {
     at: Point { x: 20, y: 40 },
-    x: -8,
-    y: 0,
+    difference: Difference { x: -8, y: 0 },
   })
 }
 
@@ -51,8 +50,7 @@ test "the limit is on each of east and north, and only on tied nodes" {
   expect blend(set, Request { names: [], limit: 7 }) succeeds
   expect blend(set, Request { names: [], limit: 6 }) fails :over_limit("local", Change {
     at: Point { x: 20, y: 10 },
-    x: -6,
-    y: 7,
+    difference: Difference { x: -6, y: 7 },
   })
 }
 

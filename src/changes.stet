@@ -1,16 +1,14 @@
 // How far a blend moves the shifts of nodes.
+import ./difference { Difference }
 import ./geometry { Point }
 import ./grid { Grid, Name, Shift }
-import ./seams { Difference }
 
 // A node's new shift, less its old one.
-pub data Change { at: Point, x: Difference, y: Difference }
+pub data Change { at: Point, difference: Difference }
 
 pub fn Change.new(at: Point, before: Shift, after: Shift) -> Change {
-  Change { at, x: Int(after.x) - before.x, y: Int(after.y) - before.y }
+  Change { at, difference: Difference.between(before, after) }
 }
-
-pub fn Change.size(self) -> Int { max(@x.abs(), @y.abs()) }
 
 // What changed in one grid. `largest` is none if nothing did.
 pub data Summary { name: Name, node_count: Int, largest: Change? }
@@ -24,10 +22,11 @@ pub fn summarize(before: Grid, after: Grid) -> Summary {
     for column in 0..before.x.count {
       place = before.place_of(column, row)
       change = Change(place, before.rows[row][column], after.rows[row][column])
-      if change.size() == 0 { continue }
+      size = change.difference.larger_part()
+      if size == 0 { continue }
 
       summary.node_count += 1
-      if summary.largest is some(largest) and change.size() <= largest.size() { continue }
+      if summary.largest is some(largest) and size <= largest.difference.larger_part() { continue }
       summary.largest = change
     }
   }

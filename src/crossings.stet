@@ -129,8 +129,8 @@ proof fn position_has_piece(cuts: [Coordinate], pieces: [Edge], span: Span, posi
 spec fn is_jump_between(jump: Jump, grid: Grid, neighbor: Grid) -> Bool {
   grid.extent().contains(jump.at)
     and neighbor.extent().contains(jump.at)
-    and jump.x == grid.shift_at(jump.at).x - neighbor.shift_at(jump.at).x
-    and jump.y == grid.shift_at(jump.at).y - neighbor.shift_at(jump.at).y
+    and jump.difference.x == grid.shift_at(jump.at).x - neighbor.shift_at(jump.at).x
+    and jump.difference.y == grid.shift_at(jump.at).y - neighbor.shift_at(jump.at).y
 }
 
 spec fn has_lines(positions: [Int], axis: Axis, span: Span) -> Bool {

@@ -40,12 +40,12 @@ pub fn corrected(grid: Grid, ties: [Tie], width: Distance) -> Grid {
 
   // No node changes by more than the largest correction.
   claim every bound: Distance {
-    if succeeds and every tie in ties { is_within(tie.correction, bound) } {
+    if succeeds and every tie in ties { is_at_most(tie.correction, bound) } {
       changes_by_at_most(result, grid, bound)
     }
   }
 
-  claim if every tie in ties { is_within(tie.correction, 0) } { succeeds }
+  claim if every tie in ties { is_at_most(tie.correction, 0) } { succeeds }
 
   border = Border(grid, ties)
   var blended = copy grid
@@ -72,8 +72,8 @@ pub spec fn is_under_width(grid: Grid, column: Int, row: Int, i: Int, j: Int, wi
       < width
 }
 
-pub spec fn is_within(change: Change, bound: Int) -> Bool {
-  magnitude(change.x) <= bound and magnitude(change.y) <= bound
+pub spec fn is_at_most(change: Change, bound: Int) -> Bool {
+  magnitude(change.difference.x) <= bound and magnitude(change.difference.y) <= bound
 }
 
 pub spec fn changes_by_at_most(after: Grid, before: Grid, bound: Int) -> Bool {
@@ -101,7 +101,7 @@ spec fn Nearest.is_from(self, border: Border, node: Point) -> Bool {
   })
     and every bound: Distance {
       if every tied: Change {
-        if border.has(tied) { is_within(tied, bound) }
+        if border.has(tied) { is_at_most(tied, bound) }
       } {
         magnitude(@x) <= @count * bound and magnitude(@y) <= @count * bound
       }
@@ -169,10 +169,10 @@ fn counting(so_far: Nearest?, tied: Change, node: Point) -> Nearest {
     some(nearest) if nearest.distance == distance => Nearest {
       distance,
       count: nearest.count + 1,
-      x: nearest.x + tied.x,
-      y: nearest.y + tied.y,
+      x: nearest.x + tied.difference.x,
+      y: nearest.y + tied.difference.y,
     }
-    else => Nearest { distance, count: 1, x: tied.x, y: tied.y }
+    else => Nearest { distance, count: 1, x: tied.difference.x, y: tied.difference.y }
   }
 }
 

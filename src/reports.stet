@@ -30,7 +30,7 @@ pub fn describe_jumps(too_large: [Seam], seam_count: Int, tolerance: Int) -> Tex
   for seam in too_large {
     jump = seam.largest
     text.add("{seam.grid}, {seam.side.name} edge, against {seam.neighbor}: ")
-    text.add("{meters.short(jump.length())} m at {jump.at.short()} {differences(jump.x, jump.y)}\n")
+    text.add("{meters.short(jump.length())} m at {jump.at.short()} ({jump.difference})\n")
   }
 
   text.add("{seam_count.with_noun("seam")} checked, ")
@@ -43,9 +43,7 @@ pub fn describe_steep_grids(grids: [SteepGrid]) -> Text {
   for grid in grids {
     worst = grid.worst
     text.add("{grid.name} is steep at {counted(grid.pair_count, "pair")} of nodes, ")
-    text.add(
-      "worst from {worst.from.short()} to {worst.to.short()} {differences(worst.x, worst.y)}\n"
-    )
+    text.add("worst from {worst.from.short()} to {worst.to.short()} ({worst.difference})\n")
   }
 
   text
@@ -55,9 +53,7 @@ pub fn describe_changes(grids: [Summary]) -> Text {
   var text = ""
   for grid in grids {
     text.add("{grid.name}: {counted(grid.node_count, "node")} changed")
-    if grid.largest is some(most) {
-      text.add(", most at {most.at.short()} {differences(most.x, most.y)}")
-    }
+    if grid.largest is some(most) { text.add(", most at {most.at.short()} ({most.difference})") }
 
     text.push('\n')
   }
@@ -68,8 +64,4 @@ pub fn describe_changes(grids: [Summary]) -> Text {
 // `with_noun` would put commas in the count, and the lines about jumps have none.
 fn counted(count: Int, noun: Str) -> Text {
   if count == 1 { "1 {noun}" } else { "{count} {noun}s" }
-}
-
-fn differences(east: Int, north: Int) -> Text {
-  "(east {meters.short(east)}, north {meters.short(north)})"
 }

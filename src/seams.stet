@@ -3,6 +3,7 @@
 // Each edge is cut into pieces that have the same grid on them and the same grid beyond them. Along
 // a piece, both shifts are linear between the lines of the two grids, so the largest jump is on one
 // of those lines or at an end, and nothing has to be sampled.
+import ./difference { Difference, max_part }
 import ./geometry { Coordinate, Distance, Point, Rect, Span, everywhere }
 import ./grid { Axis, Grid, Name }
 import ./grid_set { GridSet, is_ranked, outranks }
@@ -12,17 +13,16 @@ part crossings
 
 pub type Side = west | east | south | north
 
-const max_difference = 1 << 32  // Between two shifts, along one axis.
-
-pub type Difference = Int where -max_difference <= it <= max_difference
-
 // A grid's shift at a point, less its neighbor's.
-pub data Jump { at: Point, x: Difference, y: Difference }
+pub data Jump { at: Point, difference: Difference }
 
-fn Jump.squared(self) -> i128 { i128(@x) * @x + i128(@y) * @y }
+fn Jump.squared(self) -> i128 {
+  i128(@difference.x) * @difference.x + i128(@difference.y) * @difference.y
+}
 
 pub fn Jump.exceeds(self, tolerance: Int) -> Bool {
-  claim result == (@x * @x + @y * @y > tolerance * tolerance)
+  claim result
+    == (@difference.x * @difference.x + @difference.y * @difference.y > tolerance * tolerance)
 
   @squared() > i128(tolerance) * tolerance
 }
@@ -32,9 +32,9 @@ pub fn Jump.exceeds(self, tolerance: Int) -> Bool {
 pub fn Jump.length(self) -> Size {
   claim every tolerance: Distance { (result > tolerance) == @exceeds(tolerance) }
 
-  var low = 0, high = 2 * max_difference
+  var low = 0, high = 2 * max_part
   while low < high {
-    invariant 0 <= low <= high <= 2 * max_difference
+    invariant 0 <= low <= high <= 2 * max_part
 
     // The length is from low to high.
     invariant not @exceeds(high) and (low == 0 or @exceeds(low - 1))
@@ -328,7 +328,6 @@ fn largest_jump(piece: Edge, grid: Grid, neighbor: Grid) -> Jump {
 fn jump_at(point: Point, grid: Grid, neighbor: Grid) -> Jump {
   require grid.extent().contains(point), neighbor.extent().contains(point)
 
-  inner = grid.shift_at(point)
-  outer = neighbor.shift_at(point)
-  Jump { at: point, x: Int(inner.x) - outer.x, y: Int(inner.y) - outer.y }
+  difference = Difference.between(from: neighbor.shift_at(point), to: grid.shift_at(point))
+  Jump { at: point, difference }
 }

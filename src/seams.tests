@@ -1,3 +1,4 @@
+import ./difference { Part }
 import ./grid { Shift }
 import ./samples { District, Sketch, flat, rect, set_of, small_world }
 import ./steep_grids { find_steep_grids }
@@ -33,12 +34,13 @@ test "a jump between a grid's own nodes is found" {
   var base = flat("base", 0, 0, 50, 2)
   base.rows[1][1] = Shift { x: 3, y: 4 }
   seams = find_seams(set_of([base, flat("local", 50, 35, 30, 1)]))
-  expect seams[0].largest == Jump { at: Point { x: 50, y: 50 }, x: -3, y: -4 }
+  expect seams[0].largest
+    == Jump { at: Point { x: 50, y: 50 }, difference: Difference { x: -3, y: -4 } }
   expect seams[0].largest.exceeds(4) and not seams[0].largest.exceeds(5)
 }
 
-fn length_of(x: Difference, y: Difference) -> Int {
-  Jump { at: Point { x: 0, y: 0 }, x, y }.length()
+fn length_of(x: Part, y: Part) -> Int {
+  Jump { at: Point { x: 0, y: 0 }, difference: Difference { x, y } }.length()
 }
 
 test length_of {

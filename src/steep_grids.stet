@@ -1,23 +1,22 @@
 // Finds neighboring nodes whose shifts differ so much that one of them is probably a mistake.
+import ./difference { Difference }
 import ./geometry { Point }
 import ./grid { Grid, Name, Shift, Step }
 import ./grid_set { GridSet }
-import ./seams { Difference }
 import ./slopes { is_steep, starts_steep_pair }
 
-// A node and its neighbor to the east or north. x and y are the second's shift less the first's.
-pub data Pair { from: Point, to: Point, distance: Step, x: Difference, y: Difference }
+// A node and its neighbor to the east or north. The difference is the second's less the first's.
+pub data Pair { from: Point, to: Point, distance: Step, difference: Difference }
 
 fn Pair.new(from: Point, first: Shift, to: Point, second: Shift, distance: Step) -> Pair {
-  Pair { from, to, distance, x: Int(second.x) - first.x, y: Int(second.y) - first.y }
+  Pair { from, to, distance, difference: Difference.between(first, second) }
 }
 
-fn Pair.change(self) -> Int { max(@x.abs(), @y.abs()) }
-
-fn Pair.is_steep(self) -> Bool { 4 * @change() > @distance }
+fn Pair.is_steep(self) -> Bool { 4 * @difference.larger_part() > @distance }
 
 fn Pair.is_worse_than(self, other: Pair) -> Bool {
-  i128(@change()) * other.distance > i128(other.change()) * @distance
+  i128(@difference.larger_part()) * other.distance
+    > i128(other.difference.larger_part()) * @distance
 }
 
 pub data SteepGrid { name: Name, pair_count: Int, worst: Pair }

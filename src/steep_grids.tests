@@ -24,7 +24,12 @@ test "the count and the worst pair are those of a sorted list of all the pairs" 
       east = Int(grid.shift_at(to).x) - grid.shift_at(from).x
       north = Int(grid.shift_at(to).y) - grid.shift_at(from).y
       if east.abs() > (dx + dy) / 4 or north.abs() > (dx + dy) / 4 {
-        steep.push(Pair { from, to, distance: dx + dy, x: east, y: north })
+        steep.push(Pair {
+          from,
+          to,
+          distance: dx + dy,
+          difference: Difference { x: east, y: north },
+        })
       }
     }
   }
@@ -32,7 +37,7 @@ test "the count and the worst pair are those of a sorted list of all the pairs" 
   // Every distance divides 48.
   steep.sort_by(
     pair => (
-      -max(pair.x.abs(), pair.y.abs()) * 48 / pair.distance,
+      -max(pair.difference.x.abs(), pair.difference.y.abs()) * 48 / pair.distance,
       pair.from.y,
       pair.from.x,
       pair.to.y,
@@ -51,5 +56,5 @@ test "the largest differences are compared exactly" {
     else panic("it's steep")
   expect steep.pair_count == 4
   expect steep.worst.to == Point { x: 0, y: y.step }
-  expect steep.worst.x == 1 - (1 << 32) and steep.worst.y == (1 << 32) - 1
+  expect steep.worst.difference == Difference { x: 1 - (1 << 32), y: (1 << 32) - 1 }
 }

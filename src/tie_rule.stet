@@ -64,8 +64,8 @@ pub spec fn Tie.belongs_to(self, grid: Grid) -> Bool {
   @column < grid.x.count
     and @row < grid.y.count
     and @correction.at == grid.place_of(@column, @row)
-    and @correction.x == @shift.x - grid.rows[@row][@column].x
-    and @correction.y == @shift.y - grid.rows[@row][@column].y
+    and @correction.difference.x == @shift.x - grid.rows[@row][@column].x
+    and @correction.difference.y == @shift.y - grid.rows[@row][@column].y
 }
 
 pub spec fn has_tie_at(ties: [Tie], column: Int, row: Int) -> Bool {

@@ -1,3 +1,4 @@
+import ./difference { Difference }
 import ./samples { flat, set_of }
 
 // Draws a grid with north at the top. A tied node is its new east shift, and any other is a dot.
@@ -62,6 +63,6 @@ test "a tied node gets the shift that convert gives, with halves going up" {
     column: 0,
     row: 0,
     shift: Shift { x: -1, y: 2 },
-    correction: Change { at: Point { x: 50, y: 0 }, x: -1, y: 2 },
+    correction: Change { at: Point { x: 50, y: 0 }, difference: Difference { x: -1, y: 2 } },
   }
 }
