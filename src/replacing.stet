@@ -102,7 +102,8 @@ fn point_using(set: GridSet, at: Size, outside: [Grid]) -> Point? {
   clear_point(area, holes)
 }
 
-// Finds a point of the area that's in none of the holes.
+// Finds a point of the area that's in none of the holes. It cuts the area twice: once to learn
+// what's clear, and once to choose a point of that.
 fn clear_point(area: Rect, holes: [Rect]) -> Point? {
   proved require not area.is_empty()
 
@@ -111,11 +112,13 @@ fn clear_point(area: Rect, holes: [Rect]) -> Point? {
     if area.contains(point) and is_clear_of(point, holes) { result is not none }
   }
 
+  // This cuts in a random order, which is quick even for a long line of holes.
   clear = without(area, holes)
   if clear.is_empty() { return none }
 
-  // Those were cut at random, so a refusal's point is chosen by going around the longest holes
-  // first, on the first side that has anything clear.
+  // A corner of one of those pieces would be clear too, but a refusal prints this point, and it
+  // mustn't depend on the luck of that order. So this goes around the longest holes first, on the
+  // first side that has anything clear. Knowing what's clear saves it from ever turning back.
   ordered = holes.sorted_by(hole => -hole.longer_side())
   var piece = area
   for done, hole in ordered {

@@ -41,6 +41,13 @@ test "a resurvey can't leave out a point that uses the old grid" {
   expect replace_grids(set, [resurvey]) fails :leaves_out("town", Point { x, y })
 }
 
+// Going around the short hole first would give 0 11.
+test "the point that's named comes from going around the longest hole first" {
+  var holes = [rect(0, 0, 45, 10), rect(40, 50, 50, 60)]
+  holes.swap(0, each(0, 1))
+  expect clear_point(rect(0, 0, 100, 100), holes) == Point { x: 51, y: 0 }
+}
+
 test "a resurvey may leave out what no point uses, or what another given grid has" {
   corner = flat("town", 20, 20, 10, 1)
   rest = [flat("a", 30, 20, 5, 2), flat("b", 20, 30, 5, 2), flat("c", 30, 30, 5, 2)]
