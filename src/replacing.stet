@@ -136,6 +136,19 @@ fn clear_point(area: Rect, holes: [Rect]) -> Point? {
 
 fn has_name(grids: [Grid], name: Str) -> Bool { grids.any(grid => grid.name == name) }
 
+// ## The proof that a second replace changes nothing
+
+// This is the proof of that rule in NOTES.md, so keep it, though nothing calls it. Its claim holds
+// for every set and all grids: if the first replace isn't refused, the second isn't either, and
+// gives the same set. It's public so that it's proved without a caller. A `proof fn` could only say
+// that the second isn't refused if `replace_grids` were also proved never to panic.
+pub fn second_replace_changes_nothing(set: GridSet, given: [Grid]) -> Bool {
+  claim succeeds and result
+
+  once = replace_grids(set, given) catch _ { return true }
+  replace_grids(once, given) == once
+}
+
 // ## The terms that the claims use
 
 // Each given grid is there, the others are unchanged, and the new names follow in their order.
@@ -175,13 +188,6 @@ spec fn are_allowed(set: GridSet, given: [Grid]) -> Bool {
 
 spec fn is_outside(point: Point, grids: [Grid]) -> Bool {
   every grid in grids { not grid.extent().contains(point) }
-}
-
-pub fn second_replace_changes_nothing(set: GridSet, given: [Grid]) -> Bool {
-  claim succeeds and result
-
-  once = replace_grids(set, given) catch _ { return true }
-  replace_grids(once, given) == once
 }
 
 proof fn keeps_conversion(after: GridSet, before: GridSet, given: [Grid], point: Point) {
